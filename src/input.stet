@@ -1,0 +1,123 @@
+// Reads the engineer's JSON file, and refuses one that doesn't describe a real machine.
+import json { Json }
+import ./minutes { Minutes }
+import ./operator { Absence, Operator }
+import ./ring { Clash, Contents, Cutter, Ring }
+import ./shop { Job, Need, Shop, Tool }
+
+pub data BadInput { message: Text }
+
+// The upper limits are far above any machine's. They keep a typo from overflowing a sum or filling
+// memory.
+type Pocket = Int where 1 <= it <= 10_000
+type Amount = Minutes where 0 <= it <= 1_000_000_000, "must be 0 to 1000000000"
+type Positive = Minutes where 0 < it <= 1_000_000_000, "must be above 0, and at most 1000000000"
+type Name = Text where is_name(it), "can't be blank or have control characters"
+
+fn is_name(text: Str) -> Bool {
+  not text.is_blank() and not text.char_list().any(char => char.is_unsafe_to_print())
+}
+
+data ShopEntry is Json {
+  ring: RingEntry,
+  tools: List<ToolEntry>,
+  jobs: List<JobEntry>,
+  swap_minutes: Amount = 0,
+  operator_away: List<AbsenceEntry> = [],
+}
+
+data RingEntry { pockets: Pocket, out_of_service: List<Pocket> = [] }
+data ToolEntry { name: Name, life: Positive, wide: Bool = false, cutters: List<CutterEntry> = [] }
+data CutterEntry { remaining: Amount, pocket: Pocket? }
+data JobEntry { name: Name, minutes: Map<Text, Positive> }
+data AbsenceEntry { from: Amount, to: Amount } where from < to, "must end after it starts"
+
+fn bad(take message: Text) -> BadInput { BadInput { message } }
+
+fn decode(source: Str) -> ShopEntry {
+  json.decode_strict<ShopEntry>(source) catch e {
+    if e.path.is_empty() { fail bad("the input {e.reason}") }
+    fail bad("{e.path}: {e.reason}")
+  }
+}
+
+fn pocket_index(pocket: Pocket, pockets: Size) -> Size {
+  if pocket > pockets { fail bad("the ring has no pocket {pocket}") }
+  pocket - 1
+}
+
+fn read_ring(entry: RingEntry) -> Ring {
+  var in_service = List.filled(entry.pockets, true)
+  for pocket in entry.out_of_service { in_service[pocket_index(pocket, entry.pockets)] = false }
+  Ring(in_service)
+}
+
+fn refuse_repeats(kind: Str, names: [Text]) {
+  var seen = Set<Text>()
+  for name in names {
+    if seen.has(name) { fail bad("two {kind} are named {json.quote(name)}") }
+    seen.add(name)
+  }
+}
+
+fn read_job(entry: JobEntry, tool_by_name: Map<Text, Size>) -> Job {
+  if entry.minutes.is_empty() { fail bad("job {json.quote(entry.name)} uses no tools") }
+  var needs = List<Need>()
+  for name, minutes in entry.minutes {
+    tool = tool_by_name.get(name)
+      else fail bad("job {json.quote(entry.name)} uses {json.quote(name)}, which isn't in tools")
+    needs.push(Need { tool, minutes })
+  }
+
+  Job { name: entry.name, needs }
+}
+
+fn describe(clash: Clash) -> Text {
+  match clash {
+    :out_of_service(pocket) => "pocket {pocket + 1} holds a cutter, but is out of service"
+    :blocked(pocket, wide) =>
+      "pocket {pocket + 1} holds a cutter, but the wide one in pocket {wide + 1} blocks it"
+    :in_two_pockets(_) => panic("the input gives each cutter at most one pocket")
+  }
+}
+
+pub fn read_shop(source: [u8]) -> Shop {
+  claim if succeeds { result.ring.is_safe(result.contents, result.cutters) }
+
+  entry = decode(source.utf8() else fail bad("the input isn't UTF-8"))
+  refuse_repeats("tools", entry.tools.map(tool => Text(tool.name)))
+  refuse_repeats("jobs", entry.jobs.map(job => Text(job.name)))
+  ring = read_ring(entry.ring)
+
+  var tool_by_name = Map<Text, Size>(), cutters = List<Cutter>(), life = List<Minutes>()
+  var contents: Contents = List.filled(ring.pockets(), none)
+  for index, tool in entry.tools {
+    tool_by_name[tool.name] = index
+    for cutter in tool.cutters {
+      if cutter.remaining > tool.life {
+        fail bad("a cutter of {json.quote(tool.name)} has more life remaining than a new one")
+      }
+
+      if cutter.pocket is some(pocket) {
+        edit content = contents[pocket_index(pocket, ring.pockets())]
+        if content is not none { fail bad("pocket {pocket} holds two cutters") }
+        content = cutters.size
+      }
+
+      cutters.push(Cutter { tool: index, is_wide: tool.wide })
+      life.push(cutter.remaining)
+    }
+  }
+
+  if ring.find_clash(contents, cutters) is some(clash) { fail bad(describe(clash)) }
+  Shop {
+    ring,
+    tools: entry.tools.map(tool => Tool { name: tool.name, is_wide: tool.wide, life: tool.life }),
+    cutters,
+    life,
+    contents,
+    jobs: entry.jobs.map(job => read_job(job, tool_by_name)),
+    operator: Operator(entry.operator_away.map(away => Absence { from: away.from, to: away.to })),
+    swap_minutes: entry.swap_minutes,
+  }
+}

@@ -1,0 +1,29 @@
+// All that a plan starts from. Tools, cutters and jobs are named by their positions in these lists.
+import ./minutes { Minutes }
+import ./operator { Operator }
+import ./ring { Contents, Cutter, Ring }
+
+// A kind of cutter. `life` is a new one's.
+pub data Tool { name: Text, is_wide: Bool, life: Minutes }
+
+pub data Need { tool: Size, minutes: Minutes }
+
+// A job has one need for each tool that it uses.
+pub data Job { name: Text, needs: List<Need> }
+
+pub data Shop {
+  ring: Ring,
+  tools: List<Tool>,
+  cutters: List<Cutter>,  // The ones on hand, in the ring or on the shelf.
+  life: List<Minutes>,    // What each of those has left.
+  contents: Contents,
+  jobs: List<Job>,
+  operator: Operator,
+  swap_minutes: Minutes,
+} where life.size == cutters.size
+
+pub fn Job.minutes(self) -> Minutes { @needs.sum(need => need.minutes) }
+
+pub fn Shop.new_cutter(self, tool: Size) -> Cutter {
+  Cutter { tool, is_wide: @tools[tool].is_wide }
+}
