@@ -1,0 +1,129 @@
+// Makes room in the ring for the cutters that one job wants.
+import ./ring { Contents, Cutter, Ring }
+import ./seating { Price }
+
+// Costs are in fractions of a swap, since a cutter that's taken out may or may not have to return.
+pub const swap_cost = 1 << 24
+
+// A wide cutter would rather share a pocket that's already blocked than block another.
+const room_cost = swap_cost / 8
+
+// What it costs to lose a pocket's cutter, or an empty pocket.
+pub type Worth = Int where 0 <= it <= swap_cost
+
+data Pocket { cutter: Size?, is_wide: Bool, is_wanted: Bool, worth: Worth }
+
+const emptied = Pocket { cutter: none, is_wide: false, is_wanted: false, worth: 0 }
+
+type Layout { ring: read Ring, pockets: List<Pocket> }
+
+// Returns the contents with every wanted cutter in them. The ring has to have the capacity.
+pub fn place(
+  ring: Ring,
+  cutters: [Cutter],
+  contents: [Size?],
+  wanted: [Size],
+  worth: fn(Size?) -> Worth,
+) -> Contents {
+  pockets = contents.map(cutter => {
+    is_wide = cutter is some(id) and cutters[id].is_wide
+    is_wanted = cutter is some(id) and wanted.has(id)
+    Pocket { cutter, is_wide, is_wanted, worth: if is_wanted { swap_cost } else { worth(cutter) } }
+  })
+
+  var layout = Layout { ring, pockets }
+  wide = wanted.filter(id => cutters[id].is_wide)
+  layout.place_wide(wide, wanted.size - wide.size)
+  for id in wanted {
+    if not layout.has(id) { layout.put(layout.cheapest_for_narrow(), id, is_wide: false) }
+  }
+
+  layout.pockets.map(pocket => pocket.cutter)
+}
+
+fn Layout.has(self, id: Size) -> Bool { @pockets.any(pocket => pocket.cutter == id) }
+
+fn Layout.put(edit self, at: Size, id: Size, is_wide: Bool) {
+  if is_wide {
+    @pockets[@ring.previous(at)] = emptied
+    @pockets[@ring.next(at)] = emptied
+  }
+
+  @pockets[at] = Pocket { cutter: id, is_wide, is_wanted: true, worth: swap_cost }
+}
+
+fn Layout.is_blocked(self, at: Size) -> Bool {
+  @pockets[at].cutter is none
+    and (@pockets[@ring.previous(at)].is_wide or @pockets[@ring.next(at)].is_wide)
+}
+
+// A blocked pocket is never needed: replacing the wide cutter beside it frees it for the next one.
+fn Layout.cheapest_for_narrow(self) -> Size {
+  var best: Size? = none, least = Int.max_value()
+  for at, pocket in @pockets {
+    if pocket.worth < least
+        and not pocket.is_wanted
+        and @ring.in_service[at]
+        and not @is_blocked(at) {
+      best = at
+      least = pocket.worth
+    }
+  }
+
+  best else panic("the wide cutters left room for the narrow ones")
+}
+
+fn Layout.place_wide(edit self, wide: [Size], narrow_count: Size) {
+  var current = List<Size>()
+  for at, pocket in @pockets {
+    if pocket.is_wide and pocket.is_wanted { current.push(at) }
+  }
+
+  if current.size == wide.size and @room_beside(current) >= narrow_count { return }
+
+  seats = @choose_seats(wide.size, narrow_count)
+  for at in current {
+    if not seats.has(at) { @pockets[at] = emptied }
+  }
+
+  var waiting = wide.filter(id => not @has(id))
+  for at in reverse seats {
+    if current.has(at) { continue }
+    @put(at, waiting.pop() else panic("there's a seat for each wide cutter"), is_wide: true)
+  }
+}
+
+// How many narrow cutters fit if the only wide ones are in these pockets.
+fn Layout.room_beside(self, seats: [Size]) -> Size {
+  var is_free = copy @ring.in_service
+  for at in seats {
+    for covered in [@ring.previous(at), at, @ring.next(at)] { is_free[covered] = false }
+  }
+
+  is_free.count(free => free)
+}
+
+// Charges more and more for each blocked pocket, until the narrow cutters fit. The last charge
+// outweighs all other costs together, so it finds the tightest seating that there is.
+fn Layout.choose_seats(self, count: Size, narrow_count: Size) -> List<Size> {
+  for crowding in [0, swap_cost, 4 * swap_cost * @pockets.size] {
+    prices = List.filled_by(@pockets.size, at => @price(at, crowding))
+    seats = seating.cheapest_seats(@ring, prices, count) else break
+    if @room_beside(seats) >= narrow_count { return seats }
+  }
+
+  panic("the ring has the capacity for the wanted cutters")
+}
+
+fn Layout.price(self, at: Size, crowding: Int) -> Price {
+  if not @ring.in_service[at] { return Price { seat: 0, clear: 0 } }
+
+  // Leaving a wanted wide cutter where it is saves taking it out.
+  pocket = @pockets[at]
+  if pocket.is_wide and pocket.is_wanted { return Price { seat: -swap_cost, clear: crowding } }
+
+  room = if pocket.is_wide or @is_blocked(at) { 0 } else { room_cost }
+  loss = if pocket.cutter is none { 0 } else { pocket.worth }
+  removal = if pocket.cutter is none { 0 } else { swap_cost }
+  Price { seat: swap_cost + loss + room, clear: removal + loss + room + crowding }
+}
