@@ -1,0 +1,185 @@
+// Decides which cutters do each job's work, and when a duplicate is added.
+import ./machine { Cut, Swap }
+import ./minutes { Minutes }
+import ./ring { Capacity, Cutter }
+import ./shop { Job, Need, Shop }
+
+// What a job takes at the least, which is with new cutters.
+pub data Footprint { wide: Int, narrow: Int }
+
+fn fewest_cutters(shop: Shop, need: Need) -> Int {
+  need.minutes.units.ceil_div(shop.tools[need.tool].life.units)
+}
+
+pub fn footprint(shop: Shop, job: Job) -> Footprint {
+  var wide = 0, narrow = 0
+  for need in job.needs {
+    count = fewest_cutters(shop, need)
+    if shop.tools[need.tool].is_wide { wide += count } else { narrow += count }
+  }
+
+  Footprint { wide, narrow }
+}
+
+pub type Stock {
+  shop: read Shop,
+  pub readonly cutters: List<Cutter>,
+  life: List<Minutes>,
+  is_loaded: List<Bool>,
+  usable: List<List<Size>>,  // Each tool's cutters that have life left, freshest first.
+  demand: List<Minutes>,     // Each tool's minutes in the jobs that haven't run yet.
+}
+
+pub fn Stock.new(shop: Shop) -> Stock {
+  var stock = Stock {
+    shop,
+    cutters: shop.cutters,
+    life: shop.life,
+    is_loaded: List.filled(shop.cutters.size, false),
+    usable: List.filled(shop.tools.size, []),
+    demand: List.filled(shop.tools.size, 0),
+  }
+
+  for content in shop.contents {
+    if content is some(id) { stock.is_loaded[id] = true }
+  }
+
+  for id, cutter in shop.cutters { stock.usable[cutter.tool].push(id) }
+  for tool in 0..shop.tools.size { stock.tidy(tool) }
+  for job in shop.jobs {
+    for need in job.needs { stock.demand[need.tool] += need.minutes }
+  }
+
+  stock
+}
+
+fn Stock.tidy(edit self, tool: Size) {
+  @usable[tool].retain(id => @life[id] > 0)
+  @usable[tool].sort_by(id => -@life[id].units)
+}
+
+// The tool of each duplicate that has been added.
+pub fn Stock.duplicates(self) -> List<Size> {
+  @cutters[@shop.cutters.size..].map(cutter => cutter.tool)
+}
+
+fn Stock.add_duplicate(edit self, tool: Size) -> Size {
+  id = @cutters.size
+  @cutters.push(@shop.new_cutter(tool))
+  @life.push(@shop.tools[tool].life)
+  @is_loaded.push(false)
+  @usable[tool].push(id)
+  @tidy(tool)
+  id
+}
+
+fn Stock.total_life(self, ids: [Size]) -> Minutes { ids.sum(id => @life[id]) }
+
+fn Stock.loaded_life(self, tool: Size) -> Minutes {
+  @usable[tool].sum(id => if @is_loaded[id] { @life[id] } else { 0 })
+}
+
+// Whether the job could start with the ring as it is.
+pub fn Stock.is_ready(self, job: Job) -> Bool {
+  job.needs.all(need => @loaded_life(need.tool) >= need.minutes)
+}
+
+// Returns cutters that can finish the job and fit in the ring together. Its footprint has to fit.
+pub fn Stock.choose(edit self, job: Job, capacity: Capacity) -> List<Size> {
+  var chosen = List<Size>()
+  for need in job.needs { chosen.append(@choose_for(need)) }
+
+  // Worn cutters take more pockets than fresh ones would, and wide ones most of all.
+  for is_wide in [true, false] {
+    for need in job.needs {
+      if @shop.tools[need.tool].is_wide != is_wide { continue }
+      while not @fit(chosen, capacity) {
+        count = chosen.count(id => @cutters[id].tool == need.tool)
+        if count == fewest_cutters(@shop, need) { break }
+        chosen.retain(id => @cutters[id].tool != need.tool)
+        chosen.append(@freshest(need, count - 1))
+      }
+    }
+  }
+
+  chosen
+}
+
+fn Stock.fit(self, ids: [Size], capacity: Capacity) -> Bool {
+  wide = ids.count(id => @cutters[id].is_wide)
+  capacity.holds(wide, ids.size - wide)
+}
+
+// Prefers the cutters that are in the ring already.
+fn Stock.choose_for(edit self, need: Need) -> List<Size> {
+  var chosen = @usable[need.tool].filter(id => @is_loaded[id])
+  while @total_life(chosen) < need.minutes { chosen.push(@fetch(need.tool, chosen)) }
+
+  // The freshest may manage without the others, whose pockets are then up for use.
+  chosen.sort_by(id => -@life[id].units)
+  while @total_life(chosen[..chosen.size - 1]) >= need.minutes { _ = chosen.pop() }
+  chosen
+}
+
+// The next cutter to load. If the ones on hand will wear out before the last job, a duplicate is
+// needed sooner or later, and it lasts longer between swaps than a worn cutter would.
+fn Stock.fetch(edit self, tool: Size, chosen: [Size]) -> Size {
+  will_last = @total_life(@usable[tool]) >= @demand[tool]
+  at = @usable[tool].find_where(id => not chosen.has(id)) else return @add_duplicate(tool)
+  spare = @usable[tool][at]
+  if will_last or @life[spare] == @shop.tools[tool].life { spare } else { @add_duplicate(tool) }
+}
+
+// This many cutters, with as many duplicates among them as it takes to meet the need.
+fn Stock.freshest(edit self, need: Need, count: Size) -> List<Size> {
+  require count >= fewest_cutters(@shop, need)
+
+  while @total_life(@usable[need.tool].first_items(count)) < need.minutes {
+    _ = @add_duplicate(need.tool)
+  }
+
+  copy @usable[need.tool].first_items(count)
+}
+
+pub fn Stock.note_swaps(edit self, swaps: [Swap]) {
+  // A cutter that moves is both taken out and put in.
+  for swap in swaps {
+    if swap.take_out is some(id) { @is_loaded[id] = false }
+  }
+
+  for swap in swaps {
+    if swap.put_in is some(id) { @is_loaded[id] = true }
+  }
+}
+
+// Whether the remaining jobs have a use for this cutter, beyond the fresher ones in the ring.
+pub fn Stock.is_useful(self, id: Size) -> Bool {
+  tool = @cutters[id].tool
+  var uncovered = @demand[tool]
+  for other in @usable[tool] {
+    if other == id { return uncovered > 0 }
+    if @is_loaded[other] { uncovered -= @life[other] }
+  }
+
+  false
+}
+
+// Runs the job. The most worn cutter of each tool cuts first, so that its pocket comes free.
+pub fn Stock.cut(edit self, job: Job) -> List<Cut> {
+  var cuts = List<Cut>()
+  for need in job.needs {
+    var left = need.minutes
+    for id in reverse @usable[need.tool] {
+      if left == 0 or not @is_loaded[id] { continue }
+      minutes = min(left, @life[id])
+      cuts.push(Cut { cutter: id, minutes })
+      @life[id] -= minutes
+      left -= minutes
+    }
+
+    @demand[need.tool] -= need.minutes
+    @tidy(need.tool)
+  }
+
+  cuts
+}
