@@ -1,0 +1,77 @@
+// Plans the swaps for jobs in a given order. A cutter goes in just before it's needed, in place of
+// what's needed latest. Without wide cutters or wear, no plan for that order has fewer swaps.
+import ./machine { Cut, Swap, swaps_between }
+import ./placing { Worth, swap_cost }
+import ./ring { Capacity }
+import ./shop { Shop }
+import ./stock { Stock }
+
+// A job, and the swaps just before it.
+pub data Step { job: Size, swaps: List<Swap>, cuts: List<Cut> }
+
+// Duplicates are given by their tools, and numbered after the cutters on hand.
+pub data Loading { steps: List<Step>, duplicates: List<Size> }
+
+pub fn Loading.swap_count(self) -> Int { @steps.sum(step => step.swaps.size) }
+
+// When each tool is used, by position in the order.
+type Outlook {
+  job_count: Size,
+  upcoming: List<List<Size>>,  // The soonest is last.
+  idle_since: List<Size>,
+}
+
+fn Outlook.new(shop: Shop, order: [Size]) -> Outlook {
+  var upcoming = List.filled(shop.tools.size, List<Size>())
+  for position, job in reverse order {
+    for need in shop.jobs[job].needs { upcoming[need.tool].push(position) }
+  }
+
+  Outlook { job_count: order.size, upcoming, idle_since: List.filled(shop.tools.size, 0) }
+}
+
+fn Outlook.note_use(edit self, tool: Size) {
+  @idle_since[tool] = 1 + (@upcoming[tool].pop() else panic("each use was listed"))
+}
+
+// A cutter with no more work is worth less than this, and any other is worth more.
+const least_useful = swap_cost / 64
+
+// The odds that a cutter can stay until it's needed halve over about this many jobs.
+const horizon = 8
+
+// Of the cutters with no more work, the longest idle goes first, as that swap can be done earliest.
+fn Outlook.worth(self, stock: Stock, id: Size, position: Size) -> Worth {
+  tool = stock.cutters[id].tool
+  if @upcoming[tool].last() is some(next_use) and stock.is_useful(id) {
+    least_useful + (swap_cost - least_useful) * horizon / (horizon + next_use - position)
+  } else {
+    1 + (least_useful - 2) * @idle_since[tool] / @job_count
+  }
+}
+
+// `order` has each job once, and each job's footprint fits in the ring.
+pub fn load(shop: Shop, capacity: Capacity, order: [Size]) -> Loading {
+  var stock = Stock(shop), outlook = Outlook(shop, order), steps = List<Step>()
+  var contents = shop.contents
+  for position, index in order {
+    job = shop.jobs[index]
+    for need in job.needs { outlook.note_use(need.tool) }
+
+    var swaps = List<Swap>()
+    if not stock.is_ready(job) {
+      wanted = stock.choose(job, capacity)
+      next = placing.place(shop.ring, stock.cutters, contents, wanted, content => {
+        if content is some(id) { outlook.worth(stock, id, position) } else { 0 }
+      })
+
+      swaps = swaps_between(contents, next)
+      stock.note_swaps(swaps)
+      contents = next
+    }
+
+    steps.push(Step { job: index, swaps, cuts: stock.cut(job) })
+  }
+
+  Loading { steps, duplicates: stock.duplicates() }
+}
