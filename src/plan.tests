@@ -1,0 +1,24 @@
+import ./samples { lettered, listed_order }
+
+fn loaded(shop: Shop) -> Loading { loading.load(shop, shop.ring.capacity(), listed_order(shop)) }
+
+test "a stretch lasts until the next swap, which waits for the operator" {
+  shop = lettered(2, ["a", "bc", "c", "b", "a"], away: [(5, 50)])
+  plan = carry_out(shop, loaded(shop))
+  expect plan.stretches.map(stretch => (stretch.stop?.start else -1, stretch.minutes()))
+    == [(0, 10), (50, 40), (92, 10)]
+  expect plan.longest_stretch()?.runs.map(run => run.job) == [1, 2, 3]
+  expect plan.swap_count() == 4 and plan.stop_count() == 3 and plan.finish() == 103
+}
+
+test "a loading that skips or repeats a job, or leaves out a swap, is refused" {
+  shop = lettered(2, ["a", "b"])
+  [first, second] = loaded(shop).steps else panic("there are two jobs")
+  duplicates = loaded(shop).duplicates
+  expect carry_out(shop, Loading { steps: [first], duplicates }) fails NotEachJobOnce {}
+  expect carry_out(shop, Loading { steps: [first, first], duplicates }) fails NotEachJobOnce {}
+  expect carry_out(shop, Loading {
+    steps: [first, Step { ..second, swaps: [] }],
+    duplicates,
+  }) fails machine.Fault.not_loaded
+}
