@@ -27,10 +27,15 @@ data ShopEntry is Json {
 }
 
 data RingEntry { pockets: Pocket, out_of_service: List<Pocket> = [] }
-data ToolEntry { name: Name, life: Positive, wide: Bool = false, cutters: List<CutterEntry> = [] }
+data ToolEntry { name: Name, life: Positive, wide: Bool = false, cutters: List<CutterEntry>? }
 data CutterEntry { remaining: Amount, pocket: Pocket? }
 data JobEntry { name: Name, minutes: Map<Text, Positive> }
 data AbsenceEntry { from: Amount, to: Amount } where from < to, "must end after it starts"
+
+// A tool that doesn't list its cutters has one new one, on the shelf.
+fn ToolEntry.on_hand(self) -> List<CutterEntry> {
+  @cutters else [CutterEntry { remaining: @life, pocket: none }]
+}
 
 fn bad(take message: Text) -> BadInput { BadInput { message } }
 
@@ -93,7 +98,7 @@ pub fn read_shop(source: [u8]) -> Shop {
   var contents: Contents = List.filled(ring.pockets(), none)
   for index, tool in entry.tools {
     tool_by_name[tool.name] = index
-    for cutter in tool.cutters {
+    for cutter in tool.on_hand() {
       if cutter.remaining > tool.life {
         fail bad("a cutter of {json.quote(tool.name)} has more life remaining than a new one")
       }

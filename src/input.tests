@@ -31,6 +31,12 @@ test "every part of the file is read" {
   expect shop.swap_minutes == 1.5
 }
 
+test "a tool has one new cutter unless it lists its own" {
+  listed = `, "cutters": [{"remaining": 40, "pocket": 1}]`
+  expect read_shop(sample.replace(listed, "")).life == [100, 5, 0]
+  expect read_shop(sample.replace(listed, `, "cutters": []`)).life == [5, 0]
+}
+
 test "a ring that can't exist is refused" {
   expect refusal(`"pocket": 3`, `"pocket": 6`)
     == "pocket 6 holds a cutter, but the wide one in pocket 1 blocks it"
