@@ -1,8 +1,8 @@
-import ./samples { lettered, listed_order }
+import ./samples { lettered }
 
 fn swap_counts(pockets: Int, jobs: [Str]) -> List<Int> {
   shop = lettered(pockets, jobs)
-  load(shop, shop.ring.capacity(), listed_order(shop)).steps.map(step => step.swaps.size)
+  load(shop, shop.ring.capacity(), shop.listed_order()).steps.map(step => step.swaps.size)
 }
 
 test "the cutter that's needed soonest stays in the ring" {

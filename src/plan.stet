@@ -25,9 +25,7 @@ pub fn carry_out(shop: Shop, loading: Loading) -> Plan {
     }
   }
 
-  if loading.steps.map(step => step.job).sorted() != List.filled_by(shop.jobs.size, job => job) {
-    fail NotEachJobOnce {}
-  }
+  if loading.steps.map(step => step.job).sorted() != shop.listed_order() { fail NotEachJobOnce {} }
 
   var machine = Machine(shop, loading.duplicates), stretches = List<Stretch>()
   cutters = copy machine.cutters

@@ -1,6 +1,8 @@
-import ./samples { lettered, listed_order }
+import ./samples { lettered }
 
-fn loaded(shop: Shop) -> Loading { loading.load(shop, shop.ring.capacity(), listed_order(shop)) }
+fn loaded(shop: Shop) -> Loading {
+  loading.load(shop, shop.ring.capacity(), shop.listed_order())
+}
 
 test "a stretch lasts until the next swap, which waits for the operator" {
   shop = lettered(2, ["a", "bc", "c", "b", "a"], away: [(5, 50)])

@@ -89,5 +89,3 @@ pub fn random_shop_json(seed: u32, most_jobs: Int) -> Text {
   ring = RingFile { pockets, out_of_service }
   json.encode(ShopFile { ring, swap_minutes: rng.below(3), operator_away, tools, jobs })
 }
-
-pub fn listed_order(shop: Shop) -> List<Size> { List.filled_by(shop.jobs.size, job => job) }

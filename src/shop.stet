@@ -24,6 +24,8 @@ pub data Shop {
 
 pub fn Job.minutes(self) -> Minutes { @needs.sum(need => need.minutes) }
 
+pub fn Shop.listed_order(self) -> List<Size> { List.filled_by(@jobs.size, job => job) }
+
 pub fn Shop.new_cutter(self, tool: Size) -> Cutter {
   Cutter { tool, is_wide: @tools[tool].is_wide }
 }

@@ -1,0 +1,26 @@
+// Makes the plan for a shop.
+import ./loading
+import ./plan { Plan }
+import ./shop { Shop }
+import ./stock { Footprint }
+
+// A job that the ring can't hold, even with new cutters and nothing else in it.
+pub data Misfit { job: Size, footprint: Footprint }
+pub data JobsDontFit { misfits: List<Misfit> }
+
+pub fn make_plan(shop: Shop) -> Plan {
+  capacity = shop.ring.capacity()
+  var misfits = List<Misfit>()
+  for index, job in shop.jobs {
+    footprint = stock.footprint(shop, job)
+    if not capacity.holds(footprint.wide, footprint.narrow) {
+      misfits.push(Misfit { job: index, footprint })
+    }
+  }
+
+  if not misfits.is_empty() { fail JobsDontFit { misfits } }
+  order = shop.listed_order()
+  plan.carry_out(shop, loading.load(shop, capacity, order)) catch _ {
+    panic("the planner proposed something that the machine refuses")
+  }
+}
