@@ -4,7 +4,7 @@ import random
 import ./input
 import ./shop { Shop }
 
-data ShopFile is Json {
+pub data ShopFile is Json {
   ring: RingFile,
   swap_minutes: Int,
   operator_away: List<AwayFile>,
@@ -12,11 +12,11 @@ data ShopFile is Json {
   jobs: List<JobFile>,
 }
 
-data RingFile { pockets: Int, out_of_service: List<Int> }
-data AwayFile { from: Int, to: Int }
-data ToolFile { name: Text, wide: Bool, life: Int, cutters: List<CutterFile> }
-data CutterFile { remaining: Int, pocket: Int? }
-data JobFile { name: Text, minutes: Map<Text, Int> }
+pub data RingFile { pockets: Int, out_of_service: List<Int> }
+pub data AwayFile { from: Int, to: Int }
+pub data ToolFile { name: Text, wide: Bool, life: Int, cutters: List<CutterFile> }
+pub data CutterFile { remaining: Int, pocket: Int? }
+pub data JobFile { name: Text, minutes: Map<Text, Int> }
 
 // A shop with an empty ring, where each job is a word. Each letter is a tool that cuts for 10
 // minutes and never wears out. Capitals are wide. A swap takes a minute.
@@ -36,7 +36,7 @@ pub fn lettered(pockets: Int, jobs: [Str], away: [(Int, Int)] = []) -> Shop {
 }
 
 // A shop with a tight ring, wide and worn cutters, and absences. Some jobs may not fit.
-pub fn random_shop_json(seed: u32, most_jobs: Int) -> Text {
+pub fn random_shop(seed: u32, most_jobs: Int) -> ShopFile {
   var rng = random.new(seed)
   pockets = rng.between(1, 12)
   all_pockets = List.filled_by(pockets, at => at + 1)
@@ -87,5 +87,5 @@ pub fn random_shop_json(seed: u32, most_jobs: Int) -> Text {
   }
 
   ring = RingFile { pockets, out_of_service }
-  json.encode(ShopFile { ring, swap_minutes: rng.below(3), operator_away, tools, jobs })
+  ShopFile { ring, swap_minutes: rng.below(3), operator_away, tools, jobs }
 }

@@ -1,0 +1,130 @@
+// Follows a printed plan as an operator would, and checks it against the spec's words. It reads the
+// input file for itself, and shares no code with the planner or the model of the machine.
+import ./samples { ShopFile, ToolFile }
+
+type Floor {
+  file: read ShopFile,
+  pockets: Map<Int, Text> = Map(),  // A cutter is named as in the report, as in "t1#2".
+  life: Map<Text, Int> = Map(),
+  clock: Int = 0,
+  jobs_done: List<Text> = [],
+  swaps: Int = 0,
+  stops: Int = 0,
+  unattended: List<(Int, Int, List<Text>)> = [],  // Each stretch's start, end and jobs.
+  is_running: Bool = false,
+}
+
+fn number(word: Str) -> Int {
+  word.trim_chars(ascii_set(",:")).to_int() else panic("not a number")
+}
+
+fn Floor.tool(self, cutter: Str) -> read ToolFile {
+  @file.tools.first_where(tool => tool.name == cutter.cut('#').0) else panic("no such tool")
+}
+
+// The audited text has whole minutes, and names with no spaces.
+pub fn audit(file: ShopFile, printed: Str) {
+  var floor = Floor { file }
+  for tool in file.tools {
+    for at, cutter in tool.cutters {
+      floor.life["{tool.name}#{at + 1}"] = cutter.remaining
+      if cutter.pocket is some(pocket) { floor.pockets[pocket] = "{tool.name}#{at + 1}" }
+    }
+  }
+
+  text = printed.replace(" #", "#").replace(" (wide)", "")
+  blocks = text.split_text("\n\n").list()
+  summary = blocks[0].lines()
+  for cutter in summary[2].trim_prefix("Duplicates to prepare: ").split_text(", ") {
+    if cutter == "none" { continue }
+    expect not floor.life.has(cutter)
+    floor.life[cutter] = floor.tool(cutter).life
+  }
+
+  for block in blocks[1..] {
+    lines = block.lines().map(line => line.words().list())
+    match lines[0] {
+      ["Stop", _, _, start, _, end, ..] => floor.stop(number(start), number(end), lines[2..])
+      ["Job", name, _, start, _, end] =>
+        floor.run(name.trim_suffix(","), number(start), number(end), lines[2..])
+      ["Wait", .., start, _, end] => floor.wait(number(start), number(end))
+      else => expect block.starts_with("At each stop")
+    }
+  }
+
+  floor.check_summary(summary)
+}
+
+fn Floor.wait(edit self, start: Int, end: Int) {
+  expect start == @clock and @file.operator_away.any(away => away.to == end)
+  @clock = end
+}
+
+fn Floor.stop(edit self, start: Int, end: Int, rows: [List<Str>]) {
+  expect rows.size > 0 and start == @clock and end == start + rows.size * @file.swap_minutes
+  for minute in start..max(end, start + 1) {
+    expect not @file.operator_away.any(away => away.from <= minute < away.to)
+  }
+
+  for row in rows {
+    expect (@pockets.swap_remove(number(row[0])) else "-") == row[1]
+  }
+
+  for row in rows {
+    if row[2] != "-" { @put_in(number(row[0]), row[2]) }
+  }
+
+  @clock = end
+  @swaps += rows.size
+  @stops += 1
+  @is_running = false
+}
+
+fn Floor.put_in(edit self, pocket: Int, cutter: Str) {
+  size = @file.ring.pockets
+  expect 1 <= pocket <= size and not @file.ring.out_of_service.has(pocket) and @life.has(cutter)
+  for other_pocket, other in @pockets {
+    expect other_pocket != pocket and other != cutter
+    if pocket % size + 1 == other_pocket or other_pocket % size + 1 == pocket {
+      expect not @tool(cutter).wide and not @tool(other).wide
+    }
+  }
+
+  @pockets[pocket] = cutter
+}
+
+fn Floor.run(edit self, name: Str, start: Int, end: Int, rows: [List<Str>]) {
+  job = @file.jobs.first_where(each => each.name == name) else panic("no such job")
+  var cut = Map<Text, Int>()
+  for row in rows {
+    [pocket, cutter, minutes, left] = row else panic("a job's row has four columns")
+    expect (@pockets.get(number(pocket)) else "-") == cutter
+    expect number(minutes) > 0 and 0 <= number(left)
+    expect number(left) == (@life.get(cutter) else 0) - number(minutes)
+    @life[cutter] = number(left)
+    cut.get_or_insert(cutter.cut('#').0, 0) += number(minutes)
+  }
+
+  expect cut == job.minutes
+  expect start == @clock and end == start + job.minutes.values().sum()
+  if not @is_running { @unattended.push((start, end, [])) }
+  edit stretch = @unattended[@unattended.size - 1]
+  stretch.1 = end
+  stretch.2.push(name)
+  @clock = end
+  @jobs_done.push(name)
+  @is_running = true
+}
+
+fn Floor.check_summary(self, lines: [Str]) {
+  expect @jobs_done.sorted() == @file.jobs.map(job => job.name).sorted()
+  expect lines[0].words().filter_map(word => word.to_int())
+    == [@jobs_done.size, @swaps, @stops, @clock]
+  expect lines[1] == "Order: {@jobs_done.join(", ")}"
+  longest = @unattended.map(((start, end, _)) => end - start).max()
+  expect @unattended.any(((start, end, jobs)) => {
+    end - start == longest
+      and lines[3]
+        == "Longest unattended stretch: {end - start} min, minute {start} to {end} ({jobs.join(", ")})"
+  })
+}
