@@ -3,6 +3,7 @@ import ./loading
 import ./plan { Plan }
 import ./shop { Shop }
 import ./stock { Footprint }
+import ./stops
 
 // A job that the ring can't hold, even with new cutters and nothing else in it.
 pub data Misfit { job: Size, footprint: Footprint }
@@ -19,8 +20,8 @@ pub fn make_plan(shop: Shop) -> Plan {
   }
 
   if not misfits.is_empty() { fail JobsDontFit { misfits } }
-  order = shop.listed_order()
-  plan.carry_out(shop, loading.load(shop, capacity, order)) catch _ {
+  proposal = loading.load(shop, capacity, shop.listed_order())
+  plan.carry_out(shop, stops.schedule(shop, proposal).gather(proposal)) catch _ {
     panic("the planner proposed something that the machine refuses")
   }
 }
