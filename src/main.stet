@@ -1,4 +1,4 @@
-// magazine [FILE]
+// magazine [--tries N] [FILE]
 //
 // Reads a shop from the named file or standard input, and prints its plan.
 import cli
@@ -13,6 +13,7 @@ import ./shop { Shop }
 // Orders a milling machine's jobs and assigns cutters to the pockets of its magazine.
 data Options {
   file: cli.FileOrDash?,  // the ring, tools and jobs as JSON, or else standard input
+  tries: Size?,           // try up to N other job orders; 0 keeps the listed order
 }
 
 Options is cli.Cli { file as "FILE" }
@@ -37,7 +38,7 @@ fn main() -> u8 {
   }
 
   shop = input.read_shop(source) catch e { return complain(exit_bad_input, e.message) }
-  plan = planner.make_plan(shop) catch e {
+  plan = planner.make_plan(shop, options.tries) catch e {
     for misfit in e.misfits { _ = complain(exit_no_plan, explain(shop, misfit)) }
     return exit_no_plan
   }

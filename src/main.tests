@@ -50,6 +50,21 @@ test "the plan is printed, for a file or standard input" with scenarios {
   })
 }
 
+test "the jobs are reordered, unless --tries is 0" with scenarios {
+  shop = `
+    {"ring": {"pockets": 1}, "tools": [{"name": "a", "life": 9}, {"name": "b", "life": 9}],
+     "jobs": [{"name": "x", "minutes": {"a": 1}}, {"name": "y", "minutes": {"b": 1}},
+              {"name": "z", "minutes": {"a": 1}}]}
+    `
+  with_tool(() => {
+    expect run_command("", input: shop).stdout.lines()[..2]
+      == ["3 jobs, 2 swaps in 2 stops, finished at minute 3", "Order: x, z, y"]
+    expect run_command("--tries 0", input: shop).stdout.lines()[..2]
+      == ["3 jobs, 3 swaps in 3 stops, finished at minute 3", "Order: x, y, z"]
+    expect run_command("--tries -1", input: shop).exit_code == 2
+  })
+}
+
 test "each job that can't fit is named" with scenarios {
   with_tool(() => {
     too_long = two_jobs.replace(`"drill": 3}`, `"drill": 31}`).replace("34", "120.001")

@@ -1,5 +1,6 @@
 // Makes the plan for a shop.
 import ./loading
+import ./ordering
 import ./plan { Plan }
 import ./shop { Shop }
 import ./stock { Footprint }
@@ -9,7 +10,8 @@ import ./stops
 pub data Misfit { job: Size, footprint: Footprint }
 pub data JobsDontFit { misfits: List<Misfit> }
 
-pub fn make_plan(shop: Shop) -> Plan {
+// `tries` is how many orders to try besides the listed one.
+pub fn make_plan(shop: Shop, tries: Size?) -> Plan {
   capacity = shop.ring.capacity()
   var misfits = List<Misfit>()
   for index, job in shop.jobs {
@@ -20,7 +22,8 @@ pub fn make_plan(shop: Shop) -> Plan {
   }
 
   if not misfits.is_empty() { fail JobsDontFit { misfits } }
-  proposal = loading.load(shop, capacity, shop.listed_order())
+  order = ordering.best_order(shop, capacity, tries else ordering.default_tries(shop))
+  proposal = loading.load(shop, capacity, order)
   plan.carry_out(shop, stops.schedule(shop, proposal).gather(proposal)) catch _ {
     panic("the planner proposed something that the machine refuses")
   }

@@ -29,12 +29,13 @@ fn has_room(file: ShopFile, seats: [Int], wide: Int, narrow: Int) -> Bool {
   free.any(seat => seat > (seats.last() else 0) and has_room(file, seats + [seat], wide, narrow))
 }
 
-// Only the jobs that can't fit are refused, and the printed plan for the rest keeps every rule.
+// Only the jobs that can't fit are refused, and the printed plan for the rest keeps every rule. It
+// has no more swaps than the listed order takes.
 fn check_random_shop(seed: u32) {
   var file = samples.random_shop(seed, most_jobs: 12)
   misfits = file.jobs.filter(job => not can_fit(file, job)).map(job => job.name)
   var refused = List<Text>()
-  _ = make_plan(input.read_shop(json.encode(file))) catch JobsDontFit(e) {
+  _ = make_plan(input.read_shop(json.encode(file)), 0) catch JobsDontFit(e) {
     refused = e.misfits.map(misfit => file.jobs[misfit.job].name)
   }
 
@@ -43,7 +44,11 @@ fn check_random_shop(seed: u32) {
   file.jobs.retain(job => not misfits.has(job.name))
   if file.jobs.is_empty() { return }
   shop = input.read_shop(json.encode(file))
-  audit(file, report.describe(shop, make_plan(shop)))
+  chosen = make_plan(shop, 30)
+  listed = make_plan(shop, 0)
+  audit(file, report.describe(shop, chosen))
+  audit(file, report.describe(shop, listed))
+  expect chosen.swap_count() <= listed.swap_count()
 }
 
 test "an operator who follows the printed plan breaks no rule" (seed: u32) {

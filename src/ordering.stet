@@ -1,0 +1,142 @@
+// Searches for a good order of the jobs. It counts tries and not time, and has a fixed seed, so the
+// same input always gives the same plan.
+import random
+import ./loading { Loading }
+import ./ring { Capacity }
+import ./shop { Shop }
+import ./stock
+import ./stops
+
+// Lower is better, and an earlier field outweighs all later ones. Times are in thousandths.
+data Score { swaps: Int, finish: Int, duplicates: Int, stops: Int, minus_longest_stretch: Int }
+
+Score is Ordered
+
+data Candidate { order: List<Size>, score: Score }
+
+type Search { shop: read Shop, capacity: read Capacity, best: Candidate }
+
+fn score(shop: Shop, proposal: Loading) -> Score {
+  timing = stops.schedule(shop, proposal).timing()
+  Score {
+    swaps: proposal.swap_count(),
+    finish: timing.finish.units,
+    duplicates: proposal.duplicates.size,
+    stops: timing.stops,
+    minus_longest_stretch: -timing.longest_stretch.units,
+  }
+}
+
+// Scores an order and keeps it if it's the best yet. Returns none if it's worse than `limit`.
+fn Search.try_order(edit self, order: [Size], limit: Score) -> Score? {
+  proposal = loading.load(@shop, @capacity, order)
+  if proposal.swap_count() > limit.swaps { return none }
+  found = score(@shop, proposal)
+  if found < @best.score { @best = Candidate { order: copy order, score: found } }
+  if found <= limit { found } else { none }
+}
+
+// Tries the listed order and up to `tries` others, and returns the best.
+pub fn best_order(shop: Shop, capacity: Capacity, tries: Size) -> List<Size> {
+  listed = shop.listed_order()
+  if tries == 0 { return listed }
+
+  first = Candidate { order: listed, score: score(shop, loading.load(shop, capacity, listed)) }
+  var search = Search { shop, capacity, best: first }
+  if can_try_all(shop.jobs.size, tries) {
+    var order = copy listed
+    search.try_all(edit order, 0)
+  } else {
+    _ = search.try_order(similar_jobs_together(shop), first.score)
+    search.improve(tries - 1)
+  }
+
+  search.best.order
+}
+
+// A few seconds' worth, going by the work that one try takes.
+pub fn default_tries(shop: Shop) -> Size {
+  var work = 100 + 20 * (shop.tools.size + shop.cutters.size)
+  for job in shop.jobs {
+    footprint = stock.footprint(shop, job)
+    work += (footprint.narrow + 4 * footprint.wide) * (shop.ring.pockets() + 30)
+  }
+
+  max(2_000_000_000 / work, 1)
+}
+
+fn can_try_all(job_count: Size, tries: Size) -> Bool {
+  var left = tries
+  for factor in 2..=job_count { left /= factor }
+  left >= 1
+}
+
+fn Search.try_all(edit self, edit order: List<Size>, settled: Size) {
+  if settled == order.size { _ = @try_order(order, @best.score) }
+  for at in settled..order.size {
+    order.swap(settled, at)
+    @try_all(edit order, settled + 1)
+    order.swap(settled, at)
+  }
+}
+
+// Always runs next the job that lacks the fewest tools, supposing that the ring holds the tools
+// that were used most recently.
+fn similar_jobs_together(shop: Shop) -> List<Size> {
+  var recent = shop.contents.filter_map(content => content.map(id => shop.cutters[id].tool))
+  var waiting = shop.listed_order(), order = List<Size>()
+  loop {
+    var is_held = List.filled(shop.tools.size, false)
+    for tool in recent { is_held[tool] = true }
+    closest = waiting.find_min_by(job => {
+      needs = shop.jobs[job].needs
+      (needs.count(need => not is_held[need.tool]), -needs.size)
+    }) else return order
+
+    job = waiting.remove(closest)
+    order.push(job)
+    tools = shop.jobs[job].needs.map(need => need.tool)
+    recent = tools + recent.filter(tool => not tools.has(tool))
+    recent.truncate(shop.ring.pockets())
+  }
+}
+
+// For each job, the tries that a slot of the search's memory needs. This was found by measuring.
+const tries_per_slot = 12
+
+// Late acceptance hill climbing: a change is kept if it's no worse than the current order, or than
+// the order of some tries ago. A longer memory wanders further, and so needs more tries to settle.
+fn Search.improve(edit self, tries: Size) {
+  var rng = random.new(1), current = copy @best
+  var history = List.filled(1 + tries / (tries_per_slot * current.order.size), current.score)
+  for attempt in 0..tries {
+    edit past = history[attempt % history.size]
+    order = shaken(current.order, edit rng)
+    if @try_order(order, max(current.score, past)) is some(found) {
+      current = Candidate { order, score: found }
+    }
+
+    past = current.score
+  }
+}
+
+// Exchanges two jobs, reverses the jobs between them, or moves a few to the other end of that span.
+fn shaken(jobs: [Size], edit rng: random.Rng) -> List<Size> {
+  var order = copy jobs
+  first = rng.below(order.size)
+  second = (first + rng.between(1, order.size - 1)) % order.size
+  edit span = order[min(first, second)..max(first, second) + 1]
+  match rng.below(4) {
+    0 => span.swap(0, span.size - 1)
+    1 => span.reverse()
+    else => {
+      moved = rng.between(1, min(3, span.size - 1))
+      split = if first < second { moved } else { span.size - moved }
+      span[..split].reverse()
+      span[split..].reverse()
+      span.reverse()
+    }
+  }
+
+  order
+}

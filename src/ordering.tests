@@ -1,0 +1,34 @@
+import ./samples { lettered }
+
+fn best_score(shop: Shop, tries: Size) -> Score {
+  capacity = shop.ring.capacity()
+  score(shop, loading.load(shop, capacity, best_order(shop, capacity, tries)))
+}
+
+test "a shuffled chain of jobs is put back together, so each tool is loaded once" {
+  shop = lettered(2, ["fg", "bc", "jk", "de", "hi", "ab", "kl", "ef", "ij", "cd", "gh"])
+  expect best_score(shop, 0).swaps == 22  // No two neighbors share a tool.
+  expect best_score(shop, 30_000).swaps == 12
+}
+
+test "a small batch is tried in every order" {
+  expect can_try_all(5, 120) and not can_try_all(5, 119) and not can_try_all(1000, 1 << 50)
+  expect best_score(lettered(2, ["bc", "de", "ab", "ef", "cd"]), 120).swaps == 6
+}
+
+test "of orders with equal swaps, the one that runs its long job during an absence wins" {
+  shop = lettered(4, ["a", "bcde"], away: [(5, 44)])
+  expect best_order(shop, shop.ring.capacity(), 2) == [1, 0]
+}
+
+test "the listed order is kept if no other is better" {
+  shop = lettered(2, ["a", "b", "ab", "a"])
+  expect best_order(shop, shop.ring.capacity(), each(5, 100)) == [0, 1, 2, 3]
+}
+
+test "a shake changes the order, and loses no job" (seed: u32, extra: u8) {
+  var rng = random.new(seed)
+  jobs: List<Size> = List.filled_by(2 + Int(extra), job => job)
+  order = shaken(jobs, edit rng)
+  expect order != jobs and order.sorted() == jobs
+}
