@@ -9,9 +9,9 @@ pub data BadInput { message: Text }
 
 // The upper limits are far above any machine's. They keep a typo from overflowing a sum or filling
 // memory.
-type Pocket = Int where 1 <= it <= 10_000
-type Amount = Minutes where 0 <= it <= 1_000_000_000, "must be 0 to 1000000000"
-type Positive = Minutes where 0 < it <= 1_000_000_000, "must be above 0, and at most 1000000000"
+type Pocket = Int where 1 <= it <= 1000
+type Amount = Minutes where 0 <= it <= 10_000_000, "must be 0 to 10000000"
+type Positive = Minutes where 0 < it <= 10_000_000, "must be above 0, and at most 10000000"
 type Name = Text where is_name(it), "can't be blank or have control characters"
 
 fn is_name(text: Str) -> Bool {

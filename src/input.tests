@@ -60,10 +60,10 @@ test "a bad value is refused with its place, and never rounded or skipped" {
   expect refusal("0.125", "0.1255")
     == "jobs[0].minutes.drill: must have at most 3 digits after the point"
   expect refusal(`"face": 7`, `"face": 0`)
-    == "jobs[1].minutes.face: must be above 0, and at most 1000000000"
+    == "jobs[1].minutes.face: must be above 0, and at most 10000000"
   expect refusal(`"face": 7`, `"face": 7, "face": 8`) == "jobs[1].minutes.face: appears twice"
   expect refusal(`"to": 90`, `"to": 60`) == "operator_away[0]: must end after it starts"
-  expect refusal(`"pockets": 6`, `"pockets": 0`) == "ring.pockets: must be 1 to 10000"
+  expect refusal(`"pockets": 6`, `"pockets": 0`) == "ring.pockets: must be 1 to 1000"
   expect refusal(`"lid"`, `"l\nid"`) == "jobs[0].name: can't be blank or have control characters"
   expect refusal(`1.5,`, `1.5`)
     == "the input must be JSON, but has a syntax error at line 3, column 2"

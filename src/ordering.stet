@@ -57,7 +57,10 @@ pub fn best_order(shop: Shop, capacity: Capacity, tries: Size) -> List<Size> {
 // A few seconds' worth, going by the work that one try takes.
 pub fn default_tries(shop: Shop) -> Size {
   var work = 100 + 20 * (shop.tools.size + shop.cutters.size)
+  var on_hand = List.filled(shop.tools.size, 0)
+  for cutter in shop.cutters { on_hand[cutter.tool] += 1 }
   for job in shop.jobs {
+    work += shop.operator.away.size + 10 * job.needs.sum(need => on_hand[need.tool])
     footprint = stock.footprint(shop, job)
     work += (footprint.narrow + 4 * footprint.wide) * (shop.ring.pockets() + 30)
   }

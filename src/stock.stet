@@ -97,7 +97,7 @@ pub fn Stock.choose(edit self, job: Job, capacity: Capacity) -> List<Size> {
         count = chosen.count(id => @cutters[id].tool == need.tool)
         if count == fewest_cutters(@shop, need) { break }
         chosen.retain(id => @cutters[id].tool != need.tool)
-        chosen.append(@freshest(need, count - 1))
+        chosen.append(@freshest(need, min(count - 1, @shop.ring.pockets())))
       }
     }
   }
@@ -110,24 +110,31 @@ fn Stock.fit(self, ids: [Size], capacity: Capacity) -> Bool {
   capacity.holds(wide, ids.size - wide)
 }
 
-// Prefers the cutters that are in the ring already.
+// Prefers the cutters that are in the ring already, and then the freshest.
 fn Stock.choose_for(edit self, need: Need) -> List<Size> {
-  var chosen = @usable[need.tool].filter(id => @is_loaded[id])
-  while @total_life(chosen) < need.minutes { chosen.push(@fetch(need.tool, chosen)) }
+  tool = need.tool
+  var chosen = @usable[tool].filter(id => @is_loaded[id])
+  var shelf = @usable[tool].filter(id => not @is_loaded[id]).reversed()
+  var chosen_life = @total_life(chosen), all_life = @total_life(@usable[tool])
+  while chosen_life < need.minutes {
+    // If the cutters on hand will wear out before the last job, a duplicate is needed sooner or
+    // later, and it lasts longer between swaps than a worn cutter would.
+    will_last = all_life >= @demand[tool]
+    if shelf.last() is some(spare) and (will_last or @life[spare] == @shop.tools[tool].life) {
+      chosen.push(spare)
+      _ = shelf.pop()
+    } else {
+      chosen.push(@add_duplicate(tool))
+      all_life += @shop.tools[tool].life
+    }
+
+    chosen_life += @life[chosen[chosen.size - 1]]
+  }
 
   // The freshest may manage without the others, whose pockets are then up for use.
   chosen.sort_by(id => -@life[id].units)
   while @total_life(chosen[..chosen.size - 1]) >= need.minutes { _ = chosen.pop() }
   chosen
-}
-
-// The next cutter to load. If the ones on hand will wear out before the last job, a duplicate is
-// needed sooner or later, and it lasts longer between swaps than a worn cutter would.
-fn Stock.fetch(edit self, tool: Size, chosen: [Size]) -> Size {
-  will_last = @total_life(@usable[tool]) >= @demand[tool]
-  at = @usable[tool].find_where(id => not chosen.has(id)) else return @add_duplicate(tool)
-  spare = @usable[tool][at]
-  if will_last or @life[spare] == @shop.tools[tool].life { spare } else { @add_duplicate(tool) }
 }
 
 // This many cutters, with as many duplicates among them as it takes to meet the need.
