@@ -76,5 +76,10 @@ pub fn Plan.stop_count(self) -> Int { @stretches.count(stretch => stretch.stop i
 pub fn Plan.finish(self) -> Minutes { @stretches.last()?.runs.last()?.end else 0 }
 
 pub fn Plan.longest_stretch(self) -> read Stretch? {
+  claim (result is none) == @stretches.is_empty()
+  claim if result is some(longest) {
+    @stretches.has(longest) and every other in @stretches { other.minutes() <= longest.minutes() }
+  }
+
   @stretches.max_by(stretch => stretch.minutes().units)
 }
