@@ -19,3 +19,22 @@
 5. The printed swaps are all that I have to do, so the longest unattended stretch really needs nobody.
 6. My jobs are refused only if one of them can't fit in the ring, even with new cutters.
 7. The chosen order never takes more swaps than the order that I listed.
+
+## Other rules that a user would notice
+- Plans are ranked by fewest swaps, then earliest finish, fewest duplicates, fewest stops and longest
+  stretch. The listed order wins a tie.
+- A swap is brought forward to an earlier stop where that helps, but no swap is added to lengthen a
+  stretch. The longest stretch is the printed plan's, and is the first of any that tie.
+- Swaps happen only between jobs, and a stop isn't split around an absence. One that wouldn't end in
+  time waits for the operator's return.
+- The operator has left at `from` and is back at `to`. Absences may overlap. The machine starts its
+  next job by itself, and a first job that lacks nothing starts even if the operator is away.
+- A duplicate is added only if a tool's cutters on hand won't last through all the jobs, or if the
+  worn ones wouldn't fit in the ring together. So worn cutters are used even when a new one would
+  save a swap. Where a duplicate is needed anyway, it's loaded before a worn cutter from the shelf.
+- Of a tool's cutters in the ring, the most worn cuts first, and may be run to exactly zero.
+- A cutter that's taken out keeps its life and may return. Moving one to another pocket is two swaps.
+- A wide cutter may hang over a pocket that's out of service.
+- If any job can't fit, all such jobs are named and no plan is printed.
+- The input is refused for an unknown field, a repeated name, a job with no tools, 0 cutting minutes,
+  more life remaining than a new cutter has, or a starting ring that breaks rule 2.

@@ -95,3 +95,16 @@ test "a reader that goes away ends the tool with 141" with scenarios {
     expect process.wait_for_exit(1m) == 141
   })
 }
+
+const pump_parts: [u8] = embed "../examples/pump-parts.json"
+
+test "the README's example" with scenarios {
+  set_time_limit(120s)
+  with_tool(() => {
+    expect run_command("", input: pump_parts).stdout.lines()[..3] == [
+      "8 jobs, 13 swaps in 4 stops, finished at minute 798.5",
+      "Order: cover, bracket, housing, flange, coupling, diffuser, impeller, hub",
+      "Duplicates to prepare: rough-16 #3, face-80 #2, ball-6 #2",
+    ]
+  })
+}
