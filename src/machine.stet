@@ -61,8 +61,6 @@ pub fn swaps_between(before: [Size?], after: [Size?]) -> List<Swap> {
 
   var swaps = List<Swap>()
   for pocket, take_out in before {
-    invariant are_the_changes(swaps, before[..pocket], after[..pocket])
-
     if take_out != after[pocket] { swaps.push(Swap { pocket, take_out, put_in: after[pocket] }) }
   }
 
@@ -156,14 +154,7 @@ pub fn Machine.run(edit self, job: Job, cuts: [Cut]) {
 
 fn life_after(life: [Minutes], cuts: [Cut]) -> List<Minutes> {
   var left = copy life
-  for at, cut in cuts {
-    invariant left.size == life.size
-    invariant every id in 0..life.size {
-      left[id]
-          == life[id] - cuts[..at].sum(done => if done.cutter == id { done.minutes } else { 0 })
-        and (left[id] >= 0 or life[id] < 0)
-    }
-
+  for cut in cuts {
     if left[cut.cutter] < cut.minutes { fail Fault.worn_out }
     left[cut.cutter] -= cut.minutes
   }

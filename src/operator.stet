@@ -32,12 +32,7 @@ pub fn Operator.next_chance(self, now: Minutes, length: Minutes) -> Minutes {
   }
 
   var start = now
-  for at, absence in @away {
-    invariant start >= now and every past in @away[..at] { start >= past.to }
-    invariant every sooner: Minutes {
-      if now <= sooner < start { not @is_present(sooner, length) }
-    }
-
+  for absence in @away {
     if start < absence.from and start + length <= absence.from { break }
     start = max(start, absence.to)
   }

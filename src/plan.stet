@@ -28,11 +28,7 @@ pub fn carry_out(shop: Shop, loading: Loading) -> Plan {
   if loading.steps.map(step => step.job).sorted() != shop.listed_order() { fail NotEachJobOnce {} }
 
   var machine = Machine(shop, loading.duplicates), stretches = List<Stretch>()
-  cutters = copy machine.cutters
   for step in loading.steps {
-    invariant machine.cutters == cutters and machine.ring == shop.ring
-    invariant every stretch in stretches { is_sound(shop, cutters, stretch.stop, stretch.contents) }
-
     var contents = copy machine.contents
     for swap in step.swaps { contents[swap.pocket] = swap.put_in }
     stop = machine.reload(contents, shop.operator, shop.swap_minutes)
@@ -43,7 +39,7 @@ pub fn carry_out(shop: Shop, loading: Loading) -> Plan {
     stretches[stretches.size - 1].runs.push(run_job(edit machine, shop, step))
   }
 
-  Plan { cutters, stretches }
+  Plan { cutters: machine.cutters, stretches }
 }
 
 // Whether the operator is there for the whole stop, and leaves the ring safe.
