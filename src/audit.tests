@@ -1,28 +1,42 @@
 // Follows a printed plan as an operator would, and checks it against the spec's words. It reads the
 // input file for itself, and shares no code with the planner or the model of the machine.
+import ./minutes { Minutes }
 import ./samples { ShopFile, ToolFile }
 
 type Floor {
   file: read ShopFile,
   pockets: Map<Int, Text> = Map(),  // A cutter is named as in the report, as in "t1#2".
-  life: Map<Text, Int> = Map(),
-  clock: Int = 0,
+  life: Map<Text, Minutes> = Map(),
+  clock: Minutes = 0,
   jobs_done: List<Text> = [],
   swaps: Int = 0,
   stops: Int = 0,
-  unattended: List<(Int, Int, List<Text>)> = [],  // Each stretch's start, end and jobs.
+  unattended: List<(Minutes, Minutes, List<Text>)> = [],  // Each stretch's start, end and jobs.
   is_running: Bool = false,
 }
 
+const punctuation = ascii_set(",:")
+
 fn number(word: Str) -> Int {
-  word.trim_chars(ascii_set(",:")).to_int() else panic("not a number")
+  word.trim_chars(punctuation).to_int() else panic("not a number")
+}
+
+fn amount(word: Str) -> Minutes {
+  Minutes.read(word.trim_chars(punctuation)) else panic("not a number of minutes")
+}
+
+// Minutes as they should be printed, which is exactly and with no trailing zeros.
+fn written(minutes: Minutes) -> Text {
+  var text = "{minutes.units / 1000}.{(minutes.units % 1000).zero_pad(3)}"
+  while text.ends_with("0") { _ = text.pop() }
+  text.trim_suffix(".")
 }
 
 fn Floor.tool(self, cutter: Str) -> read ToolFile {
   @file.tools.first_where(tool => tool.name == cutter.cut('#').0) else panic("no such tool")
 }
 
-// The audited text has whole minutes, and names with no spaces.
+// The audited text has names with no spaces.
 pub fn audit(file: ShopFile, printed: Str) {
   var floor = Floor { file }
   for tool in file.tools {
@@ -44,10 +58,10 @@ pub fn audit(file: ShopFile, printed: Str) {
   for block in blocks[1..] {
     lines = block.lines().map(line => line.words().list())
     match lines[0] {
-      ["Stop", _, _, start, _, end, ..] => floor.stop(number(start), number(end), lines[2..])
+      ["Stop", _, _, start, _, end, ..] => floor.stop(amount(start), amount(end), lines[2..])
       ["Job", name, _, start, _, end] =>
-        floor.run(name.trim_suffix(","), number(start), number(end), lines[2..])
-      ["Wait", .., start, _, end] => floor.wait(number(start), number(end))
+        floor.run(name.trim_suffix(","), amount(start), amount(end), lines[2..])
+      ["Wait", .., start, _, end] => floor.wait(amount(start), amount(end))
       else => expect block.starts_with("At each stop")
     }
   }
@@ -55,15 +69,15 @@ pub fn audit(file: ShopFile, printed: Str) {
   floor.check_summary(summary)
 }
 
-fn Floor.wait(edit self, start: Int, end: Int) {
+fn Floor.wait(edit self, start: Minutes, end: Minutes) {
   expect start == @clock and @file.operator_away.any(away => away.to == end)
   @clock = end
 }
 
-fn Floor.stop(edit self, start: Int, end: Int, rows: [List<Str>]) {
-  expect rows.size > 0 and start == @clock and end == start + rows.size * @file.swap_minutes
-  for minute in start..max(end, start + 1) {
-    expect not @file.operator_away.any(away => away.from <= minute < away.to)
+fn Floor.stop(edit self, start: Minutes, end: Minutes, rows: [List<Str>]) {
+  expect rows.size > 0 and start == @clock and end == start + @file.swap_minutes * rows.size
+  for away in @file.operator_away {
+    expect not (away.from <= start < away.to) and not (start < away.from < end)
   }
 
   for row in rows {
@@ -93,16 +107,16 @@ fn Floor.put_in(edit self, pocket: Int, cutter: Str) {
   @pockets[pocket] = cutter
 }
 
-fn Floor.run(edit self, name: Str, start: Int, end: Int, rows: [List<Str>]) {
+fn Floor.run(edit self, name: Str, start: Minutes, end: Minutes, rows: [List<Str>]) {
   job = @file.jobs.first_where(each => each.name == name) else panic("no such job")
-  var cut = Map<Text, Int>()
+  var cut = Map<Text, Minutes>()
   for row in rows {
     [pocket, cutter, minutes, left] = row else panic("a job's row has four columns")
     expect (@pockets.get(number(pocket)) else "-") == cutter
-    expect number(minutes) > 0 and 0 <= number(left)
-    expect number(left) == (@life.get(cutter) else 0) - number(minutes)
-    @life[cutter] = number(left)
-    cut.get_or_insert(cutter.cut('#').0, 0) += number(minutes)
+    expect amount(minutes) > 0 and 0 <= amount(left)
+    expect amount(left) == (@life.get(cutter) else 0) - amount(minutes)
+    @life[cutter] = amount(left)
+    cut.get_or_insert(cutter.cut('#').0, 0) += amount(minutes)
   }
 
   expect cut == job.minutes
@@ -118,13 +132,13 @@ fn Floor.run(edit self, name: Str, start: Int, end: Int, rows: [List<Str>]) {
 
 fn Floor.check_summary(self, lines: [Str]) {
   expect @jobs_done.sorted() == @file.jobs.map(job => job.name).sorted()
-  expect lines[0].words().filter_map(word => word.to_int())
-    == [@jobs_done.size, @swaps, @stops, @clock]
+  [jobs_done, _, swaps, _, _, stops, .., finish] = lines[0].words().list() else panic("too short")
+  expect [jobs_done, swaps, stops].map(word => number(word)) == [@jobs_done.size, @swaps, @stops]
+  expect finish == written(@clock)
   expect lines[1] == "Order: {@jobs_done.join(", ")}"
   longest = @unattended.map(((start, end, _)) => end - start).max()
   expect @unattended.any(((start, end, jobs)) => {
-    end - start == longest
-      and lines[3]
-        == "Longest unattended stretch: {end - start} min, minute {start} to {end} ({jobs.join(", ")})"
+    span = "{written(end - start)} min, minute {written(start)} to {written(end)}"
+    end - start == longest and lines[3] == "Longest unattended stretch: {span} ({jobs.join(", ")})"
   })
 }

@@ -2,7 +2,7 @@ import json
 import ./audit { audit }
 import ./input
 import ./report
-import ./samples { JobFile, ShopFile }
+import ./samples { Grain, JobFile, ShopFile }
 
 // Tries every choice of pockets for the job's wide cutters, when all its cutters are new.
 fn can_fit(file: ShopFile, job: JobFile) -> Bool {
@@ -31,8 +31,8 @@ fn has_room(file: ShopFile, seats: [Int], wide: Int, narrow: Int) -> Bool {
 
 // Only the jobs that can't fit are refused, and the printed plan for the rest keeps every rule. It
 // has no more swaps than the listed order takes.
-fn check_random_shop(seed: u32) {
-  var file = samples.random_shop(seed, most_jobs: 12)
+fn check_random_shop(seed: u32, grain: Grain) {
+  var file = samples.random_shop(seed, grain, most_jobs: 12)
   misfits = file.jobs.filter(job => not can_fit(file, job)).map(job => job.name)
   var refused = List<Text>()
   _ = make_plan(input.read_shop(json.encode(file)), 0) catch JobsDontFit(e) {
@@ -51,8 +51,10 @@ fn check_random_shop(seed: u32) {
   expect chosen.swap_count() <= listed.swap_count()
 }
 
-test "an operator who follows the printed plan breaks no rule" (seed: u32) {
-  check_random_shop(seed)
+test "an operator who follows the printed plan breaks no rule" (seed: u32, grain: Grain) {
+  check_random_shop(seed, grain)
 }
 
-test "the same holds for a fixed set of shops" { check_random_shop(u32(each(0..500))) }
+test "the same holds for a fixed set of shops" {
+  check_random_shop(u32(each(0..500)), each(Grain.all))
+}

@@ -2,25 +2,26 @@
 import json { Json }
 import random
 import ./input
+import ./minutes { Minutes }
 import ./shop { Shop }
 
 pub data ShopFile is Json {
   ring: RingFile,
-  swap_minutes: Int,
+  swap_minutes: Minutes,
   operator_away: List<AwayFile>,
   tools: List<ToolFile>,
   jobs: List<JobFile>,
 }
 
 pub data RingFile { pockets: Int, out_of_service: List<Int> }
-pub data AwayFile { from: Int, to: Int }
-pub data ToolFile { name: Text, wide: Bool, life: Int, cutters: List<CutterFile> }
-pub data CutterFile { remaining: Int, pocket: Int? }
-pub data JobFile { name: Text, minutes: Map<Text, Int> }
+pub data AwayFile { from: Minutes, to: Minutes }
+pub data ToolFile { name: Text, wide: Bool, life: Minutes, cutters: List<CutterFile> }
+pub data CutterFile { remaining: Minutes, pocket: Int? }
+pub data JobFile { name: Text, minutes: Map<Text, Minutes> }
 
 // A shop with an empty ring, where each job is a word. Each letter is a tool that cuts for 10
 // minutes and never wears out. Capitals are wide. A swap takes a minute.
-pub fn lettered(pockets: Int, jobs: [Str], away: [(Int, Int)] = []) -> Shop {
+pub fn lettered(pockets: Int, jobs: [Str], away: [(Minutes, Minutes)] = []) -> Shop {
   letters = Set.of(jobs.join("").char_list()).keys()
   input.read_shop(json.encode(ShopFile {
     ring: RingFile { pockets, out_of_service: [] },
@@ -30,13 +31,38 @@ pub fn lettered(pockets: Int, jobs: [Str], away: [(Int, Int)] = []) -> Shop {
       ToolFile { name: "{letter}", wide: letter is 'A'..='Z', life: 100_000, cutters: [] }
     }),
     jobs: List.filled_by(jobs.size, at => {
-      JobFile { name: "job{at}", minutes: Map.of(jobs[at].char_list(), letter => ("{letter}", 10)) }
+      minutes = Map.of(jobs[at].char_list(), letter => ("{letter}", whole(10)))
+      JobFile { name: "job{at}", minutes }
     }),
   }))
 }
 
+pub fn whole(minutes: Int) -> Minutes { Minutes.units(1000 * minutes) }
+
+// How a random shop's times and lives are drawn.
+pub type Grain =
+  | whole   // Whole minutes, so that many are exactly equal.
+  | tiny    // The same numbers as thousandths, so that rounding would lose them altogether.
+  | nudged  // Within a thousandth of a whole minute, so that many just miss each other.
+  | fine    // Any number of thousandths.
+
+// A random amount. It's above 0 if `low` is.
+fn Grain.draw(self, edit rng: random.Rng, low: Int, high: Int) -> Minutes {
+  Minutes.units(match self {
+    :whole => 1000 * rng.between(low, high)
+    :tiny => rng.between(low, high)
+    :nudged => max(1000 * rng.between(low, high) + rng.between(-1, 1), 0)
+    :fine => rng.between(1000 * low, 1000 * high)
+  })
+}
+
+// The number that would be drawn as about this amount.
+fn Grain.count(self, amount: Minutes) -> Int {
+  if self is :tiny { amount.units } else { amount.to_int(:half_up) }
+}
+
 // A shop with a tight ring, wide and worn cutters, and absences. Some jobs may not fit.
-pub fn random_shop(seed: u32, most_jobs: Int) -> ShopFile {
+pub fn random_shop(seed: u32, grain: Grain, most_jobs: Int) -> ShopFile {
   var rng = random.new(seed)
   pockets = rng.between(1, 12)
   all_pockets = List.filled_by(pockets, at => at + 1)
@@ -49,12 +75,13 @@ pub fn random_shop(seed: u32, most_jobs: Int) -> ShopFile {
     var tool = ToolFile {
       name: "t{number}",
       wide: rng.chance(0.3),
-      life: rng.between(8, 40),
+      life: grain.draw(edit rng, 8, 40),
       cutters: [],
     }
 
     for _ in 0..rng.below(4) {
-      var cutter = CutterFile { remaining: rng.between(0, tool.life), pocket: none }
+      remaining = min(grain.draw(edit rng, 0, grain.count(tool.life)), tool.life)
+      var cutter = CutterFile { remaining, pocket: none }
       pocket = rng.between(1, pockets)
       covered = all_pockets.filter(other => {
         other == pocket or (tool.wide and [1, pockets - 1].has((other - pocket).abs()))
@@ -73,19 +100,19 @@ pub fn random_shop(seed: u32, most_jobs: Int) -> ShopFile {
 
   var jobs = List<JobFile>(), operator_away = List<AwayFile>()
   for number in 0..rng.between(1, most_jobs) {
-    var minutes = Map<Text, Int>()
+    var minutes = Map<Text, Minutes>()
     for tool in rng.sample(tools, rng.between(1, pockets / 3 + 1)) {
-      minutes[tool.name] = rng.between(1, tool.life + 2)
+      minutes[tool.name] = grain.draw(edit rng, 1, grain.count(tool.life) + 2)
     }
 
     jobs.push(JobFile { name: "job{number}", minutes })
   }
 
   for _ in 0..rng.below(5) {
-    from = rng.below(200)
-    operator_away.push(AwayFile { from, to: from + rng.between(1, 80) })
+    from = grain.draw(edit rng, 0, 199)
+    operator_away.push(AwayFile { from, to: from + grain.draw(edit rng, 1, 80) })
   }
 
   ring = RingFile { pockets, out_of_service }
-  ShopFile { ring, swap_minutes: rng.below(3), operator_away, tools, jobs }
+  ShopFile { ring, swap_minutes: grain.draw(edit rng, 0, 2), operator_away, tools, jobs }
 }

@@ -1,6 +1,6 @@
 import ./machine
 import ./plan { Plan }
-import ./samples { lettered }
+import ./samples { lettered, whole }
 
 fn loaded(shop: Shop) -> Loading {
   loading.load(shop, shop.ring.capacity(), shop.listed_order())
@@ -32,7 +32,10 @@ type Jobs = List<(Letter, Letter)> where it.size <= 7
 
 test "no other choice of stops finishes sooner" (pairs: Jobs, away: List<(u8, u8)>) {
   words = pairs.map(((first, second)) => "{first.name}{second.name}")
-  absences = away.map(((from, length)) => (Int(from) / 2, Int(from) / 2 + 1 + Int(length) / 8))
+  absences = away.map(((from, length)) => {
+    (whole(Int(from) / 2), whole(Int(from) / 2 + 1 + Int(length) / 8))
+  })
+
   shop = lettered(3, words.map(word => word[..]), absences)
   best = gathered(shop)
   expect best.swap_count() == loaded(shop).swap_count()
