@@ -10,6 +10,7 @@ type Floor {
   clock: Minutes = 0,
   jobs_done: List<Text> = [],
   swaps: Int = 0,
+  duplicates: Int = 0,
   stops: Int = 0,
   unattended: List<(Minutes, Minutes, List<Text>)> = [],  // Each stretch's start, end and jobs.
   is_running: Bool = false,
@@ -36,8 +37,19 @@ fn Floor.tool(self, cutter: Str) -> read ToolFile {
   @file.tools.first_where(tool => tool.name == cutter.cut('#').0) else panic("no such tool")
 }
 
+// What plans are ranked by, in the order that NOTES.md gives. Lower is better.
+pub data Rank {
+  swaps: Int,
+  finish: Minutes,
+  duplicates: Int,
+  stops: Int,
+  minus_longest_stretch: Minutes,
+}
+
+pub Rank is Ordered
+
 // The audited text has names with no spaces.
-pub fn audit(file: ShopFile, printed: Str) {
+pub fn audit(file: ShopFile, printed: Str) -> Rank {
   var floor = Floor { file }
   for tool in file.tools {
     for at, cutter in tool.cutters {
@@ -53,6 +65,7 @@ pub fn audit(file: ShopFile, printed: Str) {
     if cutter == "none" { continue }
     expect not floor.life.has(cutter)
     floor.life[cutter] = floor.tool(cutter).life
+    floor.duplicates += 1
   }
 
   for block in blocks[1..] {
@@ -67,6 +80,21 @@ pub fn audit(file: ShopFile, printed: Str) {
   }
 
   floor.check_summary(summary)
+  floor.rank()
+}
+
+fn Floor.longest_stretch(self) -> Minutes {
+  @unattended.map(((start, end, _)) => end - start).max() else panic("no job ran")
+}
+
+fn Floor.rank(self) -> Rank {
+  Rank {
+    swaps: @swaps,
+    finish: @clock,
+    duplicates: @duplicates,
+    stops: @stops,
+    minus_longest_stretch: -@longest_stretch(),
+  }
 }
 
 fn Floor.wait(edit self, start: Minutes, end: Minutes) {
@@ -136,9 +164,8 @@ fn Floor.check_summary(self, lines: [Str]) {
   expect [jobs_done, swaps, stops].map(word => number(word)) == [@jobs_done.size, @swaps, @stops]
   expect finish == written(@clock)
   expect lines[1] == "Order: {@jobs_done.join(", ")}"
-  longest = @unattended.map(((start, end, _)) => end - start).max()
-  expect @unattended.any(((start, end, jobs)) => {
-    span = "{written(end - start)} min, minute {written(start)} to {written(end)}"
-    end - start == longest and lines[3] == "Longest unattended stretch: {span} ({jobs.join(", ")})"
-  })
+  (start, end, jobs) = @unattended.first_where(each => each.1 - each.0 == @longest_stretch())
+    else panic("some stretch is the longest")
+  span = "{written(end - start)} min, minute {written(start)} to {written(end)}"
+  expect lines[3] == "Longest unattended stretch: {span} ({jobs.join(", ")})"
 }

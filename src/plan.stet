@@ -77,5 +77,13 @@ pub fn Plan.longest_stretch(self) -> read Stretch? {
     @stretches.has(longest) and every other in @stretches { other.minutes() <= longest.minutes() }
   }
 
+  // Of any that tie, it's the first.
+  claim if result is some(longest) {
+    any at, stretch in @stretches {
+      stretch == longest
+        and every earlier in @stretches[..at] { earlier.minutes() < longest.minutes() }
+    }
+  }
+
   @stretches.max_by(stretch => stretch.minutes().units)
 }

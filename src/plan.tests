@@ -13,6 +13,11 @@ test "a stretch lasts until the next swap, which waits for the operator" {
   expect plan.swap_count() == 4 and plan.stop_count() == 3 and plan.finish() == 103
 }
 
+test "of two equal stretches, the first is the longest" {
+  shop = lettered(1, ["a", "b", "b", "c", "c", "d"])
+  expect carry_out(shop, loaded(shop)).longest_stretch()?.runs.map(run => run.job) == [1, 2]
+}
+
 test "a loading that skips or repeats a job, or leaves out a swap, is refused" {
   shop = lettered(2, ["a", "b"])
   [first, second] = loaded(shop).steps else panic("there are two jobs")

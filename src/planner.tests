@@ -1,8 +1,7 @@
-import json
-import ./audit { audit }
-import ./input
+import ./audit { Rank, audit }
+import ./minutes { show }
 import ./report
-import ./samples { Grain, JobFile, ShopFile }
+import ./samples { Grain, JobFile, ShopFile, worn }
 
 // Tries every choice of pockets for the job's wide cutters, when all its cutters are new.
 fn can_fit(file: ShopFile, job: JobFile) -> Bool {
@@ -29,13 +28,18 @@ fn has_room(file: ShopFile, seats: [Int], wide: Int, narrow: Int) -> Bool {
   free.any(seat => seat > (seats.last() else 0) and has_room(file, seats + [seat], wide, narrow))
 }
 
+fn printed_plan(file: ShopFile, tries: Size) -> Text {
+  shop = file.shop()
+  report.describe(shop, make_plan(shop, tries))
+}
+
 // Only the jobs that can't fit are refused, and the printed plan for the rest keeps every rule. It
-// has no more swaps than the listed order takes.
+// has no more swaps than the listed order takes, and only departs from it to do better.
 fn check_random_shop(seed: u32, grain: Grain) {
   var file = samples.random_shop(seed, grain, most_jobs: 12)
   misfits = file.jobs.filter(job => not can_fit(file, job)).map(job => job.name)
   var refused = List<Text>()
-  _ = make_plan(input.read_shop(json.encode(file)), 0) catch JobsDontFit(e) {
+  _ = make_plan(file.shop(), 0) catch JobsDontFit(e) {
     refused = e.misfits.map(misfit => file.jobs[misfit.job].name)
   }
 
@@ -43,12 +47,10 @@ fn check_random_shop(seed: u32, grain: Grain) {
 
   file.jobs.retain(job => not misfits.has(job.name))
   if file.jobs.is_empty() { return }
-  shop = input.read_shop(json.encode(file))
-  chosen = make_plan(shop, 30)
-  listed = make_plan(shop, 0)
-  audit(file, report.describe(shop, chosen))
-  audit(file, report.describe(shop, listed))
-  expect chosen.swap_count() <= listed.swap_count()
+  (chosen, listed) = (printed_plan(file, 30), printed_plan(file, 0))
+  (chosen_rank, listed_rank) = (audit(file, chosen), audit(file, listed))
+  expect chosen_rank.swaps <= listed_rank.swaps
+  expect chosen_rank < listed_rank or chosen == listed
 }
 
 test "an operator who follows the printed plan breaks no rule" (seed: u32, grain: Grain) {
@@ -57,4 +59,57 @@ test "an operator who follows the printed plan breaks no rule" (seed: u32, grain
 
 test "the same holds for a fixed set of shops" {
   check_random_shop(u32(each(0..500)), each(Grain.all))
+}
+
+// The best rank that listing the jobs in any order gives, if the first `settled` stay in place.
+fn best_rank(file: ShopFile, settled: Size) -> Rank {
+  if settled == file.jobs.size { return audit(file, printed_plan(file, 0)) }
+  ranks = List.filled_by(file.jobs.size - settled, offset => {
+    var other = copy file
+    other.jobs.swap(settled, settled + offset)
+    best_rank(other, settled + 1)
+  })
+
+  ranks.min() else panic("a job is left")
+}
+
+test "no order of a small batch ranks above the chosen one" {
+  var file = samples.random_shop(u32(each(0..150)), each(Grain.whole, :nudged), most_jobs: 4)
+  file.jobs = file.jobs.filter(job => can_fit(file, job))
+  if file.jobs.is_empty() { return }
+  expect audit(file, printed_plan(file, 24)) == best_rank(file, 0)
+}
+
+// Swaps, finish, duplicates, stops and longest stretch, for the listed order and the chosen one.
+fn listed_and_chosen(file: ShopFile) -> List<Text> {
+  [0, 24].map(tries => {
+    rank = audit(file, printed_plan(file, tries))
+    longest = -rank.minus_longest_stretch
+    "{rank.swaps} {show(rank.finish)} {rank.duplicates} {rank.stops} {show(longest)}"
+  })
+}
+
+test "one swap fewer outranks an earlier finish" {
+  file = worn(1, [[5, 20]], [[15], [20], [15]], away: [(20, 55)])
+  expect listed_and_chosen(file) == ["3 71 1 3 20", "2 76 1 2 30"]
+}
+
+test "an earlier finish outranks one duplicate fewer" {
+  file = worn(1, [[15]], [[20], [15]], away: [(20, 55)])
+  expect listed_and_chosen(file) == ["2 71 1 2 20", "2 37 2 2 20"]
+}
+
+test "one duplicate fewer outranks one stop fewer" {
+  file = worn(2, [[5], [15]], [[0, 20], [20, 0], [15, 25]])
+  expect listed_and_chosen(file) == ["4 84 4 2 40", "4 84 3 3 40"]
+}
+
+test "one stop fewer outranks a longer stretch" {
+  file = worn(2, [[30], [30], [30], [30]], [[1, 1], [0, 0, 10], [10], [0, 0, 1, 1]])
+  expect listed_and_chosen(file) == ["4 28 0 3 20", "4 28 0 2 12"]
+}
+
+test "a longer stretch settles what's left" {
+  file = worn(1, [[5]], [[5], [15], [20]])
+  expect listed_and_chosen(file) == ["2 42 2 2 20", "2 42 2 2 25"]
 }

@@ -37,6 +37,36 @@ pub fn lettered(pockets: Int, jobs: [Str], away: [(Minutes, Minutes)] = []) -> S
   }))
 }
 
+// A shop with an empty ring and narrow tools, whose new cutters last 30 minutes. `shelf` has the
+// remaining life of each tool's cutters, and `jobs` has each job's minutes for each tool. A swap
+// takes a minute.
+pub fn worn(
+  pockets: Int,
+  shelf: [List<Minutes>],
+  jobs: [List<Minutes>],
+  away: [(Minutes, Minutes)] = [],
+) -> ShopFile {
+  ShopFile {
+    ring: RingFile { pockets, out_of_service: [] },
+    swap_minutes: 1,
+    operator_away: away.map(((from, to)) => AwayFile { from, to }),
+    tools: List.filled_by(shelf.size, tool => {
+      cutters = shelf[tool].map(remaining => CutterFile { remaining, pocket: none })
+      ToolFile { name: "t{tool}", wide: false, life: 30, cutters }
+    }),
+    jobs: List.filled_by(jobs.size, at => {
+      var minutes = Map<Text, Minutes>()
+      for tool, amount in jobs[at] {
+        if amount > 0 { minutes["t{tool}"] = amount }
+      }
+
+      JobFile { name: "job{at}", minutes }
+    }),
+  }
+}
+
+pub fn ShopFile.shop(self) -> Shop { input.read_shop(json.encode(self)) }
+
 pub fn whole(minutes: Int) -> Minutes { Minutes.units(1000 * minutes) }
 
 // How a random shop's times and lives are drawn.
