@@ -1,32 +1,7 @@
 import ./audit { Rank, audit }
 import ./minutes { show }
 import ./report
-import ./samples { Grain, JobFile, ShopFile, worn }
-
-// Tries every choice of pockets for the job's wide cutters, when all its cutters are new.
-fn can_fit(file: ShopFile, job: JobFile) -> Bool {
-  var wide = 0, narrow = 0
-  for tool in file.tools {
-    var left = job.minutes.get(tool.name) else 0
-    while left > 0 {
-      if tool.wide { wide += 1 } else { narrow += 1 }
-      left -= tool.life
-    }
-  }
-
-  has_room(file, [], wide, narrow)
-}
-
-fn has_room(file: ShopFile, seats: [Int], wide: Int, narrow: Int) -> Bool {
-  size = file.ring.pockets
-  free = List.filled_by(size, at => at + 1).filter(pocket => {
-    not file.ring.out_of_service.has(pocket)
-      and not seats.any(seat => [0, 1, size - 1].has((seat - pocket).abs()))
-  })
-
-  if seats.size == wide { return free.size >= narrow }
-  free.any(seat => seat > (seats.last() else 0) and has_room(file, seats + [seat], wide, narrow))
-}
+import ./samples { Grain, ShopFile, worn }
 
 fn printed_plan(file: ShopFile, tries: Size) -> Text {
   shop = file.shop()
@@ -37,7 +12,7 @@ fn printed_plan(file: ShopFile, tries: Size) -> Text {
 // has no more swaps than the listed order takes, and only departs from it to do better.
 fn check_random_shop(seed: u32, grain: Grain) {
   var file = samples.random_shop(seed, grain, most_jobs: 12)
-  misfits = file.jobs.filter(job => not can_fit(file, job)).map(job => job.name)
+  misfits = file.jobs.filter(job => not file.can_fit(job)).map(job => job.name)
   var refused = List<Text>()
   _ = make_plan(file.shop(), 0) catch JobsDontFit(e) {
     refused = e.misfits.map(misfit => file.jobs[misfit.job].name)
@@ -74,8 +49,7 @@ fn best_rank(file: ShopFile, settled: Size) -> Rank {
 }
 
 test "no order of a small batch ranks above the chosen one" {
-  var file = samples.random_shop(u32(each(0..150)), each(Grain.whole, :nudged), most_jobs: 4)
-  file.jobs = file.jobs.filter(job => can_fit(file, job))
+  file = samples.fitting_shop(u32(each(0..150)), each(Grain.whole, :nudged), most_jobs: 4)
   if file.jobs.is_empty() { return }
   expect audit(file, printed_plan(file, 24)) == best_rank(file, 0)
 }

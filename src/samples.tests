@@ -146,3 +146,34 @@ pub fn random_shop(seed: u32, grain: Grain, most_jobs: Int) -> ShopFile {
   ring = RingFile { pockets, out_of_service }
   ShopFile { ring, swap_minutes: grain.draw(edit rng, 0, 2), operator_away, tools, jobs }
 }
+
+// The same, without the jobs that can't fit. There may be none left.
+pub fn fitting_shop(seed: u32, grain: Grain, most_jobs: Int) -> ShopFile {
+  file = random_shop(seed, grain, most_jobs)
+  ShopFile { ..file, jobs: file.jobs.filter(job => file.can_fit(job)) }
+}
+
+// Whether the ring can hold the job's cutters, when they're all new.
+pub fn ShopFile.can_fit(self, job: JobFile) -> Bool {
+  var wide = 0, narrow = 0
+  for tool in @tools {
+    var left = job.minutes.get(tool.name) else 0
+    while left > 0 {
+      if tool.wide { wide += 1 } else { narrow += 1 }
+      left -= tool.life
+    }
+  }
+
+  @ring.has_room(wide, narrow)
+}
+
+// Tries every choice of pockets for the wide cutters that don't have one of these seats yet.
+pub fn RingFile.has_room(self, wide: Int, narrow: Int, seats: [Int] = []) -> Bool {
+  free = List.filled_by(@pockets, at => at + 1).filter(pocket => {
+    not @out_of_service.has(pocket)
+      and not seats.any(seat => [0, 1, @pockets - 1].has((seat - pocket).abs()))
+  })
+
+  if seats.size == wide { return free.size >= narrow }
+  free.any(seat => seat > (seats.last() else 0) and @has_room(wide, narrow, seats + [seat]))
+}

@@ -1,6 +1,6 @@
 import ./machine
 import ./plan { Plan }
-import ./samples { lettered, whole }
+import ./samples { Grain, lettered, whole, worn }
 
 fn loaded(shop: Shop) -> Loading {
   loading.load(shop, shop.ring.capacity(), shop.listed_order())
@@ -27,6 +27,48 @@ test "the operator loads for the night before leaving" {
   expect gathered(shop).finish() == 55
 }
 
+test "of stops that finish together, the fewest win, and then those with the longest stretch" {
+  // Each job has a tool of its own, and the ring holds two.
+  new: List<List<Minutes>> = [[30], [30], [30], [30]]
+  expect job_counts(worn(2, new, [[10], [0, 5], [0, 0, 1]]).shop()) == [2, 1]
+  expect job_counts(worn(2, new, [[1], [0, 5], [0, 0, 10]]).shop()) == [1, 2]
+  expect job_counts(worn(2, new, [[1], [0, 10], [0, 0, 10], [0, 0, 0, 1]]).shop()) == [2, 2]
+}
+
+// The plan for each way of bringing swaps forward that the machine accepts.
+fn rival_plans(shop: Shop) -> List<Plan> {
+  var plans = List<Plan>()
+  for skipped in 0..(1 << shop.jobs.size) by 2 {
+    var other = loaded(shop)
+    for at in reverse 1..shop.jobs.size {
+      if (skipped >> at) % 2 == 0 { continue }
+      swaps = replace(edit other.steps[at].swaps, [])
+      other.steps[at - 1].swaps.append(swaps)
+    }
+
+    rival = plan.carry_out(shop, other) catch machine.Fault(_) { continue }
+    plans.push(rival)
+  }
+
+  plans
+}
+
+// The search ranks orders by the schedule's figures, so they have to be the printed plan's.
+fn check_stops(shop: Shop, rivals: [Plan]) {
+  best = gathered(shop)
+  expect best.swap_count() == loaded(shop).swap_count()
+  expect schedule(shop, loaded(shop)).timing() == Timing {
+    finish: best.finish(),
+    stops: best.stop_count(),
+    longest_stretch: best.longest_stretch()?.minutes() else 0,
+  }
+
+  for rival in rivals {
+    expect rival.finish() >= best.finish()
+    if shop.operator.away.is_empty() { expect rival.stop_count() >= best.stop_count() }
+  }
+}
+
 type Letter = a | b | c | d | e
 type Jobs = List<(Letter, Letter)> where it.size <= 7
 
@@ -37,24 +79,13 @@ test "no other choice of stops finishes sooner" (pairs: Jobs, away: List<(u8, u8
   })
 
   shop = lettered(3, words.map(word => word[..]), absences)
-  best = gathered(shop)
-  expect best.swap_count() == loaded(shop).swap_count()
-  expect schedule(shop, loaded(shop)).timing() == Timing {
-    finish: best.finish(),
-    stops: best.stop_count(),
-    longest_stretch: best.longest_stretch()?.minutes() else 0,
-  }
+  check_stops(shop, rival_plans(shop))
+}
 
-  for skipped in 0..(1 << pairs.size) {
-    var other = loaded(shop)
-    for at in reverse 1..pairs.size {
-      if (skipped >> at) % 2 == 0 { continue }
-      swaps = replace(edit other.steps[at].swaps, [])
-      other.steps[at - 1].swaps.append(swaps)
-    }
+test "nor does one with wide cutters, wear and fractions of a minute" {
+  shop = samples.fitting_shop(u32(each(0..300)), each(Grain.all), most_jobs: 7).shop()
 
-    rival = plan.carry_out(shop, other) catch machine.Fault(_) { continue }
-    expect rival.finish() >= best.finish()
-    if away.is_empty() { expect rival.stop_count() >= best.stop_count() }
-  }
+  // Two swaps in one pocket can merge into one, but that's no longer a choice of stops.
+  swaps = loaded(shop).swap_count()
+  check_stops(shop, rival_plans(shop).filter(rival => rival.swap_count() == swaps))
 }
