@@ -14,6 +14,14 @@ test "each neighbor that a wide cutter displaces is a swap" {
   expect swap_counts(4, ["abcd", "W", "abcd"]) == [4, 3, 3]
 }
 
+test "the cutters that are needed soonest stay when a wide one comes in" {
+  // The six fill the ring in this order, and the wide one needs three of their pockets.
+  turn = each(0..6)
+  (soon, late) = ("abcdefabcdef"[turn..turn + 3], "abcdefabcdef"[turn + 3..turn + 6])
+  expect swap_counts(6, ["abcdef", "W", soon]) == [6, 3, 0]
+  expect swap_counts(6, ["abcdef", "W", soon, late]) == [6, 3, 0, 3]
+}
+
 // A set of the tools a to e, with a bit for each.
 type Tools = Int where 1 <= it < 32
 

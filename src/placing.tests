@@ -1,3 +1,5 @@
+import random
+
 // Cutters 0 to 5 are wide, and 6 to 15 are narrow.
 type Id = Int where 0 <= it < 16
 const cutters: List<Cutter> = List.filled_by(16, id => Cutter { tool: id, is_wide: id < 6 })
@@ -21,6 +23,25 @@ test "replacing a wide cutter frees its neighbors" {
 
 test "a wide cutter clears its neighbors across the join" {
   expect placed([6, 7, 14, 15, 8], [0]) == [0, none, 14, 15, none]
+}
+
+test "a wide cutter displaces the three that are worth least, wherever they are" {
+  turn = each(0..6)
+  turned: List<Size?> = List.filled_by(6, at => [13, 6, 7, 8, 14, 15][(at + turn) % 6])
+  expect placed(turned, [0]).filter_map(cutter => cutter).sorted() == [0, 13, 14, 15]
+}
+
+test "a wide cutter shares the pocket that another one blocks already" {
+  var contents: Contents = List.filled(9, none)
+  seat = each(0..9)
+  contents[seat] = 1
+  after = placed(contents, [0, 1])
+  expect after[seat] == 1 and (after[(seat + 2) % 9] == 0 or after[(seat + 7) % 9] == 0)
+}
+
+test "a wanted cutter stays where it is when a wide one comes in" {
+  expect placed([6, 7, 8, 13, 14, 15], [0, 7])[1] == 7
+  expect placed([none, none, none, 0, none, none], [0, 1])[3] == 0
 }
 
 test "a wanted cutter moves if that's the only way to fit" {
@@ -49,5 +70,50 @@ test "any cutters that the ring has the capacity for are placed safely" (
     contents = place(ring, cutters, contents, wanted, by_number)
     expect ring.find_clash(contents, cutters) is none
     expect wanted.all(id => contents.has(id))
+  }
+}
+
+fn is_beside_wide(contents: [Size?], at: Size) -> Bool {
+  [at + 1, at + contents.size - 1].any(other => {
+    other % contents.size != at and contents[other % contents.size] is some(id) and id < 6
+  })
+}
+
+fn suits_narrow(ring: Ring, contents: [Size?], at: Size) -> Bool {
+  ring.in_service[at] and (contents[at] else 6) >= 6 and not is_beside_wide(contents, at)
+}
+
+// What a change costs: its swaps, the worth of the cutters that leave, and the pockets that narrow
+// cutters lose.
+fn harms(ring: Ring, before: [Size?], after: [Size?]) -> [Int; 3] {
+  pockets = List.filled_by(before.size, at => at)
+  [
+    pockets.count(at => before[at] != after[at]),
+    before.sum(cutter => if after.has(cutter) { 0 } else { by_number(cutter) }),
+    pockets.count(at => suits_narrow(ring, before, at) and not suits_narrow(ring, after, at)),
+  ]
+}
+
+// This holds however the three harms are weighed against each other.
+test "no other seat for a wide cutter does less of one harm and no more of the others" {
+  var rng = random.new(u32(each(0..1000)))
+  size = rng.between(2, 10)
+  ring = Ring(List.filled_by(size, at => at == 0 or rng.chance(0.9)))
+  var before: Contents = List.filled(size, none)
+  for _ in 0..rng.below(3 * size) {
+    var more = copy before
+    more[rng.below(size)] = rng.between(1, 15)
+    if ring.find_clash(more, cutters) is none { before = more }
+  }
+
+  chosen = harms(ring, before, place(ring, cutters, before, [0], by_number))
+  for seat, in_service in ring.in_service {
+    if not in_service { continue }
+    var after = copy before
+    after[(seat + 1) % size] = none
+    after[(seat + size - 1) % size] = none
+    after[seat] = 0
+    other = harms(ring, before, after)
+    expect other == chosen or [0, 1, 2].any(harm => other[harm] > chosen[harm])
   }
 }
