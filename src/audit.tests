@@ -1,16 +1,18 @@
 // Follows a printed plan as an operator would, and checks it against the spec's words. It reads the
 // input file for itself, and shares no code with the planner or the model of the machine.
 import ./minutes { Minutes }
-import ./samples { ShopFile, ToolFile }
+import ./samples { JobFile, ShopFile, ToolFile }
 
 type Floor {
   file: read ShopFile,
   pockets: Map<Int, Text> = Map(),  // A cutter is named as in the report, as in "t1#2".
   life: Map<Text, Minutes> = Map(),
+  duplicates: List<Text> = [],
+  unused: Set<Text> = Set(),    // The duplicates that haven't cut yet.
+  unloaded: Set<Text> = Set(),  // The duplicates that haven't been in the ring yet.
   clock: Minutes = 0,
   jobs_done: List<Text> = [],
   swaps: Int = 0,
-  duplicates: Int = 0,
   stops: Int = 0,
   unattended: List<(Minutes, Minutes, List<Text>)> = [],  // Each stretch's start, end and jobs.
   is_running: Bool = false,
@@ -65,8 +67,11 @@ pub fn audit(file: ShopFile, printed: Str) -> Rank {
     if cutter == "none" { continue }
     expect not floor.life.has(cutter)
     floor.life[cutter] = floor.tool(cutter).life
-    floor.duplicates += 1
+    floor.duplicates.push(cutter)
   }
+
+  floor.unused = Set.of(floor.duplicates)
+  floor.unloaded = Set.of(floor.duplicates)
 
   for block in blocks[1..] {
     lines = block.lines().map(line => line.words().list())
@@ -79,6 +84,7 @@ pub fn audit(file: ShopFile, printed: Str) -> Rank {
     }
   }
 
+  expect floor.unused.is_empty()
   floor.check_summary(summary)
   floor.rank()
 }
@@ -91,7 +97,7 @@ fn Floor.rank(self) -> Rank {
   Rank {
     swaps: @swaps,
     finish: @clock,
-    duplicates: @duplicates,
+    duplicates: @duplicates.size,
     stops: @stops,
     minus_longest_stretch: -@longest_stretch(),
   }
@@ -116,6 +122,10 @@ fn Floor.stop(edit self, start: Minutes, end: Minutes, rows: [List<Str>]) {
     if row[2] != "-" { @put_in(number(row[0]), row[2]) }
   }
 
+  for row in rows {
+    if row[2] != "-" and not rows.any(other => other[1] == row[2]) { @check_from_shelf(row[2]) }
+  }
+
   @clock = end
   @swaps += rows.size
   @stops += 1
@@ -133,10 +143,15 @@ fn Floor.put_in(edit self, pocket: Int, cutter: Str) {
   }
 
   @pockets[pocket] = cutter
+  _ = @unloaded.swap_remove(cutter)
 }
 
 fn Floor.run(edit self, name: Str, start: Minutes, end: Minutes, rows: [List<Str>]) {
   job = @file.jobs.first_where(each => each.name == name) else panic("no such job")
+  for row in rows {
+    if @unused.has(row[1]) { @check_duplicate(row[1], job) }
+  }
+
   var cut = Map<Text, Minutes>()
   for row in rows {
     [pocket, cutter, minutes, left] = row else panic("a job's row has four columns")
@@ -144,6 +159,7 @@ fn Floor.run(edit self, name: Str, start: Minutes, end: Minutes, rows: [List<Str
     expect amount(minutes) > 0 and 0 <= amount(left)
     expect amount(left) == (@life.get(cutter) else 0) - amount(minutes)
     @life[cutter] = amount(left)
+    _ = @unused.swap_remove(cutter)
     cut.get_or_insert(cutter.cut('#').0, 0) += amount(minutes)
   }
 
@@ -156,6 +172,55 @@ fn Floor.run(edit self, name: Str, start: Minutes, end: Minutes, rows: [List<Str
   @clock = end
   @jobs_done.push(name)
   @is_running = true
+}
+
+// Whether the tool's cutters with lower numbers than this one won't last through all the jobs.
+fn Floor.is_needed_anyway(self, duplicate: Str) -> Bool {
+  tool = @tool(duplicate)
+  earlier = number(duplicate.cut('#').1 else panic("no number")) - 1 - tool.cutters.size
+  tool.cutters.sum(cutter => cutter.remaining) + tool.life * earlier
+    < @file.jobs.sum(job => job.minutes.get(tool.name) else 0)
+}
+
+// The fewest cutters that could do this much now, with no duplicate but those that have cut already
+// or are needed anyway.
+fn Floor.fewest_cutters(self, tool: ToolFile, minutes: Minutes) -> Int {
+  var lives = @life
+    .filter_map((cutter, life) => {
+      is_spare = @unused.has(cutter) and not @is_needed_anyway(cutter)
+      if @tool(cutter).name == tool.name and not is_spare { life } else { none }
+    })
+    .sorted()
+
+  var left = minutes, count = 0
+  while left > 0 {
+    left -= lives.pop() else panic("those cutters last through all the jobs")
+    count += 1
+  }
+
+  count
+}
+
+// A duplicate is about to cut for the first time. If the tool's other cutters have the life, the
+// job's cutters mustn't have fitted without it, and a new one has to save a pocket.
+fn Floor.check_duplicate(self, duplicate: Str, job: JobFile) {
+  if @is_needed_anyway(duplicate) { return }
+  var wide = 0, narrow = 0
+  for tool in @file.tools {
+    minutes = job.minutes.get(tool.name) else continue
+    count = @fewest_cutters(tool, minutes)
+    if tool.wide { wide += count } else { narrow += count }
+    if tool.name == @tool(duplicate).name { expect tool.life * (count - 1) >= minutes }
+  }
+
+  expect not @file.ring.has_room(wide, narrow)
+}
+
+// A worn cutter only comes off the shelf after each duplicate of its tool that's needed anyway.
+fn Floor.check_from_shelf(self, cutter: Str) {
+  tool = @tool(cutter)
+  if @life.get(cutter) == tool.life { return }
+  expect not @unloaded.any(other => @tool(other).name == tool.name and @is_needed_anyway(other))
 }
 
 fn Floor.check_summary(self, lines: [Str]) {

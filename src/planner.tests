@@ -1,5 +1,5 @@
 import ./audit { Rank, audit }
-import ./minutes { show }
+import ./minutes { Minutes, show }
 import ./report
 import ./samples { Grain, ShopFile, worn }
 
@@ -10,8 +10,7 @@ fn printed_plan(file: ShopFile, tries: Size) -> Text {
 
 // Only the jobs that can't fit are refused, and the printed plan for the rest keeps every rule. It
 // has no more swaps than the listed order takes, and only departs from it to do better.
-fn check_random_shop(seed: u32, grain: Grain) {
-  var file = samples.random_shop(seed, grain, most_jobs: 12)
+fn check_shop(take file: ShopFile) {
   misfits = file.jobs.filter(job => not file.can_fit(job)).map(job => job.name)
   var refused = List<Text>()
   _ = make_plan(file.shop(), 0) catch JobsDontFit(e) {
@@ -29,11 +28,16 @@ fn check_random_shop(seed: u32, grain: Grain) {
 }
 
 test "an operator who follows the printed plan breaks no rule" (seed: u32, grain: Grain) {
-  check_random_shop(seed, grain)
+  check_shop(samples.random_shop(seed, grain, most_jobs: 12))
+  check_shop(samples.scrappy_shop(seed, grain))
 }
 
 test "the same holds for a fixed set of shops" {
-  check_random_shop(u32(each(0..500)), each(Grain.all))
+  check_shop(samples.random_shop(u32(each(0..500)), each(Grain.all), most_jobs: 12))
+}
+
+test "and for a fixed set whose worn cutters crowd the ring" {
+  check_shop(samples.scrappy_shop(u32(each(0..500)), each(Grain.all)))
 }
 
 // The best rank that listing the jobs in any order gives, if the first `settled` stay in place.
@@ -86,4 +90,42 @@ test "one stop fewer outranks a longer stretch" {
 test "a longer stretch settles what's left" {
   file = worn(1, [[5]], [[5], [15], [20]])
   expect listed_and_chosen(file) == ["2 42 2 2 20", "2 42 2 2 25"]
+}
+
+// The duplicates of the audited plan for the listed order.
+fn duplicates(file: ShopFile) -> Text {
+  printed = printed_plan(file, 0)
+  _ = audit(file, printed)
+  printed.lines()[2].trim_prefix("Duplicates to prepare: ")
+}
+
+test "a duplicate is added for the thousandth that a tool lacks, whichever job that falls in" {
+  shelf: List<List<Minutes>> = [[8, 7], [20, 5]]
+  expect duplicates(worn(4, shelf, [[5, 10], [5, 5], [5, 10]])) == "none"
+  expect duplicates(worn(4, shelf, [[5, 10], [5, 5], [5, 10.001]])) == "t1 #3"
+  expect duplicates(worn(4, shelf, [[30, 10], [15, 5], [0, 10]])) == "t0 #3"
+  expect duplicates(worn(4, shelf, [[30, 10], [15, 5], [0.001, 10]])) == "t0 #3, t0 #4"
+}
+
+test "no duplicate is added while another tool's fresher cutter would make the room" {
+  var file = worn(3, [[8, 7], [6, 6, 20]], [[15, 12]])
+  file.tools[1].cutters[0].pocket = 1
+  file.tools[1].cutters[1].pocket = 2
+  expect duplicates(file) == "none"
+}
+
+test "a duplicate that's needed anyway makes the room, before a worn cutter from the shelf" {
+  var file = worn(2, [[6, 6, 20], [30]], [[12, 1], [30]])
+  file.tools[0].cutters[0].pocket = 1
+  file.tools[0].cutters[1].pocket = 2
+  expect duplicates(file) == "t0 #4"
+  expect printed_plan(file, 0)
+    .split_text("\n\n")
+    .any(block => { block.starts_with("Job job0") and block.contains("t0 #4") })
+}
+
+test "to make room, a wide tool gets a duplicate before a narrow one" {
+  var file = worn(5, [[8, 7], [8, 7]], [[15, 15]])
+  file.tools[1].wide = true
+  expect duplicates(file) == "t1 #3"
 }

@@ -177,3 +177,38 @@ pub fn RingFile.has_room(self, wide: Int, narrow: Int, seats: [Int] = []) -> Boo
   if seats.size == wide { return free.size >= narrow }
   free.any(seat => seat > (seats.last() else 0) and @has_room(wide, narrow, seats + [seat]))
 }
+
+// A small ring and a few tools with many worn cutters, which often won't all fit in it together.
+pub fn scrappy_shop(seed: u32, grain: Grain) -> ShopFile {
+  var rng = random.new(seed)
+  var file = worn(rng.between(2, 7), [], [])
+  for number in 0..rng.between(1, 3) {
+    var cutters = List<CutterFile>()
+    for _ in 0..rng.below(9) {
+      remaining = grain.draw(edit rng, 1, if rng.chance(0.2) { 29 } else { 9 })
+      cutters.push(CutterFile { remaining, pocket: none })
+    }
+
+    life = grain.draw(edit rng, 30, 31)
+    file.tools.push(ToolFile { name: "t{number}", wide: rng.chance(0.3), life, cutters })
+  }
+
+  for pocket in 1..=file.ring.pockets {
+    edit tool = file.tools[rng.below(file.tools.size)]
+    if not tool.wide
+        and edit tool.cutters.first_where(each => each.pocket is none) is some(cutter) {
+      cutter.pocket = pocket
+    }
+  }
+
+  for number in 0..rng.between(1, 5) {
+    var job = JobFile { name: "job{number}", minutes: Map() }
+    for tool in rng.sample(file.tools, rng.between(1, 3)) {
+      job.minutes[tool.name] = grain.draw(edit rng, 1, if rng.chance(0.1) { 70 } else { 25 })
+    }
+
+    if file.can_fit(job) { file.jobs.push(job) }
+  }
+
+  file
+}

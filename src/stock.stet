@@ -89,15 +89,17 @@ pub fn Stock.choose(edit self, job: Job, capacity: Capacity) -> List<Size> {
   var chosen = List<Size>()
   for need in job.needs { chosen.append(@choose_for(need)) }
 
-  // Worn cutters take more pockets than fresh ones would, and wide ones most of all.
-  for is_wide in [true, false] {
+  // Worn cutters take more pockets than fresh ones would, and wide ones most of all. Every tool's
+  // freshest are tried before any tool gets a duplicate just to make room.
+  for (may_add, is_wide) in [(false, true), (false, false), (true, true), (true, false)] {
     for need in job.needs {
       if @shop.tools[need.tool].is_wide != is_wide { continue }
       while not @fit(chosen, capacity) {
         count = chosen.count(id => @cutters[id].tool == need.tool)
         if count == fewest_cutters(@shop, need) { break }
+        fewer = @freshest(need, min(count - 1, @shop.ring.pockets()), may_add) else break
         chosen.retain(id => @cutters[id].tool != need.tool)
-        chosen.append(@freshest(need, min(count - 1, @shop.ring.pockets())))
+        chosen.append(fewer)
       }
     }
   }
@@ -137,15 +139,20 @@ fn Stock.choose_for(edit self, need: Need) -> List<Size> {
   chosen
 }
 
-// This many cutters, with as many duplicates among them as it takes to meet the need.
-fn Stock.freshest(edit self, need: Need, count: Size) -> List<Size> {
+// This many cutters that meet the need. Duplicates that are needed anyway go before worn cutters
+// from the shelf. Returns none if it would take other duplicates, unless `may_add`.
+fn Stock.freshest(edit self, need: Need, count: Size, may_add: Bool) -> List<Size>? {
   require count >= fewest_cutters(@shop, need)
 
-  while @total_life(@usable[need.tool].first_items(count)) < need.minutes {
-    _ = @add_duplicate(need.tool)
+  tool = need.tool
+  loop {
+    ids = @usable[tool].first_items(count)
+    will_last = @total_life(@usable[tool]) >= @demand[tool]
+    has_worn_spare = ids.any(id => not @is_loaded[id] and @life[id] < @shop.tools[tool].life)
+    if @total_life(ids) >= need.minutes and (will_last or not has_worn_spare) { return copy ids }
+    if will_last and not may_add { return none }
+    _ = @add_duplicate(tool)
   }
-
-  copy @usable[need.tool].first_items(count)
 }
 
 pub fn Stock.note_swaps(edit self, swaps: [Swap]) {
