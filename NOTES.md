@@ -7,6 +7,9 @@
   the cutters that share the work are in the ring before the job starts.
 - **Is one swap fewer worth a night's wait?** The spec asks for fewer swaps, so they come first, and
   the finishing time only settles ties.
+- **Must the most worn cutter cut first even if it was loaded ahead for a later job?** It doesn't.
+  It waits for that job, since the other way is to hold its swap back, which can cost a night's
+  wait. A control that picks the most worn sister tool by itself would stray from the printed lives.
 - **How many duplicates can be had?** The spec gives no stock, so there are as many as it takes.
 - **When is the operator away?** The spec doesn't say who knows, so the input lists the absences.
 
@@ -28,11 +31,13 @@
 - Swaps happen only between jobs, and a stop isn't split around an absence. One that wouldn't end in
   time waits for the operator's return.
 - The operator has left at `from` and is back at `to`. Absences may overlap. The machine starts its
-  next job by itself, and a first job that lacks nothing starts even if the operator is away.
+  next job by itself, and a first job that lacks nothing starts even if the operator is away, unless
+  waiting to load ahead gives a better plan.
 - A duplicate is added only if a tool's cutters on hand won't last through all the jobs, or if the
   worn ones wouldn't fit in the ring together. So worn cutters are used even when a new one would
   save a swap. Where a duplicate is needed anyway, it's loaded before a worn cutter from the shelf.
-- Of a tool's cutters in the ring, the most worn cuts first, and may be run to exactly zero.
+- Of a tool's cutters in the ring, the most worn cuts first, and may be run to exactly zero. One
+  that was loaded ahead for a later job waits for that job.
 - A cutter that's taken out keeps its life and may return. Moving one to another pocket is two swaps.
 - A wide cutter may hang over a pocket that's out of service.
 - If any job can't fit, all such jobs are named and no plan is printed.

@@ -8,8 +8,10 @@ type Floor {
   pockets: Map<Int, Text> = Map(),  // A cutter is named as in the report, as in "t1#2".
   life: Map<Text, Minutes> = Map(),
   duplicates: List<Text> = [],
-  unused: Set<Text> = Set(),    // The duplicates that haven't cut yet.
-  unloaded: Set<Text> = Set(),  // The duplicates that haven't been in the ring yet.
+  unused: Set<Text> = Set(),     // The duplicates that haven't cut yet.
+  unloaded: Set<Text> = Set(),   // The duplicates that haven't been in the ring yet.
+  just_put_in: List<Text> = [],  // At the latest stop, and not used since.
+  is_cutter_waiting: Bool = false,
   clock: Minutes = 0,
   jobs_done: List<Text> = [],
   swaps: Int = 0,
@@ -84,7 +86,7 @@ pub fn audit(file: ShopFile, printed: Str) -> Rank {
     }
   }
 
-  expect floor.unused.is_empty()
+  expect floor.unused.is_empty() and not floor.is_cutter_waiting
   floor.check_summary(summary)
   floor.rank()
 }
@@ -127,6 +129,8 @@ fn Floor.stop(edit self, start: Minutes, end: Minutes, rows: [List<Str>]) {
   }
 
   @clock = end
+  expect not @is_cutter_waiting
+  @just_put_in = rows.map(row => Text(row[2]))
   @swaps += rows.size
   @stops += 1
   @is_running = false
@@ -152,6 +156,7 @@ fn Floor.run(edit self, name: Str, start: Minutes, end: Minutes, rows: [List<Str
     if @unused.has(row[1]) { @check_duplicate(row[1], job) }
   }
 
+  @check_most_worn_first(rows)
   var cut = Map<Text, Minutes>()
   for row in rows {
     [pocket, cutter, minutes, left] = row else panic("a job's row has four columns")
@@ -221,6 +226,23 @@ fn Floor.check_from_shelf(self, cutter: Str) {
   tool = @tool(cutter)
   if @life.get(cutter) == tool.life { return }
   expect not @unloaded.any(other => @tool(other).name == tool.name and @is_needed_anyway(other))
+}
+
+// A cutter only cuts once its tool's more worn ones in the ring are used up. One that has just been
+// put in may be waiting for a later job of the stretch.
+fn Floor.check_most_worn_first(edit self, rows: [List<Str>]) {
+  var is_waiting = false
+  for row in rows {
+    for _, other in @pockets {
+      is_more_worn = @tool(other).name == @tool(row[1]).name and 0 < @life[other] < @life[row[1]]
+      if not is_more_worn or rows.any(each => each[1] == other and each[3] == "0") { continue }
+      expect @just_put_in.has(other) and not rows.any(each => each[1] == other)
+      is_waiting = true
+    }
+  }
+
+  @just_put_in.retain(cutter => not rows.any(row => row[1] == cutter))
+  @is_cutter_waiting = is_waiting
 }
 
 fn Floor.check_summary(self, lines: [Str]) {

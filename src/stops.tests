@@ -27,6 +27,25 @@ test "the operator loads for the night before leaving" {
   expect gathered(shop).finish() == 55
 }
 
+test "a worn cutter is loaded ahead for a later job, and waits for that job" {
+  plan = gathered(worn(2, [[30, 8]], [[10], [25]], away: [(5, 900)]).shop())
+  expect plan.finish() == 37
+  expect plan.stretches[0].runs.map(run => run.wear.map(wear => wear.cutter)) == [[0], [1, 0]]
+}
+
+// When the first job starts, and the last one ends. The first one's cutter is in the ring already.
+fn start_and_finish(away: [(Minutes, Minutes)]) -> (Minutes, Minutes) {
+  var file = worn(2, [[30], [30]], [[10], [0, 25]], away)
+  file.tools[0].cutters[0].pocket = 1
+  plan = gathered(file.shop())
+  (plan.stretches[0].runs[0].start, plan.finish())
+}
+
+test "a first job that lacks nothing starts without the operator, unless waiting is better" {
+  expect start_and_finish([(0, 50)]) == (0, 76)
+  expect start_and_finish([(0, 5), (8, 900)]) == (6, 41)
+}
+
 test "of stops that finish together, the fewest win, and then those with the longest stretch" {
   // Each job has a tool of its own, and the ring holds two.
   new: List<List<Minutes>> = [[30], [30], [30], [30]]
