@@ -3,6 +3,7 @@ import ./loading { Loading, Step }
 import ./machine { Machine, Stop }
 import ./minutes { Minutes }
 import ./ring { Contents, Cutter }
+import ./rules
 import ./shop { Shop }
 
 pub data Wear { cutter: Size, pocket: Size, minutes: Minutes, life_left: Minutes }
@@ -19,16 +20,18 @@ pub data NotEachJobOnce {}
 
 // Fails if the loading breaks a rule, which is a bug in the planner.
 pub fn carry_out(shop: Shop, loading: Loading) -> Plan {
-  claim if succeeds {
-    every stretch in result.stretches {
-      is_sound(shop, result.cutters, stretch.stop, stretch.contents)
-    }
-  }
+  claim if succeeds { rules.keeps_every_rule(shop, result) }
 
   if loading.steps.map(step => step.job).sorted() != shop.listed_order() { fail NotEachJobOnce {} }
 
   var machine = Machine(shop, loading.duplicates), stretches = List<Stretch>()
-  for step in loading.steps {
+  for at, step in loading.steps {
+    invariant machine.ring == shop.ring and rules.has_the_shops_cutters(shop, machine.cutters)
+    invariant every stretch in stretches { rules.is_sound(shop, machine.cutters, stretch) }
+    invariant if stretches.last() is some(last) { last.contents == machine.contents }
+    invariant rules.all_runs(stretches).map(run => run.job)
+      == loading.steps[..at].map(each => each.job)
+
     var contents = copy machine.contents
     for swap in step.swaps { contents[swap.pocket] = swap.put_in }
     stop = machine.reload(contents, shop.operator, shop.swap_minutes)
@@ -39,20 +42,18 @@ pub fn carry_out(shop: Shop, loading: Loading) -> Plan {
     stretches[stretches.size - 1].runs.push(run_job(edit machine, shop, step))
   }
 
+  proof rules.each_job_once(shop, rules.all_runs(stretches), shop.listed_order())
   Plan { cutters: machine.cutters, stretches }
 }
 
-// Whether the operator is there for the whole stop, and leaves the ring safe.
-spec fn is_sound(shop: Shop, cutters: [Cutter], stop: Stop?, contents: [Size?]) -> Bool {
-  shop.ring.is_safe(contents, cutters)
-    and if stop is some(visit) {
-      shop.operator.is_present(visit.start, visit.end - visit.start)
-    } else {
-      true
-    }
-}
-
 fn run_job(edit machine: Machine, shop: Shop, step: Step) -> Run {
+  claim machine.ring == old machine.ring
+    and machine.cutters == old machine.cutters
+    and machine.contents == old machine.contents
+  claim if succeeds {
+    result.job == step.job and rules.does_the_job(shop, machine.cutters, machine.contents, result)
+  }
+
   start = machine.clock
   machine.run(shop.jobs[step.job], step.cuts)
   wear = step.cuts.map(cut => {

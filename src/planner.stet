@@ -2,6 +2,7 @@
 import ./loading
 import ./ordering
 import ./plan { Plan }
+import ./rules
 import ./shop { Shop }
 import ./stock { Footprint }
 import ./stops
@@ -12,6 +13,8 @@ pub data JobsDontFit { misfits: List<Misfit> }
 
 // `tries` is how many orders to try besides the listed one.
 pub fn make_plan(shop: Shop, tries: Size?) -> Plan {
+  claim if succeeds { rules.keeps_every_rule(shop, result) }
+
   capacity = shop.ring.capacity()
   var misfits = List<Misfit>()
   for index, job in shop.jobs {

@@ -3,11 +3,14 @@ import unicode
 import ./machine { Stop }
 import ./minutes { Minutes, show }
 import ./plan { Plan, Run }
+import ./rules
 import ./shop { Shop }
 
 type Report { shop: read Shop, plan: read Plan, labels: List<Text> }
 
 pub fn describe(shop: Shop, plan: Plan) -> Text {
+  proved require rules.keeps_every_rule(shop, plan)
+
   report = Report { shop, plan, labels: cutter_labels(shop, plan) }
   var text = report.summary(), stop_number = 0, clock: Minutes = 0
   if plan.stop_count() > 0 {

@@ -1,0 +1,68 @@
+// The rules that a whole plan keeps. They're stated on the shop and the plan alone, and say nothing
+// of how the plan was made.
+import ./plan { Plan, Run, Stretch }
+import ./ring { Cutter }
+import ./shop { Shop }
+
+pub spec fn keeps_every_rule(shop: Shop, plan: Plan) -> Bool {
+  runs_each_job_once(shop, all_runs(plan.stretches))
+    and has_the_shops_cutters(shop, plan.cutters)
+    and (every stretch in plan.stretches { is_sound(shop, plan.cutters, stretch) })
+}
+
+pub spec fn all_runs(stretches: [Stretch]) -> [Run] { stretches.flat_map(stretch => stretch.runs) }
+
+pub spec fn runs_each_job_once(shop: Shop, runs: [Run]) -> Bool {
+  runs.size == shop.jobs.size
+    and every job in 0..shop.jobs.size { runs.count(run => run.job == job) == 1 }
+}
+
+// The cutters on hand come first, and each duplicate is as wide as its tool.
+pub spec fn has_the_shops_cutters(shop: Shop, cutters: [Cutter]) -> Bool {
+  shop.cutters.is_prefix_of(cutters) and every id in shop.cutters.size..cutters.size {
+    shop.tools.get(cutters[id].tool) is some(tool) and cutters[id].is_wide == tool.is_wide
+  }
+}
+
+// Whether the operator is there for the whole stop, and leaves the ring safe and with all that the
+// stretch's jobs need.
+pub spec fn is_sound(shop: Shop, cutters: [Cutter], stretch: Stretch) -> Bool {
+  shop.ring.is_safe(stretch.contents, cutters)
+    and (every run in stretch.runs { does_the_job(shop, cutters, stretch.contents, run) })
+    and if stretch.stop is some(stop) {
+      shop.operator.is_present(stop.start, stop.end - stop.start)
+    } else {
+      true
+    }
+}
+
+// Whether cutters in the ring do exactly the job's minutes for each tool, and nothing else.
+pub spec fn does_the_job(shop: Shop, cutters: [Cutter], contents: [Size?], run: Run) -> Bool {
+  job = shop.jobs.get(run.job) else return false
+  (every wear in run.wear {
+    wear.minutes > 0
+      and wear.pocket < contents.size
+      and contents[wear.pocket] == wear.cutter
+      and wear.cutter < cutters.size
+      and any need in job.needs { need.tool == cutters[wear.cutter].tool }
+  })
+    and every need in job.needs {
+      need.minutes == run.wear.sum(wear => if cutters[wear.cutter].tool == need.tool {
+        wear.minutes
+      } else {
+        0
+      })
+    }
+}
+
+pub proof fn each_job_once(shop: Shop, runs: [Run], listed: [Size]) {
+  require is_permutation(runs.map(run => run.job), listed)
+  require listed.size == shop.jobs.size, every at in 0..listed.size { listed[at] == at }
+  claim runs_each_job_once(shop, runs)
+
+  prove every job in 0..listed.size { runs.count(run => run.job == job) == 1 } by {
+    permutation_count_of(runs.map(run => run.job), listed, listed[job])
+    prove listed.count_of(listed[job]) == 1
+    prove runs.map(run => run.job).count_of(listed[job]) == runs.count(run => run.job == job)
+  }
+}
