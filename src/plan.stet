@@ -28,7 +28,13 @@ pub fn carry_out(shop: Shop, loading: Loading) -> Plan {
   for at, step in loading.steps {
     invariant machine.ring == shop.ring and rules.has_the_shops_cutters(shop, machine.cutters)
     invariant every stretch in stretches { rules.is_sound(shop, machine.cutters, stretch) }
-    invariant if stretches.last() is some(last) { last.contents == machine.contents }
+    invariant rules.is_unbroken(shop, stretches)
+    invariant if stretches.last() is some(last) {
+      last.contents == machine.contents and last.runs.last()?.end == machine.clock
+    } else {
+      machine.contents == shop.contents and machine.clock == 0
+    }
+
     invariant rules.all_runs(stretches).map(run => run.job)
       == loading.steps[..at].map(each => each.job)
 
@@ -52,6 +58,12 @@ fn run_job(edit machine: Machine, shop: Shop, step: Step) -> Run {
     and machine.contents == old machine.contents
   claim if succeeds {
     result.job == step.job and rules.does_the_job(shop, machine.cutters, machine.contents, result)
+  }
+
+  claim if succeeds {
+    result.start == old machine.clock
+      and result.end == machine.clock
+      and rules.takes_its_time(shop, result)
   }
 
   start = machine.clock

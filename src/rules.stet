@@ -1,5 +1,7 @@
 // The rules that a whole plan keeps. They're stated on the shop and the plan alone, and say nothing
 // of how the plan was made.
+import ./machine { are_the_changes }
+import ./minutes { Minutes }
 import ./plan { Plan, Run, Stretch }
 import ./ring { Cutter }
 import ./shop { Shop }
@@ -8,6 +10,7 @@ pub spec fn keeps_every_rule(shop: Shop, plan: Plan) -> Bool {
   runs_each_job_once(shop, all_runs(plan.stretches))
     and has_the_shops_cutters(shop, plan.cutters)
     and (every stretch in plan.stretches { is_sound(shop, plan.cutters, stretch) })
+    and is_unbroken(shop, plan.stretches)
 }
 
 pub spec fn all_runs(stretches: [Stretch]) -> [Run] { stretches.flat_map(stretch => stretch.runs) }
@@ -53,6 +56,43 @@ pub spec fn does_the_job(shop: Shop, cutters: [Cutter], contents: [Size?], run: 
         0
       })
     }
+}
+
+// Whether each stretch takes up the ring and the clock where the one before it left them.
+pub spec fn is_unbroken(shop: Shop, stretches: [Stretch]) -> Bool {
+  (every stretch in stretches { runs_back_to_back(shop, stretch) })
+    and (if stretches.first() is some(first) {
+      follows(shop, shop.contents, 0, first)
+    } else {
+      true
+    })
+    and every at in 1..stretches.size {
+      earlier = stretches[at - 1]
+      stretches[at].stop is not none
+        and earlier.runs.last() is some(last)
+        and follows(shop, earlier.contents, last.end, stretches[at])
+    }
+}
+
+// Whether the ring changes from `before` by the stop's swaps and no others. The stop starts no
+// sooner than `clock`, and has the time for them all.
+pub spec fn follows(shop: Shop, before: [Size?], clock: Minutes, stretch: Stretch) -> Bool {
+  first = stretch.runs.first() else return false
+  stop = stretch.stop else return stretch.contents == before and first.start == clock
+  not stop.swaps.is_empty()
+    and are_the_changes(stop.swaps, before, stretch.contents)
+    and stop.start >= clock
+    and stop.end - stop.start == shop.swap_minutes * stop.swaps.size
+    and first.start == stop.end
+}
+
+pub spec fn runs_back_to_back(shop: Shop, stretch: Stretch) -> Bool {
+  (every run in stretch.runs { takes_its_time(shop, run) })
+    and every at in 1..stretch.runs.size { stretch.runs[at].start == stretch.runs[at - 1].end }
+}
+
+pub spec fn takes_its_time(shop: Shop, run: Run) -> Bool {
+  shop.jobs.get(run.job) is some(job) and run.end - run.start == job.needs.sum(need => need.minutes)
 }
 
 pub proof fn each_job_once(shop: Shop, runs: [Run], listed: [Size]) {
