@@ -29,6 +29,12 @@ pub fn carry_out(shop: Shop, loading: Loading) -> Plan {
     invariant machine.ring == shop.ring and rules.has_the_shops_cutters(shop, machine.cutters)
     invariant every stretch in stretches { rules.is_sound(shop, machine.cutters, stretch) }
     invariant rules.is_unbroken(shop, stretches)
+    invariant rules.lives_follow(shop, machine.cutters, rules.all_runs(stretches))
+    invariant every id in 0..machine.cutters.size {
+      machine.life[id].units
+        == rules.life_after(shop, machine.cutters, rules.all_runs(stretches), id)
+    }
+
     invariant if stretches.last() is some(last) {
       last.contents == machine.contents and last.runs.last()?.end == machine.clock
     } else {
@@ -45,7 +51,14 @@ pub fn carry_out(shop: Shop, loading: Loading) -> Plan {
       stretches.push(Stretch { stop, contents, runs: [] })
     }
 
-    stretches[stretches.size - 1].runs.push(run_job(edit machine, shop, step))
+    run = run_job(edit machine, shop, step)
+
+    // This lemma saves the prover a long search.
+    spec earlier = rules.all_runs(stretches)
+    spec so_far = earlier + [run]
+    proof rules.one_more_run(shop, machine.cutters, earlier, run)
+    stretches[stretches.size - 1].runs.push(run)
+    prove rules.all_runs(stretches) == so_far  // The new run comes last of all.
   }
 
   proof rules.each_job_once(shop, rules.all_runs(stretches), shop.listed_order())
@@ -64,6 +77,13 @@ fn run_job(edit machine: Machine, shop: Shop, step: Step) -> Run {
     result.start == old machine.clock
       and result.end == machine.clock
       and rules.takes_its_time(shop, result)
+  }
+
+  claim if succeeds {
+    (every wear in result.wear { wear.life_left == machine.life[wear.cutter] })
+      and every id in 0..machine.life.size {
+        machine.life[id].units == (old machine.life)[id].units - rules.cut_in(result, id)
+      }
   }
 
   start = machine.clock

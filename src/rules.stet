@@ -11,6 +11,8 @@ pub spec fn keeps_every_rule(shop: Shop, plan: Plan) -> Bool {
     and has_the_shops_cutters(shop, plan.cutters)
     and (every stretch in plan.stretches { is_sound(shop, plan.cutters, stretch) })
     and is_unbroken(shop, plan.stretches)
+    and lives_follow(shop, plan.cutters, all_runs(plan.stretches))
+    and overworks_no_cutter(shop, plan.cutters, all_runs(plan.stretches))
 }
 
 pub spec fn all_runs(stretches: [Stretch]) -> [Run] { stretches.flat_map(stretch => stretch.runs) }
@@ -95,6 +97,40 @@ pub spec fn takes_its_time(shop: Shop, run: Run) -> Bool {
   shop.jobs.get(run.job) is some(job) and run.end - run.start == job.needs.sum(need => need.minutes)
 }
 
+// A cutter's life in thousandths, at minute 0. A duplicate is new.
+pub spec fn first_life(shop: Shop, cutters: [Cutter], id: Int) -> Int {
+  if shop.life.get(id) is some(life) { return life.units }
+  cutter = cutters.get(id) else return 0
+  shop.tools.get(cutter.tool)?.life.units else 0
+}
+
+// How long a cutter cuts in one job, in thousandths.
+pub spec fn cut_in(run: Run, id: Int) -> Int {
+  run.wear.sum(wear => if wear.cutter == id { wear.minutes.units } else { 0 })
+}
+
+// What a cutter should have left after these jobs, in thousandths.
+pub spec fn life_after(shop: Shop, cutters: [Cutter], runs: [Run], id: Int) -> Int {
+  first_life(shop, cutters, id) - runs.sum(run => cut_in(run, id))
+}
+
+// Whether each life that's recorded is the cutter's first, less all that it has cut so far.
+pub spec fn lives_follow(shop: Shop, cutters: [Cutter], runs: [Run]) -> Bool {
+  every at, run in runs {
+    every wear in run.wear {
+      wear.life_left >= 0
+        and wear.life_left.units == life_after(shop, cutters, runs[..at + 1], wear.cutter)
+    }
+  }
+}
+
+// Whatever lives are recorded, no cutter is given more work than it had life.
+pub spec fn overworks_no_cutter(shop: Shop, cutters: [Cutter], runs: [Run]) -> Bool {
+  every id in 0..cutters.size {
+    runs.sum(run => cut_in(run, id)) <= first_life(shop, cutters, id)
+  }
+}
+
 pub proof fn each_job_once(shop: Shop, runs: [Run], listed: [Size]) {
   require is_permutation(runs.map(run => run.job), listed)
   require listed.size == shop.jobs.size, every at in 0..listed.size { listed[at] == at }
@@ -105,4 +141,17 @@ pub proof fn each_job_once(shop: Shop, runs: [Run], listed: [Size]) {
     prove listed.count_of(listed[job]) == 1
     prove runs.map(run => run.job).count_of(listed[job]) == runs.count(run => run.job == job)
   }
+}
+
+pub proof fn one_more_run(shop: Shop, cutters: [Cutter], runs: [Run], run: Run) {
+  require lives_follow(shop, cutters, runs)
+  require every wear in run.wear {
+    wear.life_left >= 0
+      and wear.life_left.units
+        == life_after(shop, cutters, runs, wear.cutter) - cut_in(run, wear.cutter)
+  }
+
+  claim lives_follow(shop, cutters, runs + [run])
+
+  prove every at in 0..runs.size { (runs + [run])[..at + 1] == runs[..at + 1] }
 }
