@@ -15,6 +15,13 @@ Score is Ordered
 data Candidate { order: List<Size>, score: Score }
 
 type Search { shop: read Shop, capacity: read Capacity, best: Candidate }
+  claim @best.score.swaps == loading.load(@shop, @capacity, @best.order).swap_count()
+
+spec fn Search.is_no_worse_than(self, earlier: Search) -> Bool {
+  identical(@shop, earlier.shop)
+    and identical(@capacity, earlier.capacity)
+    and @best.score.swaps <= earlier.best.score.swaps
+}
 
 fn score(shop: Shop, proposal: Loading) -> Score {
   timing = stops.schedule(shop, proposal).timing()
@@ -29,6 +36,8 @@ fn score(shop: Shop, proposal: Loading) -> Score {
 
 // Scores an order and keeps it if it's the best yet. Returns none if it's worse than `limit`.
 fn Search.try_order(edit self, order: [Size], limit: Score) -> Score? {
+  claim @is_no_worse_than(old self)
+
   proposal = loading.load(@shop, @capacity, order)
   if proposal.swap_count() > limit.swaps { return none }
   found = score(@shop, proposal)
@@ -38,6 +47,9 @@ fn Search.try_order(edit self, order: [Size], limit: Score) -> Score? {
 
 // Tries the listed order and up to `tries` others, and returns the best.
 pub fn best_order(shop: Shop, capacity: Capacity, tries: Size) -> List<Size> {
+  claim loading.load(shop, capacity, result).swap_count()
+    <= loading.load(shop, capacity, shop.listed_order()).swap_count()
+
   listed = shop.listed_order()
   if tries == 0 { return listed }
 
@@ -75,6 +87,8 @@ fn can_try_all(job_count: Size, tries: Size) -> Bool {
 }
 
 fn Search.try_all(edit self, edit order: List<Size>, settled: Size) {
+  claim @is_no_worse_than(old self)
+
   if settled == order.size { _ = @try_order(order, @best.score) }
   for at in settled..order.size {
     order.swap(settled, at)
@@ -110,6 +124,8 @@ const tries_per_slot = 12
 // Late acceptance hill climbing: a change is kept if it's no worse than the current order, or than
 // the order of some tries ago. A longer memory wanders further, and so needs more tries to settle.
 fn Search.improve(edit self, tries: Size) {
+  claim @is_no_worse_than(old self)
+
   var rng = random.new(1), current = copy @best
   var history = List.filled(1 + tries / (tries_per_slot * current.order.size), current.score)
   for attempt in 0..tries {

@@ -96,7 +96,15 @@ fn run_job(edit machine: Machine, shop: Shop, step: Step) -> Run {
   Run { job: step.job, start, end: machine.clock, wear }
 }
 
-pub fn Stretch.minutes(self) -> Minutes { @runs.sum(run => run.end - run.start) }
+pub fn Stretch.minutes(self) -> Minutes {
+  // It's the time from the first job's start to the last one's end.
+  claim if not @runs.is_empty()
+      and every at in 1..@runs.size { @runs[at].start == @runs[at - 1].end } {
+    result == @runs[@runs.size - 1].end - @runs[0].start
+  }
+
+  @runs.sum(run => run.end - run.start)
+}
 
 pub fn Plan.swap_count(self) -> Int { @stretches.sum(stretch => stretch.stop?.swaps.size else 0) }
 

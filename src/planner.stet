@@ -15,13 +15,29 @@ pub data JobsDontFit { misfits: List<Misfit> }
 pub fn make_plan(shop: Shop, tries: Size?) -> Plan {
   claim if succeeds { rules.keeps_every_rule(shop, result) }
 
+  // The jobs are refused just when one doesn't fit, and then exactly those are named.
+  claim fails == any job in shop.jobs { not stock.footprint(shop, job).fits(shop.ring.capacity()) }
+  claim if fails JobsDontFit(refusal) {
+    every index, job in shop.jobs {
+      stock.footprint(shop, job).fits(shop.ring.capacity())
+        == not any misfit in refusal.misfits { misfit.job == index }
+    }
+  }
+
   capacity = shop.ring.capacity()
   var misfits = List<Misfit>()
   for index, job in shop.jobs {
-    footprint = stock.footprint(shop, job)
-    if not capacity.holds(footprint.wide, footprint.narrow) {
-      misfits.push(Misfit { job: index, footprint })
+    invariant every misfit in misfits {
+      misfit.job < index and not stock.footprint(shop, shop.jobs[misfit.job]).fits(capacity)
     }
+
+    invariant every done in 0..index {
+      stock.footprint(shop, shop.jobs[done]).fits(capacity)
+        or any misfit in misfits { misfit.job == done }
+    }
+
+    footprint = stock.footprint(shop, job)
+    if not footprint.fits(capacity) { misfits.push(Misfit { job: index, footprint }) }
   }
 
   if not misfits.is_empty() { fail JobsDontFit { misfits } }

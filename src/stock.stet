@@ -7,11 +7,25 @@ import ./shop { Job, Need, Shop }
 // What a job takes at the least, which is with new cutters.
 pub data Footprint { wide: Int, narrow: Int }
 
+pub fn Footprint.fits(self, capacity: Capacity) -> Bool { capacity.holds(@wide, @narrow) }
+
 fn fewest_cutters(shop: Shop, need: Need) -> Int {
+  // That many new cutters last, and one fewer wouldn't.
+  spec life = shop.tools[need.tool].life
+  claim if life > 0 { life * (result - 1) < need.minutes <= life * result }
+
   need.minutes.units.ceil_div(shop.tools[need.tool].life.units)
 }
 
 pub fn footprint(shop: Shop, job: Job) -> Footprint {
+  claim result.wide == job.needs.sum(need => if shop.tools[need.tool].is_wide {
+    fewest_cutters(shop, need)
+  } else {
+    0
+  })
+
+  claim result.wide + result.narrow == job.needs.sum(need => fewest_cutters(shop, need))
+
   var wide = 0, narrow = 0
   for need in job.needs {
     count = fewest_cutters(shop, need)
