@@ -61,6 +61,8 @@ pub fn carry_out(shop: Shop, loading: Loading) -> Plan {
     prove rules.all_runs(stretches) == so_far  // The new run comes last of all.
   }
 
+  // The runs are in the order of the steps, which was checked above.
+  prove rules.all_runs(stretches).map(run => run.job) == loading.steps.map(step => step.job)
   proof rules.each_job_once(shop, rules.all_runs(stretches), shop.listed_order())
   Plan { cutters: machine.cutters, stretches }
 }

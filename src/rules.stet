@@ -148,6 +148,8 @@ pub proof fn no_stop_interrupts_a_job(shop: Shop, plan: Plan, stopped: Size, run
     stretch_goes_forward(shop, plan.cutters, stretch)
   }
 
-  if stopped < running { stretches_go_forward(shop, stretches, stopped, running) }
-  if running < stopped { stretches_go_forward(shop, stretches, running, stopped) }
+  // Whichever stretch comes first has ended before the other one's stop begins.
+  if stopped != running {
+    stretches_go_forward(shop, stretches, min(stopped, running), max(stopped, running))
+  }
 }

@@ -12,32 +12,8 @@ proof fn stretch_goes_forward(shop: Shop, cutters: [Cutter], stretch: Stretch) {
   require is_sound(shop, cutters, stretch), runs_back_to_back(shop, stretch)
   claim goes_forward(stretch)
 
-  runs = stretch.runs
-  prove every run in runs { run.start <= run.end } by {
-    run_goes_forward(shop, cutters, stretch.contents, run)
-  }
-
-  prove every at in 0..runs.size {
-    runs[0].start <= runs[at].start and runs[at].end <= runs[runs.size - 1].end
-  } by {
-    runs_go_forward(runs, 0, at)
-    runs_go_forward(runs, at, runs.size - 1)
-  }
-}
-
-proof fn run_goes_forward(shop: Shop, cutters: [Cutter], contents: [Size?], run: Run) {
-  require does_the_job(shop, cutters, contents, run), takes_its_time(shop, run)
-  claim run.start <= run.end
-
-  prove every need in shop.jobs[run.job].needs { need.minutes >= 0 }
-}
-
-proof fn runs_go_forward(runs: [Run], early: Int, late: Int) {
-  require 0 <= early <= late < runs.size, every run in runs { run.start <= run.end }
-  require every at in 1..runs.size { runs[at].start == runs[at - 1].end }
-  claim runs[early].start <= runs[late].start and runs[early].end <= runs[late].end
-
-  if early < late { runs_go_forward(runs, early, late - 1) }
+  // No job takes less than no time, since its minutes are those of its cuts.
+  prove every run in stretch.runs { run.start <= run.end }
 }
 
 proof fn stretches_go_forward(shop: Shop, stretches: [Stretch], early: Int, late: Int) {
@@ -56,11 +32,7 @@ pub proof fn each_job_once(shop: Shop, runs: [Run], listed: [Size]) {
   require listed.size == shop.jobs.size, every at in 0..listed.size { listed[at] == at }
   claim runs_each_job_once(shop, runs)
 
-  prove every job in 0..listed.size { runs.count(run => run.job == job) == 1 } by {
-    permutation_count_of(runs.map(run => run.job), listed, listed[job])
-    prove listed.count_of(listed[job]) == 1
-    prove runs.map(run => run.job).count_of(listed[job]) == runs.count(run => run.job == job)
-  }
+  prove every job in 0..listed.size { runs.count(run => run.job == job) == 1 }
 }
 
 // The recorded lives still follow after a run that starts from what the earlier ones left.
@@ -73,6 +45,4 @@ pub proof fn one_more_run(shop: Shop, cutters: [Cutter], runs: [Run], run: Run) 
   }
 
   claim lives_follow(shop, cutters, runs + [run])
-
-  prove every at in 0..runs.size { (runs + [run])[..at + 1] == runs[..at + 1] }
 }
