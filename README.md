@@ -67,20 +67,38 @@ Minutes are exact, with up to three decimal places, and go up to 10,000,000.
 ## How sure it is
 
 **Checked on every run.** The planner only proposes. Its swaps and cuts are carried out on a model of
-the machine (src/machine.stet), and nothing is printed if the model refuses one, or if a job is
-missing or repeated.
+the machine (src/machine.stet). If the model refuses one, or if a job is missing or repeated, the
+command panics and prints no plan.
 
-**Proved,** of that model:
-- Its ring never has a cutter beside a wide one, even across the join, or in two pockets, or in one
-  that's out of service.
-- It runs a job only if cutters in the ring do exactly the job's minutes for each tool.
-- A job lowers each cutter's life by exactly what it cut, and never below zero. A swap changes no life.
-- A stop lists exactly the pockets that change, and no moment of it falls in an absence.
-- No stretch of the plan is longer than the one that's picked as the longest.
+**Proved,** of every plan that gets past that check, and so of every plan that's handed over for
+printing (src/rules.stet):
+- Each job runs once, and cutters in the ring do exactly its minutes for each tool.
+- Whenever a job runs, no cutter is beside a wide one, even across the join, or in two pockets, or in
+  one that's out of service.
+- Each life left is what the cutter began with, less all that it has cut so far. A duplicate begins
+  new, and no cutter is given more work than it had life.
+- From the starting ring on, the ring changes only at stops, and a stop lists exactly the pockets
+  that change.
+- A stop has the time for its swaps, no moment of it falls in an absence, and it overlaps no job.
+  The jobs between two stops run back to back.
+- No stretch is longer than the one that's picked as the longest, which is the first of any that tie.
+
+**Proved,** of the planner, whenever it doesn't panic:
+- The jobs that it refuses are exactly those whose cutters, even new, are more than the ring's
+  capacity. Working out that capacity is only tested, against every layout of up to 8 pockets.
+- The loading for the chosen order has no more swaps than the one for the listed order. That
+  gathering them into stops keeps their number is only tested.
 
 **Only tested:**
-- Reading the input, dividing the plan into stretches, and printing it. The tests follow the printed
-  plans of random shops line by line, as an operator would.
-- That the planner finds a plan whenever each job fits in the ring by itself.
-- That the chosen order never takes more swaps than the listed one.
+- Reading the input, adding up the summary's totals, and printing. The proofs start from the shop as
+  it was read, and end before the text. The tests follow the printed plans of random shops line by
+  line, as an operator would, with whole minutes and with thousandths.
+- That the planner's proposal passes the check, so that there's a plan whenever each job fits.
+- That the ring is safe partway through a stop.
+- When a duplicate may be added, that each one is used, and which of a tool's cutters cuts first.
+- How plans are ranked, and that for a small batch no other order ranks higher.
 - That without wide cutters or wear, the swaps are the fewest possible for the chosen order.
+- That when one wide cutter comes in, no other pocket would be better in one way and as good in the
+  others: fewer swaps, fewer soon-needed cutters lost, or more room left.
+- That no other choice of stops for the same swaps finishes sooner. Of those that finish together,
+  it doesn't always find the one with the fewest stops or the longest stretch.
