@@ -129,3 +129,8 @@ test "to make room, a wide tool gets a duplicate before a narrow one" {
   file.tools[1].wide = true
   expect duplicates(file) == "t1 #3"
 }
+
+test "no duplicate is added if another tool's duplicate makes the room by itself" {
+  expect duplicates(worn(3, [[8, 7], [5, 5, 5]], [[15, 15]])) == "t1 #4"
+  expect duplicates(worn(3, [[5, 5, 5], [8, 7]], [[15, 15]])) == "t0 #4"
+}
