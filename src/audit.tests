@@ -153,7 +153,9 @@ fn Floor.put_in(edit self, pocket: Int, cutter: Str) {
 fn Floor.run(edit self, name: Str, start: Minutes, end: Minutes, rows: [List<Str>]) {
   job = @file.jobs.first_where(each => each.name == name) else panic("no such job")
   for row in rows {
-    if @unused.has(row[1]) { @check_duplicate(row[1], job) }
+    if @unused.has(row[1]) {
+      @check_duplicate(row[1], job, rows.map(each => each[1]).filter(other => other != row[1]))
+    }
   }
 
   @check_most_worn_first(rows)
@@ -187,12 +189,12 @@ fn Floor.is_needed_anyway(self, duplicate: Str) -> Bool {
     < @file.jobs.sum(job => job.minutes.get(tool.name) else 0)
 }
 
-// The fewest cutters that could do this much now, with no duplicate but those that have cut already
-// or are needed anyway.
-fn Floor.fewest_cutters(self, tool: ToolFile, minutes: Minutes) -> Int {
+// The fewest cutters that could do this much now, with no duplicate but those that have cut
+// already, are needed anyway or are among `others`.
+fn Floor.fewest_cutters(self, tool: ToolFile, minutes: Minutes, others: [Str]) -> Int {
   var lives = @life
     .filter_map((cutter, life) => {
-      is_spare = @unused.has(cutter) and not @is_needed_anyway(cutter)
+      is_spare = @unused.has(cutter) and not @is_needed_anyway(cutter) and not others.has(cutter)
       if @tool(cutter).name == tool.name and not is_spare { life } else { none }
     })
     .sorted()
@@ -207,13 +209,13 @@ fn Floor.fewest_cutters(self, tool: ToolFile, minutes: Minutes) -> Int {
 }
 
 // A duplicate is about to cut for the first time. If the tool's other cutters have the life, the
-// job's cutters mustn't have fitted without it, and a new one has to save a pocket.
-fn Floor.check_duplicate(self, duplicate: Str, job: JobFile) {
+// job mustn't have fitted without it, even given its other cutters, and it has to save a pocket.
+fn Floor.check_duplicate(self, duplicate: Str, job: JobFile, others: [Str]) {
   if @is_needed_anyway(duplicate) { return }
   var wide = 0, narrow = 0
   for tool in @file.tools {
     minutes = job.minutes.get(tool.name) else continue
-    count = @fewest_cutters(tool, minutes)
+    count = @fewest_cutters(tool, minutes, others)
     if tool.wide { wide += count } else { narrow += count }
     if tool.name == @tool(duplicate).name { expect tool.life * (count - 1) >= minutes }
   }
