@@ -2,12 +2,17 @@
 import ./machine { Cut, Swap }
 import ./minutes { Minutes }
 import ./ring { Capacity, Cutter }
-import ./shop { Job, Need, Shop }
+import ./shop { Job, Need, Shop, Tool }
 
 // What a job takes at the least, which is with new cutters.
 pub data Footprint { wide: Int, narrow: Int }
 
 pub fn Footprint.fits(self, capacity: Capacity) -> Bool { capacity.holds(@wide, @narrow) }
+
+fn Footprint.plus(self, tool: Tool, count: Int) -> Footprint {
+  if tool.is_wide { return Footprint { ..self, wide: @wide + count } }
+  Footprint { ..self, narrow: @narrow + count }
+}
 
 fn fewest_cutters(shop: Shop, need: Need) -> Int {
   // That many new cutters last, and one fewer wouldn't.
@@ -98,20 +103,74 @@ pub fn Stock.is_ready(self, job: Job) -> Bool {
   job.needs.all(need => @loaded_life(need.tool) >= need.minutes)
 }
 
+// How many of these cutters it takes, from the first on, to cut for so long.
+fn Stock.count_for(self, ids: [Size], minutes: Minutes) -> Int? {
+  var left = minutes, count = 0
+  while left > 0 {
+    left -= @life[try ids.get(count)]
+    count += 1
+  }
+
+  count
+}
+
+// How many more duplicates the tool takes to last through all the jobs.
+fn Stock.shortfall(self, tool: Size) -> Int {
+  lacking = @demand[tool] - @total_life(@usable[tool])
+  if lacking > 0 { lacking.units.ceil_div(@shop.tools[tool].life.units) } else { 0 }
+}
+
+// The fewest cutters that meet the need, with no more duplicates than the tool's shortfall.
+fn Stock.fewest_on_hand(self, need: Need) -> Int {
+  new = min(@shortfall(need.tool), fewest_cutters(@shop, need))
+  left = need.minutes - @shop.tools[need.tool].life * new
+  new + (@count_for(@usable[need.tool], left) else panic("the shortfall covers every job"))
+}
+
+// Worn cutters take more pockets than new ones. This adds the duplicates that the job can't fit
+// without, and returns the least that it then takes.
+fn Stock.make_room(edit self, job: Job, capacity: Capacity) -> Footprint {
+  var taken = Footprint { wide: 0, narrow: 0 }
+  for need in job.needs {
+    taken = taken.plus(@shop.tools[need.tool], @fewest_on_hand(need))
+  }
+
+  if taken.fits(capacity) { return taken }
+
+  // Starting from all new cutters, each tool does without as many as the ring allows. Wide tools
+  // and those that gain the most pockets go last, so they're the ones to keep theirs.
+  taken = footprint(@shop, job)
+  needs = job.needs.sorted_by(need => {
+    (@shop.tools[need.tool].is_wide, @fewest_on_hand(need) - fewest_cutters(@shop, need))
+  })
+
+  for need in needs {
+    tool = @shop.tools[need.tool]
+    others = taken.plus(tool, -fewest_cutters(@shop, need))
+    loop {
+      taken = others.plus(tool, @fewest_on_hand(need))
+      if taken.fits(capacity) { break }
+      _ = @add_duplicate(need.tool)
+    }
+  }
+
+  taken
+}
+
 // Returns cutters that can finish the job and fit in the ring together. Its footprint has to fit.
 pub fn Stock.choose(edit self, job: Job, capacity: Capacity) -> List<Size> {
+  _ = @make_room(job, capacity)
   var chosen = List<Size>()
   for need in job.needs { chosen.append(@choose_for(need)) }
 
-  // Worn cutters take more pockets than fresh ones would, and wide ones most of all. Every tool's
-  // freshest are tried before any tool gets a duplicate just to make room.
-  for (may_add, is_wide) in [(false, true), (false, false), (true, true), (true, false)] {
+  // Fresher cutters from the shelf make the rest of the room, and wide ones most of all.
+  for is_wide in [true, false] {
     for need in job.needs {
       if @shop.tools[need.tool].is_wide != is_wide { continue }
       while not @fit(chosen, capacity) {
         count = chosen.count(id => @cutters[id].tool == need.tool)
         if count == fewest_cutters(@shop, need) { break }
-        fewer = @freshest(need, min(count - 1, @shop.ring.pockets()), may_add) else break
+        fewer = @freshest(need, min(count - 1, @shop.ring.pockets())) else break
         chosen.retain(id => @cutters[id].tool != need.tool)
         chosen.append(fewer)
       }
@@ -154,8 +213,8 @@ fn Stock.choose_for(edit self, need: Need) -> List<Size> {
 }
 
 // This many cutters that meet the need. Duplicates that are needed anyway go before worn cutters
-// from the shelf. Returns none if it would take other duplicates, unless `may_add`.
-fn Stock.freshest(edit self, need: Need, count: Size, may_add: Bool) -> List<Size>? {
+// from the shelf. Returns none if it would take other duplicates.
+fn Stock.freshest(edit self, need: Need, count: Size) -> List<Size>? {
   require count >= fewest_cutters(@shop, need)
 
   tool = need.tool
@@ -164,7 +223,7 @@ fn Stock.freshest(edit self, need: Need, count: Size, may_add: Bool) -> List<Siz
     will_last = @total_life(@usable[tool]) >= @demand[tool]
     has_worn_spare = ids.any(id => not @is_loaded[id] and @life[id] < @shop.tools[tool].life)
     if @total_life(ids) >= need.minutes and (will_last or not has_worn_spare) { return copy ids }
-    if will_last and not may_add { return none }
+    if will_last { return none }
     _ = @add_duplicate(tool)
   }
 }

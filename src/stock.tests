@@ -38,7 +38,7 @@ test "a duplicate is added only if the cutters on hand will wear out" {
 test "a duplicate replaces worn cutters that wouldn't fit together" {
   cutters = `{"remaining": 8}, {"remaining": 7}, {"remaining": 6}`
   expect first_choice(drill_shop(3, cutters, [20])) == ([0, 1, 2], 0)
-  expect first_choice(drill_shop(2, cutters, [20])) == ([3, 0], 1)
+  expect first_choice(drill_shop(2, cutters, [20])) == ([3], 1)
 }
 
 test "the most worn cutter is used up first" {
