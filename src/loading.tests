@@ -1,8 +1,9 @@
-import ./samples { lettered }
+import ./samples { lettered, worn }
+
+fn loaded(shop: Shop) -> Loading { load(shop, shop.ring.capacity(), shop.listed_order()) }
 
 fn swap_counts(pockets: Int, jobs: [Str]) -> List<Int> {
-  shop = lettered(pockets, jobs)
-  load(shop, shop.ring.capacity(), shop.listed_order()).steps.map(step => step.swaps.size)
+  loaded(lettered(pockets, jobs)).steps.map(step => step.swaps.size)
 }
 
 test "the cutter that's needed soonest stays in the ring" {
@@ -55,4 +56,11 @@ test "without wide cutters or wear, no plan for the order has fewer swaps" (wish
   })
 
   expect swap_counts(pockets, words.map(word => word[..])).sum() == fewest_loads(pockets, jobs)
+}
+
+test "a duplicate replaces the worn cutter, and not a tool that's needed again" {
+  var file = worn(2, [[1], [30]], [[20], [5], [0, 5]])
+  file.tools[0].cutters[0].pocket = 1
+  file.tools[1].cutters[0].pocket = 2
+  expect loaded(file.shop()).swap_count() == 1
 }
