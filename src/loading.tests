@@ -1,4 +1,7 @@
-import ./samples { lettered, worn }
+import ./minutes { Minutes }
+import ./ring { Contents }
+import ./samples { Grain, ShopFile, lettered, worn }
+import ./shop { Job }
 
 fn loaded(shop: Shop) -> Loading { load(shop, shop.ring.capacity(), shop.listed_order()) }
 
@@ -63,4 +66,66 @@ test "a duplicate replaces the worn cutter, and not a tool that's needed again" 
   file.tools[0].cutters[0].pocket = 1
   file.tools[1].cutters[0].pocket = 2
   expect loaded(file.shop()).swap_count() == 1
+}
+
+// How things stand when a job's swaps have just been made. It's worked out from the steps alone.
+data Scene {
+  jobs: List<Job>,  // This one, and those after it.
+  before: Contents,
+  after: Contents,
+  tool: List<Size>,  // From here on, there's one for each cutter.
+  life: List<Minutes>,
+}
+
+fn scenes(file: ShopFile) -> List<Scene> {
+  shop = file.shop()
+  loading = loaded(shop)
+  tool = shop.cutters.map(cutter => cutter.tool) + loading.duplicates
+  var scene = Scene {
+    jobs: shop.jobs,
+    before: shop.contents,
+    after: shop.contents,
+    tool,
+    life: shop.life + loading.duplicates.map(each => shop.tools[each].life),
+  }
+
+  var found = List<Scene>()
+  for step in loading.steps {
+    for swap in step.swaps { scene.after[swap.pocket] = swap.put_in }
+    found.push(scene)
+    for cut in step.cuts { scene.life[cut.cutter] -= cut.minutes }
+    scene.before = scene.after
+    _ = scene.jobs.remove(0)
+  }
+
+  found
+}
+
+// Without wide cutters, any pocket will do for any cutter.
+fn narrow_scenes(seed: u32, grain: Grain) -> List<Scene> {
+  var file = samples.fitting_shop(seed, grain, most_jobs: 12)
+  for edit tool in file.tools { tool.wide = false }
+  scenes(file)
+}
+
+fn held(contents: Contents) -> List<Size> { contents.filter_map(id => id) }
+
+fn Scene.leaving(self) -> List<Size> { held(@before).filter(id => not @after.has(id)) }
+fn Scene.staying(self) -> List<Size> { held(@before).filter(id => @after.has(id)) }
+
+// Whether the other cutters in the ring have the life for all of this one's work in these jobs.
+fn Scene.is_spare(self, id: Size, jobs: [Job]) -> Bool {
+  others = held(@after).filter(other => other != id and @tool[other] == @tool[id])
+  needs = jobs.flat_map(job => job.needs.filter(need => need.tool == @tool[id]))
+  others.sum(other => @life[other]) >= needs.sum(need => need.minutes)
+}
+
+fn Scene.is_finished(self, id: Size) -> Bool { @life[id] == 0 or @is_spare(id, @jobs) }
+
+test "no cutter with work left is taken out while one with none stays" {
+  for scene in narrow_scenes(u32(each(0..500)), each(Grain.all)) {
+    if scene.staying().any(id => scene.is_finished(id)) {
+      expect scene.leaving().all(id => scene.is_finished(id))
+    }
+  }
 }
