@@ -158,6 +158,7 @@ fn Stock.make_room(edit self, job: Job, capacity: Capacity) -> Footprint {
 }
 
 // Returns cutters that can finish the job and fit in the ring together. Its footprint has to fit.
+// From here on they count as loaded, so that `is_useful` sees which cutters they replace.
 pub fn Stock.choose(edit self, job: Job, capacity: Capacity) -> List<Size> {
   _ = @make_room(job, capacity)
   var chosen = List<Size>()
@@ -177,6 +178,7 @@ pub fn Stock.choose(edit self, job: Job, capacity: Capacity) -> List<Size> {
     }
   }
 
+  for id in chosen { @is_loaded[id] = true }
   chosen
 }
 
