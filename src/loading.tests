@@ -68,6 +68,19 @@ test "a duplicate replaces the worn cutter, and not a tool that's needed again" 
   expect loaded(file.shop()).swap_count() == 1
 }
 
+test "no worn cutter is loaded beside a duplicate that does the whole job" {
+  var file = worn(3, [[8, 7, 6, 9], [30]], [[20, 1]])
+  for at in 0..3 { file.tools[0].cutters[at].pocket = at + 1 }
+  expect loaded(file.shop()).swap_count() == 2
+}
+
+test "a cutter that a wide one displaces isn't put back if the job can do without it" {
+  var file = worn(6, [[25, 8, 9], [30]], [[13, 20]])
+  for at, pocket in [2, 4, 5] { file.tools[0].cutters[at].pocket = pocket }
+  file.tools[1].wide = true
+  expect loaded(file.shop()).swap_count() == 1
+}
+
 // How things stand when a job's swaps have just been made. It's worked out from the steps alone.
 data Scene {
   jobs: List<Job>,  // This one, and those after it.
