@@ -142,3 +142,19 @@ test "no cutter with work left is taken out while one with none stays" {
     }
   }
 }
+
+fn check_what_goes_in(file: ShopFile) {
+  for scene in scenes(file) {
+    for pocket, content in scene.after {
+      if content is some(id) and content != scene.before[pocket] {
+        expect not scene.is_spare(id, scene.jobs[..1])
+      }
+    }
+  }
+}
+
+test "a cutter is only put in, or moved, for a job that can't start without it" {
+  (seed, grain) = (u32(each(0..2000)), each(Grain.all))
+  check_what_goes_in(samples.fitting_shop(seed, grain, most_jobs: 12))
+  check_what_goes_in(samples.scrappy_shop(seed, grain))
+}
