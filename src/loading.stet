@@ -2,8 +2,8 @@
 // what's needed latest. Without wide cutters or wear, no plan for that order has fewer swaps.
 import ./machine { Cut, Swap, swaps_between }
 import ./placing { Worth, swap_cost }
-import ./ring { Capacity }
-import ./shop { Shop }
+import ./ring { Capacity, Contents, Ring }
+import ./shop { Job, Shop }
 import ./stock { Stock }
 
 // A job, and the swaps just before it.
@@ -61,12 +61,11 @@ pub fn load(shop: Shop, capacity: Capacity, order: [Size]) -> Loading {
     var swaps = List<Swap>()
     if not stock.is_ready(job) {
       wanted = stock.choose(job, capacity)
-      next = placing.place(shop.ring, stock.cutters, contents, wanted, content => {
+      var next = placing.place(shop.ring, stock.cutters, contents, wanted, content => {
         if content is some(id) { outlook.worth(stock, id, position) } else { 0 }
       })
 
-      swaps = swaps_between(contents, next)
-      stock.note_swaps(swaps)
+      swaps = needed_swaps(shop.ring, edit stock, job, contents, edit next)
       contents = next
     }
 
@@ -74,4 +73,27 @@ pub fn load(shop: Shop, capacity: Capacity, order: [Size]) -> Loading {
   }
 
   Loading { steps, duplicates: stock.duplicates() }
+}
+
+// Makes the swaps from `before` to `after`, but puts in no cutter that the job can do without. That
+// happens when a wide cutter displaces one whose tool has others in the ring.
+fn needed_swaps(
+  ring: Ring,
+  edit stock: Stock,
+  job: Job,
+  before: [Size?],
+  edit after: Contents,
+) -> List<Swap> {
+  var swaps = swaps_between(before, after)
+  stock.note_swaps(swaps)
+  loop {
+    swap = swaps.first_where(each => each.put_in is some(id) and stock.can_spare(job, id))
+      else return swaps
+
+    // The pocket keeps what it had, if that can stay.
+    after[swap.pocket] = swap.take_out
+    if ring.find_clash(after, stock.cutters) is not none { after[swap.pocket] = none }
+    stock.note_swaps([Swap { ..swap, take_out: swap.put_in, put_in: after[swap.pocket] }])
+    swaps = swaps_between(before, after)
+  }
 }

@@ -103,6 +103,12 @@ pub fn Stock.is_ready(self, job: Job) -> Bool {
   job.needs.all(need => @loaded_life(need.tool) >= need.minutes)
 }
 
+// Whether the job could still start if this cutter, which is in the ring, weren't.
+pub fn Stock.can_spare(self, job: Job, id: Size) -> Bool {
+  tool = @cutters[id].tool
+  job.needs.all(need => need.tool != tool or @loaded_life(tool) - @life[id] >= need.minutes)
+}
+
 // How many of these cutters it takes, from the first on, to cut for so long.
 fn Stock.count_for(self, ids: [Size], minutes: Minutes) -> Int? {
   var left = minutes, count = 0
@@ -160,74 +166,42 @@ fn Stock.make_room(edit self, job: Job, capacity: Capacity) -> Footprint {
 // Returns cutters that can finish the job and fit in the ring together. Its footprint has to fit.
 // From here on they count as loaded, so that `is_useful` sees which cutters they replace.
 pub fn Stock.choose(edit self, job: Job, capacity: Capacity) -> List<Size> {
-  _ = @make_room(job, capacity)
-  var chosen = List<Size>()
-  for need in job.needs { chosen.append(@choose_for(need)) }
-
-  // Fresher cutters from the shelf make the rest of the room, and wide ones most of all.
-  for is_wide in [true, false] {
-    for need in job.needs {
-      if @shop.tools[need.tool].is_wide != is_wide { continue }
-      while not @fit(chosen, capacity) {
-        count = chosen.count(id => @cutters[id].tool == need.tool)
-        if count == fewest_cutters(@shop, need) { break }
-        fewer = @freshest(need, min(count - 1, @shop.ring.pockets())) else break
-        chosen.retain(id => @cutters[id].tool != need.tool)
-        chosen.append(fewer)
-      }
-    }
+  var taken = @make_room(job, capacity), chosen = List<Size>()
+  for need in job.needs {
+    others = taken.plus(@shop.tools[need.tool], -@fewest_on_hand(need))
+    ids = @choose_for(need, others, capacity)
+    taken = others.plus(@shop.tools[need.tool], ids.size)
+    chosen.append(ids)
   }
 
-  for id in chosen { @is_loaded[id] = true }
   chosen
 }
 
-fn Stock.fit(self, ids: [Size], capacity: Capacity) -> Bool {
-  wide = ids.count(id => @cutters[id].is_wide)
-  capacity.holds(wide, ids.size - wide)
-}
-
-// Prefers the cutters that are in the ring already, and then the freshest.
-fn Stock.choose_for(edit self, need: Need) -> List<Size> {
-  tool = need.tool
-  var chosen = @usable[tool].filter(id => @is_loaded[id])
-  var shelf = @usable[tool].filter(id => not @is_loaded[id]).reversed()
-  var chosen_life = @total_life(chosen), all_life = @total_life(@usable[tool])
-  while chosen_life < need.minutes {
-    // If the cutters on hand will wear out before the last job, a duplicate is needed sooner or
-    // later, and it lasts longer between swaps than a worn cutter would.
-    will_last = all_life >= @demand[tool]
-    if shelf.last() is some(spare) and (will_last or @life[spare] == @shop.tools[tool].life) {
-      chosen.push(spare)
-      _ = shelf.pop()
-    } else {
-      chosen.push(@add_duplicate(tool))
-      all_life += @shop.tools[tool].life
-    }
-
-    chosen_life += @life[chosen[chosen.size - 1]]
-  }
-
-  // The freshest may manage without the others, whose pockets are then up for use.
-  chosen.sort_by(id => -@life[id].units)
-  while @total_life(chosen[..chosen.size - 1]) >= need.minutes { _ = chosen.pop() }
-  chosen
-}
-
-// This many cutters that meet the need. Duplicates that are needed anyway go before worn cutters
-// from the shelf. Returns none if it would take other duplicates.
-fn Stock.freshest(edit self, need: Need, count: Size) -> List<Size>? {
-  require count >= fewest_cutters(@shop, need)
-
-  tool = need.tool
+// Starts from the tool's cutters in the ring, and brings in the freshest, one at a time, until
+// enough of them fit beside the job's others.
+fn Stock.choose_for(edit self, need: Need, others: Footprint, capacity: Capacity) -> List<Size> {
   loop {
-    ids = @usable[tool].first_items(count)
-    will_last = @total_life(@usable[tool]) >= @demand[tool]
-    has_worn_spare = ids.any(id => not @is_loaded[id] and @life[id] < @shop.tools[tool].life)
-    if @total_life(ids) >= need.minutes and (will_last or not has_worn_spare) { return copy ids }
-    if will_last { return none }
-    _ = @add_duplicate(tool)
+    var chosen = @usable[need.tool].filter(id => @is_loaded[id])
+
+    // The freshest may manage without the rest, whose pockets are then up for use.
+    if @count_for(chosen, need.minutes) is some(count)
+        and others.plus(@shop.tools[need.tool], count).fits(capacity) {
+      chosen.truncate(count)
+      return chosen
+    }
+
+    spare = @next_spare(need.tool)
+    @is_loaded[spare] = true
   }
+}
+
+// The tool's freshest cutter on the shelf. A duplicate that's needed sooner or later goes before a
+// worn cutter, since it lasts longer between swaps.
+fn Stock.next_spare(edit self, tool: Size) -> Size {
+  spare = @usable[tool].first_where(id => not @is_loaded[id])
+  if spare is some(id) and @life[id] == @shop.tools[tool].life { return id }
+  if @shortfall(tool) > 0 { return @add_duplicate(tool) }
+  spare else panic("room was made for the cutters on hand")
 }
 
 pub fn Stock.note_swaps(edit self, swaps: [Swap]) {
