@@ -33,6 +33,13 @@ test "a worn cutter is loaded ahead for a later job, and waits for that job" {
   expect plan.stretches[0].runs.map(run => run.wear.map(wear => wear.cutter)) == [[0], [1, 0]]
 }
 
+test "a dead cutter is replaced before the night, and not the one that's about to cut" {
+  var file = worn(2, [[0], [30]], [[0, 20], [10]], away: [(10, 1000)])
+  file.tools[0].cutters[0].pocket = 1
+  file.tools[1].cutters[0].pocket = 2
+  expect gathered(file.shop()).finish() == 31
+}
+
 // When the first job starts, and the last one ends. The first one's cutter is in the ring already.
 fn start_and_finish(away: [(Minutes, Minutes)]) -> (Minutes, Minutes) {
   var file = worn(2, [[30], [30]], [[10], [0, 25]], away)
