@@ -88,6 +88,7 @@ data Scene {
   after: Contents,
   tool: List<Size>,  // From here on, there's one for each cutter.
   life: List<Minutes>,
+  last_cut: List<Int>,
 }
 
 fn scenes(file: ShopFile) -> List<Scene> {
@@ -100,13 +101,18 @@ fn scenes(file: ShopFile) -> List<Scene> {
     after: shop.contents,
     tool,
     life: shop.life + loading.duplicates.map(each => shop.tools[each].life),
+    last_cut: List.filled(tool.size, -1),
   }
 
   var found = List<Scene>()
-  for step in loading.steps {
+  for at, step in loading.steps {
     for swap in step.swaps { scene.after[swap.pocket] = swap.put_in }
     found.push(scene)
-    for cut in step.cuts { scene.life[cut.cutter] -= cut.minutes }
+    for cut in step.cuts {
+      scene.life[cut.cutter] -= cut.minutes
+      scene.last_cut[cut.cutter] = at
+    }
+
     scene.before = scene.after
     _ = scene.jobs.remove(0)
   }
@@ -126,11 +132,15 @@ fn held(contents: Contents) -> List<Size> { contents.filter_map(id => id) }
 fn Scene.leaving(self) -> List<Size> { held(@before).filter(id => not @after.has(id)) }
 fn Scene.staying(self) -> List<Size> { held(@before).filter(id => @after.has(id)) }
 
+// The minutes of this cutter's tool in these jobs.
+fn Scene.work(self, id: Size, jobs: [Job]) -> Minutes {
+  jobs.flat_map(job => job.needs.filter(need => need.tool == @tool[id])).sum(need => need.minutes)
+}
+
 // Whether the other cutters in the ring have the life for all of this one's work in these jobs.
 fn Scene.is_spare(self, id: Size, jobs: [Job]) -> Bool {
   others = held(@after).filter(other => other != id and @tool[other] == @tool[id])
-  needs = jobs.flat_map(job => job.needs.filter(need => need.tool == @tool[id]))
-  others.sum(other => @life[other]) >= needs.sum(need => need.minutes)
+  others.sum(other => @life[other]) >= @work(id, jobs)
 }
 
 fn Scene.is_finished(self, id: Size) -> Bool { @life[id] == 0 or @is_spare(id, @jobs) }
@@ -139,6 +149,17 @@ test "no cutter with work left is taken out while one with none stays" {
   for scene in narrow_scenes(u32(each(0..500)), each(Grain.all)) {
     if scene.staying().any(id => scene.is_finished(id)) {
       expect scene.leaving().all(id => scene.is_finished(id))
+    }
+  }
+}
+
+// Its swap can be brought furthest forward.
+test "of the cutters with no work left, the one that has been idle longest is taken out" {
+  for scene in narrow_scenes(u32(each(0..500)), each(Grain.all)) {
+    for id in scene.staying() {
+      if scene.life[id] == 0 or scene.work(id, scene.jobs) == 0 {
+        expect scene.leaving().all(other => scene.last_cut[other] <= scene.last_cut[id])
+      }
     }
   }
 }
