@@ -14,11 +14,11 @@ pub data Loading { steps: List<Step>, duplicates: List<Size> }
 
 pub fn Loading.swap_count(self) -> Int { @steps.sum(step => step.swaps.size) }
 
-// When each tool is used, by position in the order.
+// When each tool is needed next, and when each cutter last cut, by position in the order.
 type Outlook {
   job_count: Size,
-  upcoming: List<List<Size>>,  // The soonest is last.
-  idle_since: List<Size>,
+  upcoming: List<List<Size>>,  // For each tool. The soonest is last.
+  idle_since: List<Size>,      // For each cutter.
 }
 
 fn Outlook.new(shop: Shop, order: [Size]) -> Outlook {
@@ -27,11 +27,16 @@ fn Outlook.new(shop: Shop, order: [Size]) -> Outlook {
     for need in shop.jobs[job].needs { upcoming[need.tool].push(position) }
   }
 
-  Outlook { job_count: order.size, upcoming, idle_since: List.filled(shop.tools.size, 0) }
+  Outlook { job_count: order.size, upcoming, idle_since: List.filled(shop.cutters.size, 0) }
 }
 
 fn Outlook.note_use(edit self, tool: Size) {
-  @idle_since[tool] = 1 + (@upcoming[tool].pop() else panic("each use was listed"))
+  _ = @upcoming[tool].pop() else panic("each use was listed")
+}
+
+fn Outlook.note_cuts(edit self, stock: Stock, cuts: [Cut], position: Size) {
+  @idle_since.grow_to(stock.cutters.size, 0)
+  for cut in cuts { @idle_since[cut.cutter] = position + 1 }
 }
 
 // A cutter with no more work is worth less than this, and any other is worth more.
@@ -46,7 +51,7 @@ fn Outlook.worth(self, stock: Stock, id: Size, position: Size) -> Worth {
   if @upcoming[tool].last() is some(next_use) and stock.is_useful(id) {
     least_useful + (swap_cost - least_useful) * horizon / (horizon + next_use - position)
   } else {
-    1 + (least_useful - 2) * @idle_since[tool] / @job_count
+    1 + (least_useful - 2) * @idle_since[id] / @job_count
   }
 }
 
@@ -69,7 +74,9 @@ pub fn load(shop: Shop, capacity: Capacity, order: [Size]) -> Loading {
       contents = next
     }
 
-    steps.push(Step { job: index, swaps, cuts: stock.cut(job) })
+    cuts = stock.cut(job)
+    outlook.note_cuts(stock, cuts, position)
+    steps.push(Step { job: index, swaps, cuts })
   }
 
   Loading { steps, duplicates: stock.duplicates() }
