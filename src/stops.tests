@@ -61,6 +61,15 @@ test "of stops that finish together, the fewest win, and then those with the lon
   expect job_counts(worn(2, new, [[1], [0, 10], [0, 0, 10], [0, 0, 0, 1]]).shop()) == [2, 2]
 }
 
+test "a stop is placed for the stretch that ends up longest, not the one that's longest so far" {
+  expect job_counts(lettered(2, ["ab", "a", "c", "ac"])) == [1, 3]
+}
+
+test "no extra stop is made to gain time that's then lost in waiting" {
+  plan = gathered(lettered(2, ["a", "b", "c", "cd", "b"], away: [(15, 25), (45, 95)]))
+  expect (plan.finish(), plan.stop_count()) == (106, 3)
+}
+
 // The plan for each way of bringing swaps forward that the machine accepts.
 fn rival_plans(shop: Shop) -> List<Plan> {
   var plans = List<Plan>()
