@@ -88,6 +88,10 @@ fn rival_plans(shop: Shop) -> List<Plan> {
   plans
 }
 
+fn plan_rank(plan: Plan) -> (Int, Int, Int) {
+  (plan.finish().units, plan.stop_count(), -(plan.longest_stretch()?.minutes().units else 0))
+}
+
 // The search ranks orders by the schedule's figures, so they have to be the printed plan's.
 fn check_stops(shop: Shop, rivals: [Plan]) {
   best = gathered(shop)
@@ -98,16 +102,13 @@ fn check_stops(shop: Shop, rivals: [Plan]) {
     longest_stretch: best.longest_stretch()?.minutes() else 0,
   }
 
-  for rival in rivals {
-    expect rival.finish() >= best.finish()
-    if shop.operator.away.is_empty() { expect rival.stop_count() >= best.stop_count() }
-  }
+  for rival in rivals { expect plan_rank(rival) >= plan_rank(best) }
 }
 
 type Letter = a | b | c | d | e
 type Jobs = List<(Letter, Letter)> where it.size <= 7
 
-test "no other choice of stops finishes sooner" (pairs: Jobs, away: List<(u8, u8)>) {
+test "no other choice of stops ranks higher" (pairs: Jobs, away: List<(u8, u8)>) {
   words = pairs.map(((first, second)) => "{first.name}{second.name}")
   absences = away.map(((from, length)) => {
     (whole(Int(from) / 2), whole(Int(from) / 2 + 1 + Int(length) / 8))
