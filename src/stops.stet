@@ -6,20 +6,30 @@ import ./shop { Shop }
 
 pub data Timing { finish: Minutes, stops: Int, longest_stretch: Minutes }
 
-// The best way found to reach the end of some step, with no swap of a later step done yet.
+// A way to reach the end of some step, with no swap of a later step done yet.
 data Progress {
   timing: Timing,
-  stretch: Minutes,  // The cutting time since the last stop.
+  stretch: Minutes,  // The cutting time since the last stop, or 0 if it can't go on.
   from: Size,        // The step before which this step's swaps are done.
+  way: Size,         // Which of the ways to get there it follows.
 }
 
-// The index is the number of steps that have run.
-pub type Schedule { best: List<Progress?> }
+// For each number of steps that have run, the ways to get there that may turn out best. The soonest
+// isn't enough, since a later one catches up with it if both then wait for the operator.
+pub type Schedule { ways: List<List<Progress>> }
 
 fn Timing.rank(self) -> (Int, Int, Int) { (@finish.units, @stops, -@longest_stretch.units) }
 
+// Whether this does at least as well as the other, whatever comes next.
+fn Progress.covers(self, other: Progress) -> Bool {
+  if @timing.finish > other.timing.finish { return false }
+  if @timing.stops != other.timing.stops { return @timing.stops < other.timing.stops }
+  @timing.longest_stretch >= other.timing.longest_stretch and @stretch >= other.stretch
+}
+
 // For each step, the first step that its swaps could come before. A swap has to wait until its
-// pocket's last change is done, and until the cutter that it takes out has finished cutting.
+// pocket's last change is done, and until the cutter that it takes out has finished cutting,
+// unless that one only moves to another pocket.
 fn earliest_steps(shop: Shop, loading: Loading) -> List<Size> {
   var changed = List.filled(shop.ring.pockets(), Size(0))
   var used = List.filled(shop.cutters.size + loading.duplicates.size, Size(0))
@@ -27,7 +37,10 @@ fn earliest_steps(shop: Shop, loading: Loading) -> List<Size> {
   for at, step in loading.steps {
     for swap in step.swaps {
       earliest[at] = max(earliest[at], changed[swap.pocket])
-      if swap.take_out is some(id) { earliest[at] = max(earliest[at], used[id]) }
+      if swap.take_out is some(id) and not step.swaps.any(other => other.put_in == id) {
+        earliest[at] = max(earliest[at], used[id])
+      }
+
       changed[swap.pocket] = at + 1
     }
 
@@ -47,29 +60,25 @@ pub fn schedule(shop: Shop, loading: Loading) -> Schedule {
     if not step.swaps.is_empty() { with_swaps.push(at) }
   }
 
-  var found = Schedule { best: List.filled(loading.steps.size + 1, none) }
-  found.best[0] = Progress {
-    timing: Timing { finish: 0, stops: 0, longest_stretch: 0 },
-    stretch: 0,
-    from: 0,
-  }
-
+  var found = Schedule { ways: List.filled(loading.steps.size + 1, []) }
+  start = Timing { finish: 0, stops: 0, longest_stretch: 0 }
+  found.ways[0].push(Progress { timing: start, stretch: 0, from: 0, way: 0 })
   for from, step in loading.steps {
-    now = found.after(from)
-    if step.swaps.is_empty() {
-      found.offer(from + 1, now.cutting(from, elapsed[from + 1] - elapsed[from]))
-    }
+    for way in 0..found.ways[from].size {
+      now = Progress { ..found.ways[from][way], from, way }
+      if step.swaps.is_empty() {
+        found.offer(loading, from + 1, now.cutting(elapsed[from + 1] - elapsed[from]))
+      }
 
-    // A stop can pay even if the next job lacks nothing, as it does just before the operator
-    // leaves.
-    var swap_count = 0
-    for last in with_swaps[with_swaps.partition_point(at => at < from)..] {
-      if earliest[last] > from { break }
-      swap_count += loading.steps[last].swaps.size
-      found.offer(
-        last + 1,
-        now.stopping(shop, swap_count).cutting(from, elapsed[last + 1] - elapsed[from]),
-      )
+      // A stop can pay even if the next job lacks nothing, as it does just before the operator
+      // leaves.
+      var swap_count = 0
+      for last in with_swaps[with_swaps.partition_point(at => at < from)..] {
+        if earliest[last] > from { break }
+        swap_count += loading.steps[last].swaps.size
+        stopped = now.stopping(shop, swap_count)
+        found.offer(loading, last + 1, stopped.cutting(elapsed[last + 1] - elapsed[from]))
+      }
     }
   }
 
@@ -82,39 +91,43 @@ fn Progress.stopping(self, shop: Shop, swap_count: Int) -> Progress {
   Progress { ..self, timing: Timing { ..@timing, finish, stops: @timing.stops + 1 }, stretch: 0 }
 }
 
-fn Progress.cutting(self, from: Size, minutes: Minutes) -> Progress {
+fn Progress.cutting(self, minutes: Minutes) -> Progress {
   stretch = @stretch + minutes
   longest_stretch = max(@timing.longest_stretch, stretch)
-  Progress {
-    timing: Timing { ..@timing, finish: @timing.finish + minutes, longest_stretch },
-    stretch,
-    from,
+  timing = Timing { ..@timing, finish: @timing.finish + minutes, longest_stretch }
+  Progress { ..self, timing, stretch }
+}
+
+fn Schedule.offer(edit self, loading: Loading, step_count: Size, take progress: Progress) {
+  if loading.steps.get(step_count) is not some(next) or not next.swaps.is_empty() {
+    progress.stretch = 0
   }
+
+  edit ways = @ways[step_count]
+  if ways.any(known => known.covers(progress)) { return }
+  ways.retain(known => not progress.covers(known))
+  ways.push(progress)
 }
 
-fn Schedule.after(self, step_count: Size) -> Progress {
-  @best[step_count] else panic("a step's own swaps can always come just before it")
+fn Schedule.best(self) -> Progress {
+  @ways[@ways.size - 1].min_by(progress => progress.timing.rank())
+    else panic("a step's own swaps can always come just before it")
 }
 
-fn Schedule.offer(edit self, step_count: Size, progress: Progress) {
-  if @best[step_count] is not some(known) or progress.timing.rank() < known.timing.rank() {
-    @best[step_count] = progress
-  }
-}
-
-pub fn Schedule.timing(self) -> Timing { @after(@best.size - 1).timing }
+pub fn Schedule.timing(self) -> Timing { @best().timing }
 
 // Moves each swap to the stop where this schedule does it.
 pub fn Schedule.gather(self, take loading: Loading) -> Loading {
-  var end = loading.steps.size
+  var end = loading.steps.size, progress = @best()
   while end > 0 {
-    from = @after(end).from
+    from = progress.from
     for later in from + 1..end {
       swaps = replace(edit loading.steps[later].swaps, [])
       loading.steps[from].swaps.append(swaps)
     }
 
     end = from
+    progress = @ways[from][progress.way]
   }
 
   loading
