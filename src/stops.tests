@@ -125,3 +125,12 @@ test "nor does one with wide cutters, wear and fractions of a minute" {
   swaps = loaded(shop).swap_count()
   check_stops(shop, rival_plans(shop).filter(rival => rival.swap_count() == swaps))
 }
+
+test "nor when a cutter leaves for one job, and returns to another pocket for the next" {
+  var file = worn(5, [[30], [30], [30]], [[10], [0, 10, 10], [10]])
+  file.tools[0].cutters[0].pocket = 1
+  file.tools[1].cutters[0].pocket = 3
+  file.tools[2].wide = true
+  expect job_counts(file.shop()) == [3]
+  check_stops(file.shop(), rival_plans(file.shop()))
+}
