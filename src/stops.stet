@@ -27,33 +27,59 @@ fn Progress.covers(self, other: Progress) -> Bool {
   @timing.longest_stretch >= other.timing.longest_stretch and @stretch >= other.stretch
 }
 
-// For each step, the first step that its swaps could come before. A swap has to wait until its
-// pocket's last change is done, and until the cutter that it takes out has finished cutting,
-// unless that one only moves to another pocket.
-fn earliest_steps(shop: Shop, loading: Loading) -> List<Size> {
+// A cutter's time out of the ring: the step after its last cut, and the step that puts it back, if
+// that's in time for its tool's next job.
+data Outing { idle_since: Size, back: Size? }
+
+// How far a step's swaps can be brought forward. They have to follow their pockets' last changes.
+data Leeway { earliest: Size, outings: List<Outing> }
+
+fn leeway_by_step(shop: Shop, loading: Loading) -> List<Leeway> {
+  tools = shop.cutters.map(cutter => cutter.tool) + loading.duplicates
   var changed = List.filled(shop.ring.pockets(), Size(0))
-  var used = List.filled(shop.cutters.size + loading.duplicates.size, Size(0))
-  var earliest = List.filled(loading.steps.size, Size(0))
+  var used = List.filled(tools.size, Size(0)), tool_used = List.filled(shop.tools.size, Size(0))
+  var latest_outing: List<(Size, Size)?> = List.filled(tools.size, none)
+  var leeway = List.filled(loading.steps.size, Leeway { earliest: 0, outings: [] })
   for at, step in loading.steps {
     for swap in step.swaps {
-      earliest[at] = max(earliest[at], changed[swap.pocket])
-      if swap.take_out is some(id) and not step.swaps.any(other => other.put_in == id) {
-        earliest[at] = max(earliest[at], used[id])
-      }
-
+      leeway[at].earliest = max(leeway[at].earliest, changed[swap.pocket])
       changed[swap.pocket] = at + 1
+      id = swap.take_out else continue
+      latest_outing[id] = (at, leeway[at].outings.size)
+      leeway[at].outings.push(Outing { idle_since: used[id], back: none })
     }
 
-    for cut in step.cuts { used[cut.cutter] = at + 1 }
+    for swap in step.swaps {
+      id = swap.put_in else continue
+      (left, outing) = latest_outing[id] else continue
+      if tool_used[tools[id]] <= left { leeway[left].outings[outing].back = at }
+    }
+
+    for cut in step.cuts {
+      used[cut.cutter] = at + 1
+      tool_used[tools[cut.cutter]] = at + 1
+    }
   }
 
-  earliest
+  leeway
+}
+
+// A stop before step `from` may only take out a cutter that has yet to cut if it also puts it back.
+// Returns the last step whose swaps it has to include for that, or none if it can't do these swaps.
+fn Leeway.must_reach(self, from: Size) -> Size? {
+  if @earliest > from { return none }
+  var last: Size = 0
+  for outing in @outings {
+    if outing.idle_since > from { last = max(last, try outing.back) }
+  }
+
+  last
 }
 
 // Chooses the stops that finish soonest. On a tie it prefers fewer stops, and then a longer
 // stretch.
 pub fn schedule(shop: Shop, loading: Loading) -> Schedule {
-  earliest = earliest_steps(shop, loading)
+  leeway = leeway_by_step(shop, loading)
   var elapsed: List<Minutes> = [0], with_swaps = List<Size>()
   for at, step in loading.steps {
     elapsed.push(elapsed[at] + shop.jobs[step.job].minutes())
@@ -72,10 +98,11 @@ pub fn schedule(shop: Shop, loading: Loading) -> Schedule {
 
       // A stop can pay even if the next job lacks nothing, as it does just before the operator
       // leaves.
-      var swap_count = 0
+      var swap_count = 0, reach = 0
       for last in with_swaps[with_swaps.partition_point(at => at < from)..] {
-        if earliest[last] > from { break }
+        reach = max(reach, leeway[last].must_reach(from) else break)
         swap_count += loading.steps[last].swaps.size
+        if last < reach { continue }
         stopped = now.stopping(shop, swap_count)
         found.offer(loading, last + 1, stopped.cutting(elapsed[last + 1] - elapsed[from]))
       }
