@@ -14,6 +14,9 @@ data Progress {
   way: Size,         // Which of the ways to get there it follows.
 }
 
+// In a large ring hundreds of ways may turn out best. Only this many are kept, the soonest first.
+const most_ways = 8
+
 // For each number of steps that have run, the ways to get there that may turn out best. The soonest
 // isn't enough, since a later one catches up with it if both then wait for the operator.
 pub type Schedule { ways: List<List<Progress>> }
@@ -134,6 +137,10 @@ fn Schedule.offer(edit self, loading: Loading, step_count: Size, take progress: 
   if ways.any(known => known.covers(progress)) { return }
   ways.retain(known => not progress.covers(known))
   ways.push(progress)
+  if ways.size > most_ways {
+    ways.sort_by(known => known.timing.rank())
+    ways.truncate(most_ways)
+  }
 }
 
 fn Schedule.best(self) -> Progress {

@@ -50,3 +50,6 @@ scrap = {"name": "a", "life": 500, "cutters": [{"remaining": 1}] * 3000}
 plan(20, [scrap], [{"a": 250 + at} for at in range(10)])
 breaks = [(minute, minute + 0.5) for minute in range(20_000)]
 plan(20, tools(10), [{f"t{at}": 150} for at in range(10)], breaks)
+
+# A tool for each job, so that a stop could come almost anywhere.
+plan(1000, tools(3000), [{f"t{at}": rng.randint(5, 200)} for at in range(3000)], nights, ["--tries", "0"])
