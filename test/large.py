@@ -53,3 +53,6 @@ plan(20, tools(10), [{f"t{at}": 150} for at in range(10)], breaks)
 
 # A tool for each job, so that a stop could come almost anywhere.
 plan(1000, tools(3000), [{f"t{at}": rng.randint(5, 200)} for at in range(3000)], nights, ["--tries", "0"])
+
+# Every job leaves a part-worn duplicate on the shelf.
+assert plan(1, [{"name": "a", "life": 30}], [{"a": rng.randint(16, 29)} for _ in range(5000)]) == 5000
