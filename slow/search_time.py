@@ -1,0 +1,50 @@
+#!/usr/bin/env python3
+"""Checks that the default search takes about as long whatever the shop's shape.
+
+    stet build && PROGRAM=tmp/main slow/search_time.py
+"""
+import itertools
+import json
+import os
+import random
+import subprocess
+import sys
+import time
+
+
+def seconds(pockets, tool_count, job_count, tools_per_job, life, limit):
+    """How long the plan takes, or None if it's over the limit."""
+    rng = random.Random(1)
+    names = [f"t{at}" for at in range(tool_count)]
+    jobs = [
+        {name: rng.randint(16, 29) for name in rng.sample(names, tools_per_job)}
+        for _ in range(job_count)
+    ]
+    shop = {
+        "ring": {"pockets": pockets},
+        "swap_minutes": 1,
+        "operator_away": [{"from": 240 * at + 210, "to": 240 * at + 240} for at in range(1000)],
+        "tools": [{"name": name, "life": life} for name in names],
+        "jobs": [{"name": f"j{at}", "minutes": minutes} for at, minutes in enumerate(jobs)],
+    }
+    start = time.monotonic()
+    try:
+        subprocess.run(
+            [os.environ["PROGRAM"]],
+            input=json.dumps(shop), text=True, stdout=subprocess.DEVNULL, check=True, timeout=limit,
+        )
+    except subprocess.TimeoutExpired:
+        return None
+    return round(time.monotonic() - start, 1)
+
+
+limit = 4 * seconds(24, 60, 30, 8, 200, limit=120)
+too_slow = 0
+rings = [(1, 1, 1), (12, 12, 12), (12, 100, 4), (120, 1000, 1)]
+for (pockets, tools, per_job), jobs, life in itertools.product(rings, [30, 1000], [30, 100_000]):
+    taken = seconds(pockets, tools, jobs, per_job, life, limit)
+    print(f"{pockets} pockets, {tools} tools, {jobs} jobs, life {life}: {'too slow' if taken is None else taken}")
+    too_slow += taken is None
+
+if too_slow:
+    sys.exit(f"{too_slow} shops took over four times as long as an ordinary one")
