@@ -45,39 +45,61 @@ fn Search.try_order(edit self, order: [Size], limit: Score) -> Score? {
   if found <= limit { found } else { none }
 }
 
-// Tries the listed order and up to `tries` others, and returns the best.
-pub fn best_order(shop: Shop, capacity: Capacity, tries: Size) -> List<Size> {
+// Tries the listed order and up to `most_tries` others, and returns the best.
+pub fn best_order(shop: Shop, capacity: Capacity, most_tries: Size?) -> List<Size> {
   claim loading.load(shop, capacity, result).swap_count()
     <= loading.load(shop, capacity, shop.listed_order()).swap_count()
 
   listed = shop.listed_order()
-  if tries == 0 { return listed }
+  if most_tries == 0 { return listed }
 
+  grouped = similar_jobs_together(shop)
+  tries = most_tries else default_tries(shop, loading.load(shop, capacity, grouped))
   first = Candidate { order: listed, score: score(shop, loading.load(shop, capacity, listed)) }
   var search = Search { shop, capacity, best: first }
   if can_try_all(shop.jobs.size, tries) {
     var order = copy listed
     search.try_all(edit order, 0)
   } else {
-    _ = search.try_order(similar_jobs_together(shop), first.score)
+    _ = search.try_order(grouped, first.score)
     search.improve(tries - 1)
   }
 
   search.best.order
 }
 
-// A few seconds' worth, going by the work that one try takes.
-pub fn default_tries(shop: Shop) -> Size {
-  var work = 100 + 20 * (shop.tools.size + shop.cutters.size)
-  var on_hand = List.filled(shop.tools.size, 0)
-  for cutter in shop.cutters { on_hand[cutter.tool] += 1 }
+// A few seconds' worth, going by the work that a typical try takes.
+fn default_tries(shop: Shop, typical: Loading) -> Size {
+  schedule = stops.schedule(shop, typical)
+  finish = schedule.timing().finish
+  absences = shop.operator.away.count(absence => absence.from < finish)
+  on_hand = most_on_hand(shop, typical)
+
+  var work =
+    100 + 20 * (shop.tools.size + shop.cutters.size) + schedule.offers * (10 + absences / 4)
   for job in shop.jobs {
-    work += shop.operator.away.size + 10 * job.needs.sum(need => on_hand[need.tool])
+    work += 10 * job.needs.sum(need => on_hand[need.tool])
     footprint = stock.footprint(shop, job)
     work += (footprint.narrow + 4 * footprint.wide) * (shop.ring.pockets() + 30)
   }
 
   max(2_000_000_000 / work, 1)
+}
+
+// How many cutters of each tool there are to choose from, once its part-worn duplicates pile up.
+fn most_on_hand(shop: Shop, proposal: Loading) -> List<Int> {
+  var life = shop.life + proposal.duplicates.map(tool => shop.tools[tool].life)
+  for step in proposal.steps {
+    for cut in step.cuts { life[cut.cutter] -= cut.minutes }
+  }
+
+  var counts = List.filled(shop.tools.size, 0)
+  for cutter in shop.cutters { counts[cutter.tool] += 1 }
+  for at, tool in proposal.duplicates {
+    if life[shop.cutters.size + at] > 0 { counts[tool] += 1 }
+  }
+
+  counts
 }
 
 fn can_try_all(job_count: Size, tries: Size) -> Bool {

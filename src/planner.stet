@@ -41,7 +41,7 @@ pub fn make_plan(shop: Shop, tries: Size?) -> Plan {
   }
 
   if not misfits.is_empty() { fail JobsDontFit { misfits } }
-  order = ordering.best_order(shop, capacity, tries else ordering.default_tries(shop))
+  order = ordering.best_order(shop, capacity, tries)
   proposal = loading.load(shop, capacity, order)
   plan.carry_out(shop, stops.schedule(shop, proposal).gather(proposal)) catch _ {
     panic("the planner proposed something that the machine refuses")

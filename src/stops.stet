@@ -19,7 +19,10 @@ const most_ways = 8
 
 // For each number of steps that have run, the ways to get there that may turn out best. The soonest
 // isn't enough, since a later one catches up with it if both then wait for the operator.
-pub type Schedule { ways: List<List<Progress>> }
+pub type Schedule {
+  ways: List<List<Progress>>,
+  pub readonly offers: Int = 0,  // How many ways were weighed, as a measure of the work.
+}
 
 fn Timing.rank(self) -> (Int, Int, Int) { (@finish.units, @stops, -@longest_stretch.units) }
 
@@ -133,6 +136,7 @@ fn Schedule.offer(edit self, loading: Loading, step_count: Size, take progress: 
     progress.stretch = 0
   }
 
+  @offers += 1
   edit ways = @ways[step_count]
   if ways.any(known => known.covers(progress)) { return }
   ways.retain(known => not progress.covers(known))
