@@ -8,7 +8,7 @@ import subprocess
 rng = random.Random(1)
 
 
-def plan(pockets, tools, jobs, away=(), options=()):
+def plan(pockets, tools, jobs, away=(), options=(), seconds=120):
     """Returns the number of swaps, after checking that each job runs once."""
     shop = {
         "ring": {"pockets": pockets},
@@ -19,7 +19,7 @@ def plan(pockets, tools, jobs, away=(), options=()):
     }
     printed = subprocess.run(
         [os.environ["PROGRAM"], *options],
-        input=json.dumps(shop), text=True, stdout=subprocess.PIPE, check=True, timeout=120,
+        input=json.dumps(shop), text=True, stdout=subprocess.PIPE, check=True, timeout=seconds,
     ).stdout.splitlines()
     ran = [line.split()[1].rstrip(",") for line in printed if line.startswith("Job ")]
     assert sorted(ran) == sorted(job["name"] for job in shop["jobs"])
@@ -52,7 +52,17 @@ breaks = [(minute, minute + 0.5) for minute in range(20_000)]
 plan(20, tools(10), [{f"t{at}": 150} for at in range(10)], breaks)
 
 # A tool for each job, so that a stop could come almost anywhere.
-plan(1000, tools(3000), [{f"t{at}": rng.randint(5, 200)} for at in range(3000)], nights, ["--tries", "0"])
+singles = [{f"t{at}": rng.randint(5, 200)} for at in range(3000)]
+plan(1000, tools(3000), singles, nights, ["--tries", "0"])
 
 # Every job leaves a part-worn duplicate on the shelf.
 assert plan(1, [{"name": "a", "life": 30}], [{"a": rng.randint(16, 29)} for _ in range(5000)]) == 5000
+
+# A search with no real limit on its tries keeps going.
+batch = [job(range(30), 3) for _ in range(20)]
+try:
+    plan(20, tools(30), batch, options=["--tries", str(10**15)], seconds=2)
+except subprocess.TimeoutExpired:
+    pass
+else:
+    raise AssertionError("the search gave up")
