@@ -143,13 +143,18 @@ fn similar_jobs_together(shop: Shop) -> List<Size> {
 // For each job, the tries that a slot of the search's memory needs. This was found by measuring.
 const tries_per_slot = 12
 
+// That's some 40 MB, and far more than a default search uses.
+const most_slots = 1_000_000
+type Slots = Int where 1 <= it <= most_slots
+
 // Late acceptance hill climbing: a change is kept if it's no worse than the current order, or than
 // the order of some tries ago. A longer memory wanders further, and so needs more tries to settle.
 fn Search.improve(edit self, tries: Size) {
   claim @is_no_worse_than(old self)
 
   var rng = random.new(1), current = copy @best
-  var history = List.filled(1 + tries / (tries_per_slot * current.order.size), current.score)
+  slots: Slots = 1 + tries / (tries_per_slot * current.order.size)
+  var history = List.filled(slots, current.score)
   for attempt in 0..tries {
     edit past = history[attempt % history.size]
     order = shaken(current.order, edit rng)
