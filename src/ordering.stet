@@ -153,7 +153,7 @@ fn Search.improve(edit self, tries: Size) {
   claim @is_no_worse_than(old self)
 
   var rng = random.new(1), current = copy @best
-  slots: Slots = 1 + tries / (tries_per_slot * current.order.size)
+  slots: Slots = min(1 + tries / (tries_per_slot * current.order.size), most_slots)
   var history = List.filled(slots, current.score)
   for attempt in 0..tries {
     edit past = history[attempt % history.size]
