@@ -87,6 +87,7 @@ pub fn Machine.reload(
       and @clock == stop.end
       and stop.end - stop.start == swap_minutes * stop.swaps.size
       and operator.is_present(stop.start, stop.end - stop.start)
+      and operator.has_no_chance(old @clock, stop.start, stop.end - stop.start)
   }
 
   // No moment of a stop falls in an absence.

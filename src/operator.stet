@@ -24,12 +24,17 @@ pub spec fn Operator.is_present(self, start: Minutes, length: Minutes) -> Bool {
   }
 }
 
+// Whether this much work couldn't start at any moment from `now` until just before `later`.
+pub spec fn Operator.has_no_chance(self, now: Minutes, later: Minutes, length: Minutes) -> Bool {
+  every sooner: Minutes {
+    if now <= sooner < later { not @is_present(sooner, length) }
+  }
+}
+
 // The first moment, from `now` on, when the operator can do this much work without a break.
 pub fn Operator.next_chance(self, now: Minutes, length: Minutes) -> Minutes {
   claim result >= now and @is_present(result, length)
-  claim every sooner: Minutes {
-    if now <= sooner < result { not @is_present(sooner, length) }
-  }
+  claim @has_no_chance(now, result, length)
 
   var start = now
   for absence in @away {

@@ -78,14 +78,15 @@ pub spec fn is_unbroken(shop: Shop, stretches: [Stretch]) -> Bool {
     }
 }
 
-// Whether the ring changes from `before` by the stop's swaps and no others. The stop starts no
-// sooner than `clock`, and has the time for them all.
+// Whether the ring changes from `before` by the stop's swaps and no others. The stop starts at
+// the operator's first chance from `clock` on, and has the time for them all.
 pub spec fn follows(shop: Shop, before: [Size?], clock: Minutes, stretch: Stretch) -> Bool {
   first = stretch.runs.first() else return false
   stop = stretch.stop else return stretch.contents == before and first.start == clock
   not stop.swaps.is_empty()
     and are_the_changes(stop.swaps, before, stretch.contents)
     and stop.start >= clock
+    and shop.operator.has_no_chance(clock, stop.start, stop.end - stop.start)
     and stop.end - stop.start == shop.swap_minutes * stop.swaps.size
     and first.start == stop.end
 }
@@ -135,7 +136,7 @@ pub spec fn overworks_no_cutter(shop: Shop, cutters: [Cutter], runs: [Run]) -> B
 
 // No stop overlaps any job, so each stretch really needs nobody from its start to its end.
 pub proof fn no_stop_interrupts_a_job(shop: Shop, plan: Plan, stopped: Size, running: Size) {
-  require keeps_every_rule(shop, plan), shop.swap_minutes >= 0
+  require keeps_every_rule(shop, plan)
   require stopped < plan.stretches.size, running < plan.stretches.size
   claim if plan.stretches[stopped].stop is some(stop) {
     every run in plan.stretches[running].runs {

@@ -20,7 +20,7 @@ pub data Shop {
   jobs: List<Job>,
   operator: Operator,
   swap_minutes: Minutes,
-} where life.size == cutters.size
+} where life.size == cutters.size and swap_minutes >= 0
 
 pub fn Job.minutes(self) -> Minutes { @needs.sum(need => need.minutes) }
 

@@ -17,7 +17,7 @@ proof fn stretch_goes_forward(shop: Shop, cutters: [Cutter], stretch: Stretch) {
 }
 
 proof fn stretches_go_forward(shop: Shop, stretches: [Stretch], early: Int, late: Int) {
-  require 0 <= early < late < stretches.size, shop.swap_minutes >= 0
+  require 0 <= early < late < stretches.size
   require is_unbroken(shop, stretches), every stretch in stretches { goes_forward(stretch) }
   claim stretches[early].runs.last() is some(last)
     and stretches[late].stop is some(stop)
