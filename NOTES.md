@@ -1,17 +1,22 @@
 # Notes
 
 ## Open questions about the spec
+- **Can the control be told which cutter to use?** The plans take it that it can. The most worn
+  cutter usually cuts first, but one that was loaded ahead waits for its later job. A control that
+  picks the most worn sister tool by itself would stray from the printed lives, and a later job
+  could then run out of life. The other way is to hold such swaps back, which can cost a night.
 - **May two wide cutters share the empty pocket between them?** The spec only says that a wide
   cutter blocks its neighbors, so they may. On a machine where they'd touch, these plans are unsafe.
 - **May a job change to a duplicate partway through?** It may, as with a control's sister tools. All
   the cutters that share the work are in the ring before the job starts.
 - **Is one swap fewer worth a night's wait?** The spec asks for fewer swaps, so they come first, and
   the finishing time only settles ties.
-- **Must the most worn cutter cut first even if it was loaded ahead for a later job?** It doesn't.
-  It waits for that job, since the other way is to hold its swap back, which can cost a night's
-  wait. A control that picks the most worn sister tool by itself would stray from the printed lives.
+- **May one job's swaps be spread over several stops?** They aren't. Doing some of them earlier
+  could shorten the stop after an absence, or let the rest fit in a short visit and so save a night.
 - **How many duplicates can be had?** The spec gives no stock, so there are as many as it takes.
 - **When is the operator away?** The spec doesn't say who knows, so the input lists the absences.
+  After the last one the operator is taken to be always there, and a plan that runs on past it gets
+  no warning. A stop that's longer than every gap between absences is put there.
 
 ## Rules that must always hold
 1. Every job runs once, and starts with all its tools in the ring and enough life to finish.
@@ -26,8 +31,9 @@
 ## Other rules that a user would notice
 - Plans are ranked by fewest swaps, then earliest finish, fewest duplicates, fewest stops and longest
   stretch. The listed order wins a tie.
-- A swap is brought forward to an earlier stop where that helps, but no swap is added to lengthen a
-  stretch. The longest stretch is the printed plan's, and is the first of any that tie.
+- A job's swaps are brought forward together to an earlier stop where that helps, but no swap is
+  added to lengthen a stretch. The longest stretch is the printed plan's, and is the first of any
+  that tie.
 - Swaps happen only between jobs, and a stop isn't split around an absence. One that wouldn't end in
   time waits for the operator's return.
 - The operator has left at `from` and is back at `to`. Absences may overlap. The machine starts its
@@ -36,6 +42,8 @@
 - A duplicate is added only if a tool's cutters on hand won't last through all the jobs, or if the
   worn ones wouldn't fit in the ring together. So worn cutters are used even when a new one would
   save a swap. Where a duplicate is needed anyway, it's loaded before a worn cutter from the shelf.
+- A cutter is only put in for a job that can't start without it. A narrow one takes an empty pocket
+  first, and then that of a cutter with no work left, the longest idle first.
 - Of a tool's cutters in the ring, the most worn cuts first, and may be run to exactly zero. One
   that was loaded ahead for a later job waits for that job.
 - A cutter that's taken out keeps its life and may return. Moving one to another pocket is two swaps.

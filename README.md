@@ -29,13 +29,15 @@ The plan begins like this, and goes on with every stop and job:
            1  face-80 #1      20         50
 
 A *swap* is one pocket being filled, emptied or exchanged. Each tool's cutters are numbered as you
-list them, and then come its duplicates.
+list them, and then come its duplicates. **The control has to use the cutters that each job lists.**
+If it picks among a tool's cutters by itself, a later job may run out of life.
 
 The search takes a few seconds, and the same input always gives the same plan. For about eight jobs
 or fewer it tries every order, and `--tries N` sets how many it may try. It finds good plans, but not
 always the fewest swaps that are possible.
 
 It exits with 1 if a job can't fit in the ring, 2 for bad input or options, and 3 if output was lost.
+If its reader closes the pipe, it ends quietly with 141.
 
 ## The input
 
@@ -81,14 +83,14 @@ printing (src/rules.stet):
 - From the starting ring on, the ring changes only at stops, and a stop lists exactly the pockets
   that change.
 - A stop has the time for its swaps, no moment of it falls in an absence, and it overlaps no job.
-  The jobs between two stops run back to back.
+  It starts at the operator's first chance, and the jobs between two stops run back to back.
 - No stretch is longer than the one that's picked as the longest, which is the first of any that tie.
 
 **Proved,** of the planner, whenever it doesn't panic:
 - The jobs that it refuses are exactly those whose cutters, even new, are more than the ring's
   capacity. Working out that capacity is only tested, against every layout of up to 8 pockets.
-- The loading for the chosen order has no more swaps than the one for the listed order. That
-  gathering them into stops keeps their number is only tested.
+- The loading for the chosen order has no more swaps than the one for the listed order. Counting
+  them, and that the plan has that order and that many swaps, are only tested.
 
 **Only tested:**
 - Reading the input, adding up the summary's totals, and printing. The proofs start from the shop as
@@ -97,9 +99,13 @@ printing (src/rules.stet):
 - That the planner's proposal passes the check, so that there's a plan whenever each job fits.
 - That the ring is safe partway through a stop.
 - When a duplicate may be added, that each one is used, and which of a tool's cutters cuts first.
+- That each cutter that's put in is needed, and, without wide cutters, that those with no work left
+  are taken out first.
 - How plans are ranked, and that for a small batch no other order ranks higher.
 - That without wide cutters or wear, the swaps are the fewest possible for the chosen order.
 - That when one wide cutter comes in, no other pocket would be better in one way and as good in the
   others: fewer swaps, fewer soon-needed cutters lost, or more room left.
-- That no other choice of stops for the same swaps finishes sooner. Of those that finish together,
-  it doesn't always find the one with the fewest stops or the longest stretch.
+- That no other choice of stops finishes sooner, if each job's swaps stay together and in their
+  turn, and no worn cutter is passed over by staying in the ring. For a small batch, none that
+  finishes at the same time has fewer stops, or as many and a longer stretch.
+- That the search takes a few seconds for shops of many shapes (slow/search_time.py, run by hand).

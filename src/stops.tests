@@ -70,6 +70,12 @@ test "no extra stop is made to gain time that's then lost in waiting" {
   expect (plan.finish(), plan.stop_count()) == (106, 3)
 }
 
+test "a job's swaps stay together, even if some of them could be done before the night" {
+  plan = gathered(lettered(3, ["a", "bcd"], away: [(5, 20), (21, 1000)]))
+  expect plan.stretches.map(stretch => stretch.stop?.swaps.size else 0) == [1, 3]
+  expect plan.finish() == 1033
+}
+
 // The plan for each way of bringing swaps forward that the machine accepts.
 fn rival_plans(shop: Shop) -> List<Plan> {
   var plans = List<Plan>()
