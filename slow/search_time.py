@@ -43,7 +43,8 @@ too_slow = 0
 rings = [(1, 1, 1), (12, 12, 12), (12, 100, 4), (120, 1000, 1)]
 for (pockets, tools, per_job), jobs, life in itertools.product(rings, [30, 1000], [30, 100_000]):
     taken = seconds(pockets, tools, jobs, per_job, life, limit)
-    print(f"{pockets} pockets, {tools} tools, {jobs} jobs, life {life}: {'too slow' if taken is None else taken}")
+    verdict = "too slow" if taken is None else f"{taken} s"
+    print(f"{pockets} pockets, {tools} tools, {jobs} jobs, life {life}: {verdict}")
     too_slow += taken is None
 
 if too_slow:

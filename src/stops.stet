@@ -132,6 +132,7 @@ fn Progress.cutting(self, minutes: Minutes) -> Progress {
 }
 
 fn Schedule.offer(edit self, loading: Loading, step_count: Size, take progress: Progress) {
+  // Forgetting a stretch that has to end here lets more ways cover each other.
   if loading.steps.get(step_count) is not some(next) or not next.swaps.is_empty() {
     progress.stretch = 0
   }

@@ -56,7 +56,8 @@ singles = [{f"t{at}": rng.randint(5, 200)} for at in range(3000)]
 plan(1000, tools(3000), singles, nights, ["--tries", "0"])
 
 # Every job leaves a part-worn duplicate on the shelf.
-assert plan(1, [{"name": "a", "life": 30}], [{"a": rng.randint(16, 29)} for _ in range(5000)]) == 5000
+long_cuts = [{"a": rng.randint(16, 29)} for _ in range(5000)]
+assert plan(1, [{"name": "a", "life": 30}], long_cuts) == 5000
 
 # A search with no real limit on its tries keeps going.
 batch = [job(range(30), 3) for _ in range(20)]
