@@ -1,22 +1,7 @@
 # Notes
 
 ## Open questions about the spec
-- **Can the control be told which cutter to use?** The plans take it that it can. The most worn
-  cutter usually cuts first, but one that was loaded ahead waits for its later job. A control that
-  picks the most worn sister tool by itself would stray from the printed lives, and a later job
-  could then run out of life. The other way is to hold such swaps back, which can cost a night.
-- **May two wide cutters share the empty pocket between them?** The spec only says that a wide
-  cutter blocks its neighbors, so they may. On a machine where they'd touch, these plans are unsafe.
-- **May a job change to a duplicate partway through?** It may, as with a control's sister tools. All
-  the cutters that share the work are in the ring before the job starts.
-- **Is one swap fewer worth a night's wait?** The spec asks for fewer swaps, so they come first, and
-  the finishing time only settles ties.
-- **May one job's swaps be spread over several stops?** They aren't. Doing some of them earlier
-  could shorten the stop after an absence, or let the rest fit in a short visit and so save a night.
-- **How many duplicates can be had?** The spec gives no stock, so there are as many as it takes.
-- **When is the operator away?** The spec doesn't say who knows, so the input lists the absences.
-  After the last one the operator is taken to be always there, and a plan that runs on past it gets
-  no warning. A stop that's longer than every gap between absences is put there.
+None.
 
 ## Rules that must always hold
 1. Every job runs once, and starts with all its tools in the ring and enough life to finish.
@@ -30,15 +15,19 @@
 
 ## Other rules that a user would notice
 - Plans are ranked by fewest swaps, then earliest finish, fewest duplicates, fewest stops and longest
-  stretch. The listed order wins a tie.
+  stretch. The listed order wins a tie. So one swap fewer is worth even a night's wait.
+- One job's swaps are never spread over several stops, even if that would save a night.
 - A job's swaps are brought forward together to an earlier stop where that helps, but no swap is
   added to lengthen a stretch. The longest stretch is the printed plan's, and is the first of any
   that tie.
 - Swaps happen only between jobs, and a stop isn't split around an absence. One that wouldn't end in
-  time waits for the operator's return.
+  time waits for the operator's return. One that's longer than every gap between absences comes
+  after the last, and a plan that runs on past the last absence gets no warning.
 - The operator has left at `from` and is back at `to`. Absences may overlap. The machine starts its
   next job by itself, and a first job that lacks nothing starts even if the operator is away, unless
   waiting to load ahead gives a better plan.
+- There are as many duplicates as it takes. A job may change to one partway through, and all the
+  cutters that share its work are in the ring before it starts.
 - A duplicate is added only if a tool's cutters on hand won't last through all the jobs, or if the
   worn ones wouldn't fit in the ring together. So worn cutters are used even when a new one would
   save a swap. Where a duplicate is needed anyway, it's loaded before a worn cutter from the shelf.

@@ -32,6 +32,12 @@ A *swap* is one pocket being filled, emptied or exchanged. Each tool's cutters a
 list them, and then come its duplicates. **The control has to use the cutters that each job lists.**
 If it picks among a tool's cutters by itself, a later job may run out of life.
 
+**Two wide cutters may share the one empty pocket between them.** On a machine where they'd touch,
+these plans are unsafe.
+
+**The operator counts as present after the last absence.** A plan that runs on past it gets no
+warning, so list the absences as far ahead as it may run.
+
 The search takes a few seconds, and the same input always gives the same plan. For about eight jobs
 or fewer it tries every order, and `--tries N` sets how many it may try. It finds good plans, but not
 always the fewest swaps that are possible.
@@ -59,7 +65,7 @@ If its reader closes the pipe, it ends quietly with 141.
 | `ring.pockets` | How many, up to 1,000. They're numbered from 1, and the last is next to the first | |
 | `ring.out_of_service` | Pockets that have to stay empty | none |
 | `swap_minutes` | How long the machine stands still for each swap | 0 |
-| `operator_away` | Absences, in minutes from the plan's start. List them as far ahead as it may run | never away |
+| `operator_away` | Absences, in minutes from the plan's start | never away |
 | `tools[].life` | A new cutter's minutes of cutting | |
 | `tools[].wide` | Whether the pockets on both sides have to be empty | false |
 | `tools[].cutters` | Those on hand, each with its `remaining` life, and its `pocket` if it's in the ring | one new one, on the shelf |
