@@ -11,15 +11,24 @@ None.
 4. No swap happens while the operator is away.
 5. The printed swaps are all that I have to do, so the longest unattended stretch really needs nobody.
 6. My jobs are refused only if one of them can't fit in the ring, even with new cutters.
-7. The chosen order never takes more swaps than the order that I listed.
+7. The plan never has more minutes late than the starting order's, and if it has as many, it has no
+   more swaps.
+8. No job starts before it's ready, or before all its `after` jobs have ended.
+9. The summary names exactly the late jobs, each with its exact minutes.
 
 ## Other rules that a user would notice
-- Plans are ranked by fewest swaps, then earliest finish, fewest duplicates, fewest stops and longest
-  stretch. The listed order wins a tie. So one swap fewer is worth even a night's wait.
+- Plans are ranked by fewest minutes late in all, then fewest swaps, earliest finish, fewest
+  duplicates, fewest stops and longest stretch. The starting order wins a tie. So one swap fewer is
+  worth even a night's wait, unless that adds to the minutes late.
+- Unless `--tries 0` is given, the plan has no more minutes late than `--tries 0` would give with the
+  jobs listed by `due`. That order is the first try, if it isn't the starting order.
 - One job's swaps are never spread over several stops, even if that would save a night.
 - A job's swaps are brought forward together to an earlier stop where that helps, but no swap is
-  added to lengthen a stretch. The longest stretch is the printed plan's, and is the first of any
-  that tie.
+  added to lengthen a stretch, and none is brought forward if that adds to the minutes late. The
+  longest stretch is the printed plan's, and is the first of any that tie.
+- If the next job isn't ready, the machine waits and then starts it by itself. A stop before that job
+  still starts at the operator's first chance, and only the time left after it is a wait for
+  material. Such a wait ends an unattended stretch.
 - Swaps happen only between jobs, and a stop isn't split around an absence. One that wouldn't end in
   time waits for the operator's return. One that's longer than every gap between absences comes
   after the last, and a plan that runs on past the last absence gets no warning.
@@ -39,4 +48,6 @@ None.
 - A wide cutter may hang over a pocket that's out of service.
 - If any job can't fit, all such jobs are named and no plan is printed.
 - The input is refused for an unknown field, a repeated name, a job with no tools, 0 cutting minutes,
-  more life remaining than a new cutter has, or a starting ring that breaks rule 2.
+  more life remaining than a new cutter has, or a starting ring that breaks rule 2. So is an
+  `after` with an unknown or repeated name, which the message gives, or jobs that wait for each other
+  in a circle, where it names the jobs of one circle and no others.
