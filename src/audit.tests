@@ -152,6 +152,7 @@ fn Floor.put_in(edit self, pocket: Int, cutter: Str) {
 
 fn Floor.run(edit self, name: Str, start: Minutes, end: Minutes, rows: [List<Str>]) {
   job = @file.jobs.first_where(each => each.name == name) else panic("no such job")
+  expect job.after.all(earlier => @jobs_done.has(earlier))
   for row in rows {
     if @unused.has(row[1]) {
       @check_duplicate(row[1], job, rows.map(each => each[1]).filter(other => other != row[1]))

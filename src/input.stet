@@ -2,6 +2,7 @@
 import json { Json }
 import ./minutes { Minutes }
 import ./operator { Absence, Operator }
+import ./precedence
 import ./ring { Clash, Contents, Cutter, Ring }
 import ./shop { Job, Need, Shop, Tool }
 
@@ -29,7 +30,7 @@ data ShopEntry is Json {
 data RingEntry { pockets: Pocket, out_of_service: List<Pocket> = [] }
 data ToolEntry { name: Name, life: Positive, wide: Bool = false, cutters: List<CutterEntry>? }
 data CutterEntry { remaining: Amount, pocket: Pocket? }
-data JobEntry { name: Name, minutes: Map<Text, Positive> }
+data JobEntry { name: Name, minutes: Map<Text, Positive>, after: List<Text> = [] }
 data AbsenceEntry { from: Amount, to: Amount } where from < to, "must end after it starts"
 
 // A tool that doesn't list its cutters has one new one, on the shelf.
@@ -65,7 +66,22 @@ fn refuse_repeats(kind: Str, names: [Text]) {
   }
 }
 
-fn read_job(entry: JobEntry, tool_by_name: Map<Text, Size>) -> Job {
+fn read_after(entry: JobEntry, job_by_name: Map<Text, Size>) -> List<Size> {
+  var after = Set<Size>()
+  for name in entry.after {
+    earlier = job_by_name.get(name)
+      else fail bad("job {json.quote(entry.name)} is after {json.quote(name)}, which isn't in jobs")
+    if after.has(earlier) {
+      fail bad("job {json.quote(entry.name)} is after {json.quote(name)} twice")
+    }
+
+    after.add(earlier)
+  }
+
+  after.keys()
+}
+
+fn read_job(entry: JobEntry, tool_by_name: Map<Text, Size>, job_by_name: Map<Text, Size>) -> Job {
   if entry.minutes.is_empty() { fail bad("job {json.quote(entry.name)} uses no tools") }
   var needs = List<Need>()
   for name, minutes in entry.minutes {
@@ -74,7 +90,20 @@ fn read_job(entry: JobEntry, tool_by_name: Map<Text, Size>) -> Job {
     needs.push(Need { tool, minutes })
   }
 
-  Job { name: entry.name, needs }
+  Job { name: entry.name, needs, after: read_after(entry, job_by_name) }
+}
+
+fn read_jobs(entries: [JobEntry], tool_by_name: Map<Text, Size>) -> List<Job> {
+  var job_by_name = Map<Text, Size>()
+  for index, entry in entries { job_by_name[entry.name] = index }
+
+  jobs = entries.map(entry => read_job(entry, tool_by_name, job_by_name))
+  if precedence.find_circle(jobs) is some(circle) {
+    names = circle.map(job => json.quote(jobs[job].name))
+    fail bad("jobs wait for each other in a circle: {names.join(", ")}")
+  }
+
+  jobs
 }
 
 fn describe(clash: Clash) -> Text {
@@ -121,7 +150,7 @@ pub fn read_shop(source: [u8]) -> Shop {
     cutters,
     life,
     contents,
-    jobs: entry.jobs.map(job => read_job(job, tool_by_name)),
+    jobs: read_jobs(entry.jobs, tool_by_name),
     operator: Operator(entry.operator_away.map(away => Absence { from: away.from, to: away.to })),
     swap_minutes: entry.swap_minutes,
   }

@@ -54,6 +54,16 @@ test "names and lives have to agree" {
   expect refusal("40", "100.001") == `a cutter of "face" has more life remaining than a new one`
 }
 
+test "`after` names other jobs, once each, wherever they're listed" {
+  shop = read_shop(sample.replace(`"lid"`, `"lid", "after": ["base"]`))
+  expect shop.jobs.map(job => job.after) == [[1], []]
+  expect refusal(`"lid"`, `"lid", "after": ["face"]`)
+    == `job "lid" is after "face", which isn't in jobs`
+  expect refusal(`"lid"`, `"lid", "after": ["base", "base"]`) == `job "lid" is after "base" twice`
+  expect refusal(`"lid"`, `"lid", "after": ["base", "lid"]`)
+    == `jobs wait for each other in a circle: "lid"`
+}
+
 test "a bad value is refused with its place, and never rounded or skipped" {
   expect refusal(`"wide"`, `"wid"`)
     == "tools[0].wid: line 5: wid isn't allowed here. Did you mean wide?"

@@ -13,7 +13,7 @@ import ./shop { Shop }
 // Orders a milling machine's jobs and assigns cutters to the pockets of its magazine.
 data Options {
   file: cli.FileOrDash?,  // the ring, tools and jobs as JSON, or else standard input
-  tries: Size?,           // try up to N other job orders; 0 keeps the listed order
+  tries: Size?,           // try up to N other job orders; 0 keeps the starting order
 }
 
 Options is cli.Cli { file as "FILE" }

@@ -108,3 +108,85 @@ test "the README's example" with scenarios {
     ]
   })
 }
+
+fn expect_plan(options: Str, shop: Str, plan: Str) {
+  with_tool(() => {
+    expect run_command(options, input: shop) == CommandResult { stdout: plan }
+  })
+}
+
+fn expect_refusal(shop: Str, message: Str) {
+  with_tool(() => {
+    expect run_command("", input: shop)
+      == CommandResult { exit_code: 2, stderr: "magazine: {message}\n" }
+  })
+}
+
+test "a part's operations run in turn, though that takes more swaps" with scenarios {
+  shop = `
+    {"ring": {"pockets": 1}, "swap_minutes": 2,
+     "tools": [
+       {"name": "mill", "life": 100, "cutters": [{"remaining": 100, "pocket": 1}]},
+       {"name": "drill", "life": 50}],
+     "jobs": [
+       {"name": "finish", "minutes": {"mill": 8}, "after": ["holes"]},
+       {"name": "holes", "minutes": {"drill": 5}, "after": ["rough"]},
+       {"name": "rough", "minutes": {"mill": 10}}]}
+    `
+  plan = """
+    3 jobs, 2 swaps in 2 stops, finished at minute 27
+    Order: rough, holes, finish
+    Duplicates to prepare: none
+    Longest unattended stretch: 10 min, minute 0 to 10 (rough)
+
+    At each stop, take out all the cutters listed before you put any in.
+
+    Job rough, minute 0 to 10
+      Pocket  Cutter   Cuts  Life left
+           1  mill #1    10         90
+
+    Stop 1, minute 10 to 12: 1 swap
+      Pocket  Take out  Put in
+           1  mill #1   drill #1
+
+    Job holes, minute 12 to 17
+      Pocket  Cutter    Cuts  Life left
+           1  drill #1     5         45
+
+    Stop 2, minute 17 to 19: 1 swap
+      Pocket  Take out  Put in
+           1  drill #1  mill #1
+
+    Job finish, minute 19 to 27
+      Pocket  Cutter   Cuts  Life left
+           1  mill #1     8         82
+
+    """
+  expect_plan("", shop, plan)
+}
+
+test "a circle is refused, and only its jobs are named" with scenarios {
+  shop = `
+    {"ring": {"pockets": 1},
+     "tools": [
+       {"name": "mill", "life": 100, "cutters": [{"remaining": 100, "pocket": 1}]}],
+     "jobs": [
+       {"name": "cover", "minutes": {"mill": 10}},
+       {"name": "rough", "minutes": {"mill": 10}, "after": ["chamfer"]},
+       {"name": "holes", "minutes": {"mill": 10}, "after": ["rough"]},
+       {"name": "chamfer", "minutes": {"mill": 10}, "after": ["cover", "holes"]}]}
+    `
+  expect_refusal(shop, `jobs wait for each other in a circle: "rough", "chamfer", "holes"`)
+}
+
+test "an unknown earlier operation is refused" with scenarios {
+  shop = `
+    {"ring": {"pockets": 1},
+     "tools": [
+       {"name": "mill", "life": 100, "cutters": [{"remaining": 100, "pocket": 1}]}],
+     "jobs": [
+       {"name": "rough", "minutes": {"mill": 10}},
+       {"name": "holes", "minutes": {"mill": 10}, "after": ["sawing"]}]}
+    `
+  expect_refusal(shop, `job "holes" is after "sawing", which isn't in jobs`)
+}

@@ -2,6 +2,7 @@
 // same input always gives the same plan.
 import random
 import ./loading { Loading }
+import ./precedence { Backlog, allowed_order, starting_order }
 import ./ring { Capacity }
 import ./shop { Shop }
 import ./stock
@@ -45,20 +46,20 @@ fn Search.try_order(edit self, order: [Size], limit: Score) -> Score? {
   if found <= limit { found } else { none }
 }
 
-// Tries the listed order and up to `most_tries` others, and returns the best.
+// Tries the starting order and up to `most_tries` others, and returns the best.
 pub fn best_order(shop: Shop, capacity: Capacity, most_tries: Size?) -> List<Size> {
   claim loading.load(shop, capacity, result).swap_count()
-    <= loading.load(shop, capacity, shop.listed_order()).swap_count()
+    <= loading.load(shop, capacity, starting_order(shop)).swap_count()
 
-  listed = shop.listed_order()
-  if most_tries == 0 { return listed }
+  starting = starting_order(shop)
+  if most_tries == 0 { return starting }
 
   grouped = similar_jobs_together(shop)
   tries = most_tries else default_tries(shop, loading.load(shop, capacity, grouped))
-  first = Candidate { order: listed, score: score(shop, loading.load(shop, capacity, listed)) }
+  first = Candidate { order: starting, score: score(shop, loading.load(shop, capacity, starting)) }
   var search = Search { shop, capacity, best: first }
   if can_try_all(shop.jobs.size, tries) {
-    var order = copy listed
+    var order = copy starting
     search.try_all(edit order, 0)
   } else {
     _ = search.try_order(grouped, first.score)
@@ -78,7 +79,7 @@ fn default_tries(shop: Shop, typical: Loading) -> Size {
   var work =
     100 + 20 * (shop.tools.size + shop.cutters.size) + schedule.offers * (10 + absences / 4)
   for job in shop.jobs {
-    work += 10 * job.needs.sum(need => on_hand[need.tool])
+    work += 10 * job.needs.sum(need => on_hand[need.tool]) + 10 * job.after.size
     footprint = stock.footprint(shop, job)
     work += (footprint.narrow + 4 * footprint.wide) * (shop.ring.pockets() + 30)
   }
@@ -113,17 +114,19 @@ fn Search.try_all(edit self, edit order: List<Size>, settled: Size) {
 
   if settled == order.size { _ = @try_order(order, @best.score) }
   for at in settled..order.size {
+    if not @shop.jobs[order[at]].after.all(earlier => order[..settled].has(earlier)) { continue }
     order.swap(settled, at)
     @try_all(edit order, settled + 1)
     order.swap(settled, at)
   }
 }
 
-// Always runs next the job that lacks the fewest tools, supposing that the ring holds the tools
-// that were used most recently.
+// Of the jobs that may run next, always takes the one that lacks the fewest tools, supposing that
+// the ring holds the tools that were used most recently.
 fn similar_jobs_together(shop: Shop) -> List<Size> {
   var recent = shop.contents.filter_map(content => content.map(id => shop.cutters[id].tool))
-  var waiting = shop.listed_order(), order = List<Size>()
+  var backlog = Backlog(shop.jobs), order = List<Size>()
+  var waiting = shop.listed_order().filter(job => backlog.is_free(job))
   loop {
     var is_held = List.filled(shop.tools.size, false)
     for tool in recent { is_held[tool] = true }
@@ -134,6 +137,7 @@ fn similar_jobs_together(shop: Shop) -> List<Size> {
 
     job = waiting.remove(closest)
     order.push(job)
+    backlog.note_taken(job, freed => waiting.push(freed))
     tools = shop.jobs[job].needs.map(need => need.tool)
     recent = tools + recent.filter(tool => not tools.has(tool))
     recent.truncate(shop.ring.pockets())
@@ -157,7 +161,7 @@ fn Search.improve(edit self, tries: Size) {
   var history = List.filled(slots, current.score)
   for attempt in 0..tries {
     edit past = history[attempt % history.size]
-    order = shaken(current.order, edit rng)
+    order = allowed_order(@shop.jobs, shaken(current.order, edit rng))
     if @try_order(order, max(current.score, past)) is some(found) {
       current = Candidate { order, score: found }
     }

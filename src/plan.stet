@@ -2,6 +2,7 @@
 import ./loading { Loading, Step }
 import ./machine { Machine, Stop }
 import ./minutes { Minutes }
+import ./precedence
 import ./ring { Contents, Cutter }
 import ./rules
 import ./shop { Shop }
@@ -17,12 +18,15 @@ pub data Stretch { stop: Stop?, contents: Contents, runs: List<Run> }
 pub data Plan { cutters: List<Cutter>, stretches: List<Stretch> }
 
 pub data NotEachJobOnce {}
+pub data OutOfOrder {}
 
 // Fails if the loading breaks a rule, which is a bug in the planner.
 pub fn carry_out(shop: Shop, loading: Loading) -> Plan {
   claim if succeeds { rules.keeps_every_rule(shop, result) }
 
-  if loading.steps.map(step => step.job).sorted() != shop.listed_order() { fail NotEachJobOnce {} }
+  order = loading.steps.map(step => step.job)
+  if order.sorted() != shop.listed_order() { fail NotEachJobOnce {} }
+  if not precedence.allows(shop.jobs, order) { fail OutOfOrder {} }
 
   var machine = Machine(shop, loading.duplicates), stretches = List<Stretch>()
   for at, step in loading.steps {

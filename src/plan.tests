@@ -29,3 +29,9 @@ test "a loading that skips or repeats a job, or leaves out a swap, is refused" {
     duplicates,
   }) fails machine.Fault.not_loaded
 }
+
+test "a loading that runs a job before its earlier operation is refused" {
+  var shop = lettered(2, ["a", "b"])
+  shop.jobs[0].after = [1]
+  expect carry_out(shop, loaded(shop)) fails OutOfOrder {}
+}

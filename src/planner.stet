@@ -11,7 +11,7 @@ import ./stops
 pub data Misfit { job: Size, footprint: Footprint }
 pub data JobsDontFit { misfits: List<Misfit> }
 
-// `tries` is how many orders to try besides the listed one.
+// `tries` is how many orders to try besides the starting one.
 pub fn make_plan(shop: Shop, tries: Size?) -> Plan {
   claim if succeeds { rules.keeps_every_rule(shop, result) }
 

@@ -8,8 +8,7 @@ fn printed_plan(file: ShopFile, tries: Size) -> Text {
   report.describe(shop, make_plan(shop, tries))
 }
 
-// Only the jobs that can't fit are refused, and the printed plan for the rest keeps every rule. It
-// has no more swaps than the listed order takes, and only departs from it to do better.
+// Only the jobs that can't fit are refused, and the printed plan for the rest keeps every rule.
 fn check_shop(take file: ShopFile) {
   misfits = file.jobs.filter(job => not file.can_fit(job)).map(job => job.name)
   var refused = List<Text>()
@@ -20,11 +19,19 @@ fn check_shop(take file: ShopFile) {
   expect refused == misfits
 
   file.jobs.retain(job => not misfits.has(job.name))
+  check_plans(file)
+}
+
+// The plan has no more swaps than the starting order takes, and only departs from it to do better.
+fn check_plans(file: ShopFile) {
   if file.jobs.is_empty() { return }
-  (chosen, listed) = (printed_plan(file, 30), printed_plan(file, 0))
-  (chosen_rank, listed_rank) = (audit(file, chosen), audit(file, listed))
-  expect chosen_rank.swaps <= listed_rank.swaps
-  expect chosen_rank < listed_rank or chosen == listed
+  (chosen, starting) = (printed_plan(file, 30), printed_plan(file, 0))
+  (chosen_rank, starting_rank) = (audit(file, chosen), audit(file, starting))
+  expect chosen_rank.swaps <= starting_rank.swaps
+  expect chosen_rank < starting_rank or chosen == starting
+
+  names = file.in_starting_order().jobs.map(job => job.name)
+  expect starting.lines()[1] == "Order: {names.join(", ")}"
 }
 
 test "an operator who follows the printed plan breaks no rule" (seed: u32, grain: Grain) {
@@ -38,6 +45,10 @@ test "the same holds for a fixed set of shops" {
 
 test "and for a fixed set whose worn cutters crowd the ring" {
   check_shop(samples.scrappy_shop(u32(each(0..500)), each(Grain.all)))
+}
+
+test "and for shops whose jobs can't run at just any time" (seed: u32, grain: Grain) {
+  check_plans(samples.fitting_shop(seed, grain, most_jobs: 12).constrained(seed))
 }
 
 // The best rank that listing the jobs in any order gives, if the first `settled` stay in place.
@@ -54,6 +65,13 @@ fn best_rank(file: ShopFile, settled: Size) -> Rank {
 
 test "no order of a small batch ranks above the chosen one" {
   file = samples.fitting_shop(u32(each(0..150)), each(Grain.whole, :nudged), most_jobs: 4)
+  if file.jobs.is_empty() { return }
+  expect audit(file, printed_plan(file, 24)) == best_rank(file, 0)
+}
+
+test "nor does any order that's allowed, when jobs can't run at just any time" {
+  (seed, grain) = (u32(each(0..150)), each(Grain.whole, :nudged))
+  file = samples.fitting_shop(seed, grain, most_jobs: 4).constrained(seed)
   if file.jobs.is_empty() { return }
   expect audit(file, printed_plan(file, 24)) == best_rank(file, 0)
 }

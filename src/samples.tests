@@ -17,7 +17,7 @@ pub data RingFile { pockets: Int, out_of_service: List<Int> }
 pub data AwayFile { from: Minutes, to: Minutes }
 pub data ToolFile { name: Text, wide: Bool, life: Minutes, cutters: List<CutterFile> }
 pub data CutterFile { remaining: Minutes, pocket: Int? }
-pub data JobFile { name: Text, minutes: Map<Text, Minutes> }
+pub data JobFile { name: Text, minutes: Map<Text, Minutes>, after: List<Text> = [] }
 
 // A shop with an empty ring, where each job is a word. Each letter is a tool that cuts for 10
 // minutes and never wears out. Capitals are wide. A swap takes a minute.
@@ -211,4 +211,27 @@ pub fn scrappy_shop(seed: u32, grain: Grain) -> ShopFile {
   }
 
   file
+}
+
+// The same shop, where some jobs wait for others, which may be listed before or after them.
+pub fn ShopFile.constrained(self, seed: u32) -> ShopFile {
+  var rng = random.new(seed), file = copy self, earlier = List<Text>()
+  for edit job in file.jobs {
+    if rng.chance(0.4) { job.after = rng.sample(earlier, rng.between(1, 2)) }
+    earlier.push(job.name)
+  }
+
+  rng.shuffle(edit file.jobs)
+  file
+}
+
+// Lists the jobs by taking, again and again, the first whose `after` jobs have all been taken.
+pub fn ShopFile.in_starting_order(self) -> ShopFile {
+  var left = copy @jobs, jobs = List<JobFile>()
+  while left.find_where(job => job.after.all(name => jobs.any(each => each.name == name)))
+      is some(at) {
+    jobs.push(left.remove(at))
+  }
+
+  ShopFile { ..self, jobs }
 }

@@ -8,8 +8,11 @@ pub data Tool { name: Text, is_wide: Bool, life: Minutes }
 
 pub data Need { tool: Size, minutes: Minutes }
 
-// A job has one need for each tool that it uses.
-pub data Job { name: Text, needs: List<Need> }
+pub data Job {
+  name: Text,
+  needs: List<Need>,       // One for each tool that it uses.
+  after: List<Size> = [],  // The jobs that must end before it starts.
+}
 
 pub data Shop {
   ring: Ring,
