@@ -18,6 +18,7 @@ type Floor {
   stops: Int = 0,
   unattended: List<(Minutes, Minutes, List<Text>)> = [],  // Each stretch's start, end and jobs.
   is_running: Bool = false,
+  has_waited_for_material: Bool = false,  // Since the last job.
 }
 
 const punctuation = ascii_set(",:")
@@ -81,7 +82,10 @@ pub fn audit(file: ShopFile, printed: Str) -> Rank {
       ["Stop", _, _, start, _, end, ..] => floor.stop(amount(start), amount(end), lines[2..])
       ["Job", name, _, start, _, end] =>
         floor.run(name.trim_suffix(","), amount(start), amount(end), lines[2..])
-      ["Wait", .., start, _, end] => floor.wait(amount(start), amount(end))
+      ["Wait", "for", "material,", _, start, _, end] =>
+        floor.wait_for_material(amount(start), amount(end))
+      ["Wait", "for", "the", "operator,", _, start, _, end] =>
+        floor.wait(amount(start), amount(end))
       else => expect block.starts_with("At each stop")
     }
   }
@@ -107,10 +111,19 @@ fn Floor.rank(self) -> Rank {
 
 fn Floor.wait(edit self, start: Minutes, end: Minutes) {
   expect start == @clock and @file.operator_away.any(away => away.to == end)
+  expect not @has_waited_for_material
   @clock = end
 }
 
+fn Floor.wait_for_material(edit self, start: Minutes, end: Minutes) {
+  expect start == @clock and start < end and not @has_waited_for_material
+  @clock = end
+  @is_running = false
+  @has_waited_for_material = true
+}
+
 fn Floor.stop(edit self, start: Minutes, end: Minutes, rows: [List<Str>]) {
+  expect not @has_waited_for_material
   expect rows.size > 0 and start == @clock and end == start + @file.swap_minutes * rows.size
   for away in @file.operator_away {
     expect not (away.from <= start < away.to) and not (start < away.from < end)
@@ -153,6 +166,8 @@ fn Floor.put_in(edit self, pocket: Int, cutter: Str) {
 fn Floor.run(edit self, name: Str, start: Minutes, end: Minutes, rows: [List<Str>]) {
   job = @file.jobs.first_where(each => each.name == name) else panic("no such job")
   expect job.after.all(earlier => @jobs_done.has(earlier))
+  expect if @has_waited_for_material { start == job.ready } else { start >= job.ready }
+  @has_waited_for_material = false
   for row in rows {
     if @unused.has(row[1]) {
       @check_duplicate(row[1], job, rows.map(each => each[1]).filter(other => other != row[1]))

@@ -30,7 +30,14 @@ data ShopEntry is Json {
 data RingEntry { pockets: Pocket, out_of_service: List<Pocket> = [] }
 data ToolEntry { name: Name, life: Positive, wide: Bool = false, cutters: List<CutterEntry>? }
 data CutterEntry { remaining: Amount, pocket: Pocket? }
-data JobEntry { name: Name, minutes: Map<Text, Positive>, after: List<Text> = [] }
+
+data JobEntry {
+  name: Name,
+  minutes: Map<Text, Positive>,
+  after: List<Text> = [],
+  ready: Amount = 0,
+}
+
 data AbsenceEntry { from: Amount, to: Amount } where from < to, "must end after it starts"
 
 // A tool that doesn't list its cutters has one new one, on the shelf.
@@ -90,7 +97,7 @@ fn read_job(entry: JobEntry, tool_by_name: Map<Text, Size>, job_by_name: Map<Tex
     needs.push(Need { tool, minutes })
   }
 
-  Job { name: entry.name, needs, after: read_after(entry, job_by_name) }
+  Job { name: entry.name, needs, after: read_after(entry, job_by_name), ready: entry.ready }
 }
 
 fn read_jobs(entries: [JobEntry], tool_by_name: Map<Text, Size>) -> List<Job> {

@@ -64,6 +64,13 @@ test "`after` names other jobs, once each, wherever they're listed" {
     == `jobs wait for each other in a circle: "lid"`
 }
 
+test "a job's times have the limits of an absence's" {
+  field = "ready"
+  expect refusal(`"lid"`, `"lid", "` + field + `": ` + each("0", "0.001", "10000000")) == "accepted"
+  expect refusal(`"lid"`, `"lid", "` + field + `": ` + each("-0.001", "10000000.001"))
+    == "jobs[0].{field}: must be 0 to 10000000"
+}
+
 test "a bad value is refused with its place, and never rounded or skipped" {
   expect refusal(`"wide"`, `"wid"`)
     == "tools[0].wid: line 5: wid isn't allowed here. Did you mean wide?"

@@ -110,6 +110,15 @@ pub fn Machine.reload(
   Stop { start, end: @clock, swaps }
 }
 
+// Stands still until the job is ready. Returns false if it already is.
+pub fn Machine.wait_for_material(edit self, job: Job) -> Bool {
+  claim @clock == max(old @clock, job.ready) and result == (@clock > old @clock)
+
+  if job.ready <= @clock { return false }
+  @clock = job.ready
+  true
+}
+
 // Runs a job, whose minutes for each tool may be shared among several of that tool's cutters.
 pub fn Machine.run(edit self, job: Job, cuts: [Cut]) {
   claim @contents == old @contents and @cutters == old @cutters

@@ -11,7 +11,8 @@ pub data Wear { cutter: Size, pocket: Size, minutes: Minutes, life_left: Minutes
 
 pub data Run { job: Size, start: Minutes, end: Minutes, wear: List<Wear> }
 
-// Jobs that run back to back with no swap. Only the first stretch can be without a stop.
+// Jobs that run back to back with no swap. Each stretch but the first comes after a stop, a wait
+// for material, or both.
 pub data Stretch { stop: Stop?, contents: Contents, runs: List<Run> }
 
 // `cutters` has the ones on hand, and then the duplicates.
@@ -51,7 +52,8 @@ pub fn carry_out(shop: Shop, loading: Loading) -> Plan {
     var contents = copy machine.contents
     for swap in step.swaps { contents[swap.pocket] = swap.put_in }
     stop = machine.reload(contents, shop.operator, shop.swap_minutes)
-    if stop is not none or stretches.is_empty() {
+    has_waited = machine.wait_for_material(shop.jobs[step.job])
+    if stop is not none or has_waited or stretches.is_empty() {
       stretches.push(Stretch { stop, contents, runs: [] })
     }
 

@@ -35,3 +35,12 @@ test "a loading that runs a job before its earlier operation is refused" {
   shop.jobs[0].after = [1]
   expect carry_out(shop, loaded(shop)) fails OutOfOrder {}
 }
+
+test "a wait for material ends a stretch, but material that comes just in time doesn't" {
+  var shop = lettered(1, ["a", "a", "a"], away: [(5, 900)])
+  shop.jobs[1].ready = 11
+  shop.jobs[2].ready = 21.001
+  plan = carry_out(shop, loaded(shop))
+  expect plan.stretches.map(stretch => stretch.runs.map(run => run.start)) == [[1, 11], [21.001]]
+  expect plan.stop_count() == 1
+}

@@ -48,7 +48,7 @@ test "and for a fixed set whose worn cutters crowd the ring" {
 }
 
 test "and for shops whose jobs can't run at just any time" (seed: u32, grain: Grain) {
-  check_plans(samples.fitting_shop(seed, grain, most_jobs: 12).constrained(seed))
+  check_plans(samples.fitting_shop(seed, grain, most_jobs: 12).constrained(seed, grain))
 }
 
 // The best rank that listing the jobs in any order gives, if the first `settled` stay in place.
@@ -71,7 +71,7 @@ test "no order of a small batch ranks above the chosen one" {
 
 test "nor does any order that's allowed, when jobs can't run at just any time" {
   (seed, grain) = (u32(each(0..150)), each(Grain.whole, :nudged))
-  file = samples.fitting_shop(seed, grain, most_jobs: 4).constrained(seed)
+  file = samples.fitting_shop(seed, grain, most_jobs: 4).constrained(seed, grain)
   if file.jobs.is_empty() { return }
   expect audit(file, printed_plan(file, 24)) == best_rank(file, 0)
 }

@@ -25,9 +25,11 @@ pub fn describe(shop: Shop, plan: Plan) -> Text {
       }
 
       text.add("\n{report.stop(stop_number, stop)}")
+      clock = stop.end
     }
 
     for run in stretch.runs {
+      if run.start > clock { text.add("\nWait for material, {span(clock, run.start)}\n") }
       text.add("\n{report.run(run)}")
       clock = run.end
     }

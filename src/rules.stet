@@ -62,7 +62,8 @@ pub spec fn does_the_job(shop: Shop, cutters: [Cutter], contents: [Size?], run: 
     }
 }
 
-// Whether each stretch takes up the ring and the clock where the one before it left them.
+// Whether each stretch takes up the ring and the clock where the one before it left them. Only a
+// stop or a wait for material comes between two.
 pub spec fn is_unbroken(shop: Shop, stretches: [Stretch]) -> Bool {
   (every stretch in stretches { runs_back_to_back(shop, stretch) })
     and (if stretches.first() is some(first) {
@@ -72,23 +73,26 @@ pub spec fn is_unbroken(shop: Shop, stretches: [Stretch]) -> Bool {
     })
     and every at in 1..stretches.size {
       earlier = stretches[at - 1]
-      stretches[at].stop is not none
-        and earlier.runs.last() is some(last)
+      earlier.runs.last() is some(last)
         and follows(shop, earlier.contents, last.end, stretches[at])
+        and (stretches[at].stop is not none or stretches[at].runs[0].start > last.end)
     }
 }
 
 // Whether the ring changes from `before` by the stop's swaps and no others. The stop starts at
-// the operator's first chance from `clock` on, and has the time for them all.
+// the operator's first chance from `clock` on, and has the time for them all. The first job then
+// starts as soon as it's ready.
 pub spec fn follows(shop: Shop, before: [Size?], clock: Minutes, stretch: Stretch) -> Bool {
   first = stretch.runs.first() else return false
-  stop = stretch.stop else return stretch.contents == before and first.start == clock
+  job = shop.jobs.get(first.job) else return false
+  stop =
+    stretch.stop else return stretch.contents == before and first.start == max(clock, job.ready)
   not stop.swaps.is_empty()
     and are_the_changes(stop.swaps, before, stretch.contents)
     and stop.start >= clock
     and shop.operator.has_no_chance(clock, stop.start, stop.end - stop.start)
     and stop.end - stop.start == shop.swap_minutes * stop.swaps.size
-    and first.start == stop.end
+    and first.start == max(stop.end, job.ready)
 }
 
 pub spec fn runs_back_to_back(shop: Shop, stretch: Stretch) -> Bool {

@@ -17,7 +17,13 @@ pub data RingFile { pockets: Int, out_of_service: List<Int> }
 pub data AwayFile { from: Minutes, to: Minutes }
 pub data ToolFile { name: Text, wide: Bool, life: Minutes, cutters: List<CutterFile> }
 pub data CutterFile { remaining: Minutes, pocket: Int? }
-pub data JobFile { name: Text, minutes: Map<Text, Minutes>, after: List<Text> = [] }
+
+pub data JobFile {
+  name: Text,
+  minutes: Map<Text, Minutes>,
+  after: List<Text> = [],
+  ready: Minutes = 0,
+}
 
 // A shop with an empty ring, where each job is a word. Each letter is a tool that cuts for 10
 // minutes and never wears out. Capitals are wide. A swap takes a minute.
@@ -213,10 +219,12 @@ pub fn scrappy_shop(seed: u32, grain: Grain) -> ShopFile {
   file
 }
 
-// The same shop, where some jobs wait for others, which may be listed before or after them.
-pub fn ShopFile.constrained(self, seed: u32) -> ShopFile {
+// The same shop, where some jobs wait for material, or for others that may be listed anywhere.
+pub fn ShopFile.constrained(self, seed: u32, grain: Grain) -> ShopFile {
   var rng = random.new(seed), file = copy self, earlier = List<Text>()
+  horizon = grain.count(@jobs.sum(job => job.minutes.values().sum())) + 20
   for edit job in file.jobs {
+    if rng.chance(0.4) { job.ready = grain.draw(edit rng, 0, horizon) }
     if rng.chance(0.4) { job.after = rng.sample(earlier, rng.between(1, 2)) }
     earlier.push(job.name)
   }

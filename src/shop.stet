@@ -12,6 +12,7 @@ pub data Job {
   name: Text,
   needs: List<Need>,       // One for each tool that it uses.
   after: List<Size> = [],  // The jobs that must end before it starts.
+  ready: Minutes = 0,      // When its material arrives.
 }
 
 pub data Shop {

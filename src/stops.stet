@@ -2,14 +2,15 @@
 // for the operator. The swaps themselves stay the same.
 import ./loading { Loading }
 import ./minutes { Minutes }
-import ./shop { Shop }
+import ./shop { Job, Shop }
+import ./timeline { Leg, Timeline }
 
 pub data Timing { finish: Minutes, stops: Int, longest_stretch: Minutes }
 
 // A way to reach the end of some step, with no swap of a later step done yet.
 data Progress {
   timing: Timing,
-  stretch: Minutes,  // The cutting time since the last stop, or 0 if it can't go on.
+  stretch: Minutes,  // The cutting time since the last stop or wait, or 0 if it can't go on.
   from: Size,        // The step before which this step's swaps are done.
   way: Size,         // Which of the ways to get there it follows.
 }
@@ -26,10 +27,12 @@ pub type Schedule {
 
 fn Timing.rank(self) -> (Int, Int, Int) { (@finish.units, @stops, -@longest_stretch.units) }
 
-// Whether this does at least as well as the other, whatever comes next.
-fn Progress.covers(self, other: Progress) -> Bool {
+// Whether this does at least as well as the other, whatever comes next. Before `clear_from`, being
+// sooner may bring a wait for material, and so end a stretch that the other would go on with.
+fn Progress.covers(self, other: Progress, clear_from: Minutes) -> Bool {
   if @timing.finish > other.timing.finish { return false }
   if @timing.stops != other.timing.stops { return @timing.stops < other.timing.stops }
+  if @timing.finish < min(other.timing.finish, clear_from) { return false }
   @timing.longest_stretch >= other.timing.longest_stretch and @stretch >= other.stretch
 }
 
@@ -86,9 +89,9 @@ fn Leeway.must_reach(self, from: Size) -> Size? {
 // stretch.
 pub fn schedule(shop: Shop, loading: Loading) -> Schedule {
   leeway = leeway_by_step(shop, loading)
-  var elapsed: List<Minutes> = [0], with_swaps = List<Size>()
+  timeline = Timeline(shop, loading)
+  var with_swaps = List<Size>()
   for at, step in loading.steps {
-    elapsed.push(elapsed[at] + shop.jobs[step.job].minutes())
     if not step.swaps.is_empty() { with_swaps.push(at) }
   }
 
@@ -99,18 +102,21 @@ pub fn schedule(shop: Shop, loading: Loading) -> Schedule {
     for way in 0..found.ways[from].size {
       now = Progress { ..found.ways[from][way], from, way }
       if step.swaps.is_empty() {
-        found.offer(loading, from + 1, now.cutting(elapsed[from + 1] - elapsed[from]))
+        minutes = timeline.elapsed[from + 1] - timeline.elapsed[from]
+        found.offer(loading, timeline, from + 1, now.running(shop.jobs[step.job], minutes))
       }
 
       // A stop can pay even if the next job lacks nothing, as it does just before the operator
       // leaves.
-      var swap_count = 0, reach = 0
+      var swap_count = 0, reach = 0, leg = timeline.leg(from)
       for last in with_swaps[with_swaps.partition_point(at => at < from)..] {
         reach = max(reach, leeway[last].must_reach(from) else break)
         swap_count += loading.steps[last].swaps.size
         if last < reach { continue }
-        stopped = now.stopping(shop, swap_count)
-        found.offer(loading, last + 1, stopped.cutting(elapsed[last + 1] - elapsed[from]))
+        length = shop.swap_minutes * swap_count
+        leg.start_at(shop.operator.next_chance(now.timing.finish, length) + length)
+        leg.extend_to(last + 1)
+        found.offer(loading, timeline, last + 1, now.stopping_for(leg))
       }
     }
   }
@@ -118,29 +124,41 @@ pub fn schedule(shop: Shop, loading: Loading) -> Schedule {
   found
 }
 
-fn Progress.stopping(self, shop: Shop, swap_count: Int) -> Progress {
-  length = shop.swap_minutes * swap_count
-  finish = shop.operator.next_chance(@timing.finish, length) + length
-  Progress { ..self, timing: Timing { ..@timing, finish, stops: @timing.stops + 1 }, stretch: 0 }
+fn Progress.stopping_for(self, leg: Leg) -> Progress {
+  timing = Timing {
+    finish: leg.finish(),
+    stops: @timing.stops + 1,
+    longest_stretch: max(@timing.longest_stretch, leg.longest_stretch()),
+  }
+
+  Progress { ..self, timing, stretch: leg.last_stretch() }
 }
 
-fn Progress.cutting(self, minutes: Minutes) -> Progress {
-  stretch = @stretch + minutes
-  longest_stretch = max(@timing.longest_stretch, stretch)
-  timing = Timing { ..@timing, finish: @timing.finish + minutes, longest_stretch }
+// Goes on without a stop to a job that takes so many minutes.
+fn Progress.running(self, job: Job, minutes: Minutes) -> Progress {
+  stretch = if job.ready > @timing.finish { minutes } else { @stretch + minutes }
+  finish = max(@timing.finish, job.ready) + minutes
+  timing = Timing { ..@timing, finish, longest_stretch: max(@timing.longest_stretch, stretch) }
   Progress { ..self, timing, stretch }
 }
 
-fn Schedule.offer(edit self, loading: Loading, step_count: Size, take progress: Progress) {
+fn Schedule.offer(
+  edit self,
+  loading: Loading,
+  timeline: Timeline,
+  step_count: Size,
+  take progress: Progress,
+) {
   // Forgetting a stretch that has to end here lets more ways cover each other.
   if loading.steps.get(step_count) is not some(next) or not next.swaps.is_empty() {
     progress.stretch = 0
   }
 
   @offers += 1
+  clear_from = timeline.clear_from[step_count]
   edit ways = @ways[step_count]
-  if ways.any(known => known.covers(progress)) { return }
-  ways.retain(known => not progress.covers(known))
+  if ways.any(known => known.covers(progress, clear_from)) { return }
+  ways.retain(known => not progress.covers(known, clear_from))
   ways.push(progress)
   if ways.size > most_ways {
     ways.sort_by(known => known.timing.rank())

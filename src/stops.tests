@@ -1,3 +1,4 @@
+import random
 import ./machine
 import ./plan { Plan }
 import ./samples { Grain, lettered, whole, worn }
@@ -139,4 +140,41 @@ test "nor when a cutter leaves for one job, and returns to another pocket for th
   file.tools[2].wide = true
   expect job_counts(file.shop()) == [3]
   check_stops(file.shop(), rival_plans(file.shop()))
+}
+
+test "nor does one when jobs are tied to the clock" {
+  (seed, grain) = (u32(each(0..300)), each(Grain.all))
+  file = samples.fitting_shop(seed, grain, most_jobs: 7).constrained(seed, grain)
+  shop = file.in_starting_order().shop()
+  swaps = loaded(shop).swap_count()
+  check_stops(shop, rival_plans(shop).filter(rival => rival.swap_count() == swaps))
+}
+
+// Each job has a tool of its own and the ring holds them all, so a stop could come anywhere. Its
+// times are close to when it would run, so that every stop matters.
+fn roomy_shop(seed: u32, job_count: Size) -> Shop {
+  var rng = random.new(seed), away = List<(Minutes, Minutes)>()
+  for _ in 0..rng.below(4) {
+    from = rng.below(11 * job_count)
+    away.push((whole(from), whole(from + rng.between(1, 15))))
+  }
+
+  var shop = lettered(job_count, List.filled_by(job_count, at => "abcdefghijkl"[at..at + 1]), away)
+  for at, edit job in shop.jobs {
+    if rng.chance(0.4) { job.ready = whole(11 * at + rng.below(20)) }
+  }
+
+  shop
+}
+
+test "nor when a stop could also come anywhere" {
+  shop = roomy_shop(u32(each(0..500)), 8)
+  check_stops(shop, rival_plans(shop))
+}
+
+test "swaps are done while the machine would wait for material anyway" {
+  var shop = lettered(3, ["a", "b", "c"])
+  shop.jobs[0].ready = 50
+  plan = gathered(shop)
+  expect (plan.stretches[0].stop?.end, plan.stop_count(), plan.finish()) == (3, 1, 80)
 }

@@ -1,0 +1,92 @@
+// Times the jobs that follow a stop. The choice of stops weighs a great many such legs, each a
+// little later and longer than the one before, so a leg is updated and not worked out again.
+//
+// Times are kept as idle time, which is all the minutes so far in which the machine hasn't cut.
+// Jobs that run back to back have the same idle time.
+import ./loading { Loading }
+import ./minutes { Minutes }
+import ./shop { Shop }
+
+// A step that's tied to the clock. With less idle time before it, it would start before it's ready.
+data Timed { at: Size, least_idle: Minutes }
+
+pub type Timeline {
+  pub readonly elapsed: List<Minutes>,  // The cutting time before each step, and after the last.
+  timed: List<Timed>,
+
+  // For each of those points, the clock from which no later job would wait for material.
+  pub readonly clear_from: List<Minutes>,
+}
+
+pub fn Timeline.new(shop: Shop, loading: Loading) -> Timeline {
+  var elapsed: List<Minutes> = List.filled(loading.steps.size + 1, 0), timed = List<Timed>()
+  for at, step in loading.steps {
+    job = shop.jobs[step.job]
+    elapsed[at + 1] = elapsed[at] + job.minutes()
+    if job.ready > elapsed[at] {
+      timed.push(Timed { at, least_idle: job.ready - elapsed[at] })
+    }
+  }
+
+  var clear_from: List<Minutes> = List.filled(elapsed.size, 0)
+  for at, step in reverse loading.steps {
+    minutes = elapsed[at + 1] - elapsed[at]
+    clear_from[at] = max(shop.jobs[step.job].ready, clear_from[at + 1] - minutes)
+  }
+
+  Timeline { elapsed, timed, clear_from }
+}
+
+// The steps `from..end`, which run after one stop and need no other.
+pub type Leg {
+  elapsed: [Minutes],
+  upcoming: [Timed],  // Those from `end` on.
+  from: Size,
+  end: Size,
+  idle: Minutes = 0,              // When the stop ends.
+  waits: Deque<Timed> = Deque(),  // The steps that wait for material.
+  longest_between_waits: Minutes = 0,
+}
+
+pub fn Timeline.leg(self, from: Size) -> Leg {
+  upcoming = @timed[@timed.partition_point(step => step.at < from)..]
+  Leg { elapsed: @elapsed, upcoming, from, end: from }
+}
+
+// Has the stop end at `clock`, which is no sooner than it did.
+pub fn Leg.start_at(edit self, clock: Minutes) {
+  @idle = clock - @elapsed[@from]
+  while @waits.first() is some(wait) and wait.least_idle <= @idle { _ = @waits.pop_front() }
+}
+
+pub fn Leg.extend_to(edit self, end: Size) {
+  while @upcoming.first() is some(step) and step.at < end {
+    @add(step)
+    @upcoming = @upcoming[1..]
+  }
+
+  @end = end
+}
+
+fn Leg.add(edit self, step: Timed) {
+  if step.least_idle > @last_idle() {
+    @longest_between_waits = max(@longest_between_waits, @stretch_until(step.at))
+    @waits.push_back(step)
+  }
+}
+
+fn Leg.last_idle(self) -> Minutes { @waits.last()?.least_idle else @idle }
+
+fn Leg.stretch_until(self, end: Size) -> Minutes {
+  @elapsed[end] - @elapsed[@waits.last()?.at else @from]
+}
+
+pub fn Leg.finish(self) -> Minutes { @elapsed[@end] + @last_idle() }
+
+pub fn Leg.last_stretch(self) -> Minutes { @stretch_until(@end) }
+
+// A stretch whose wait has gone is now part of the first, so it does no harm to still count it.
+pub fn Leg.longest_stretch(self) -> Minutes {
+  first = @elapsed[@waits.first()?.at else @end] - @elapsed[@from]
+  max(max(first, @longest_between_waits), @last_stretch())
+}
