@@ -14,6 +14,7 @@ type Floor {
   is_cutter_waiting: Bool = false,
   clock: Minutes = 0,
   jobs_done: List<Text> = [],
+  late: List<(Text, Minutes)> = [],
   swaps: Int = 0,
   stops: Int = 0,
   unattended: List<(Minutes, Minutes, List<Text>)> = [],  // Each stretch's start, end and jobs.
@@ -194,6 +195,7 @@ fn Floor.run(edit self, name: Str, start: Minutes, end: Minutes, rows: [List<Str
   stretch.2.push(name)
   @clock = end
   @jobs_done.push(name)
+  if job.due is some(due) and due < end { @late.push((name, end - due)) }
   @is_running = true
 }
 
@@ -273,4 +275,11 @@ fn Floor.check_summary(self, lines: [Str]) {
     else panic("some stretch is the longest")
   span = "{written(end - start)} min, minute {written(start)} to {written(end)}"
   expect lines[3] == "Longest unattended stretch: {span} ({jobs.join(", ")})"
+
+  late = @late.map(((name, minutes)) => "{name} by {written(minutes)} min").join(", ")
+  if @file.jobs.all(job => job.due is none) {
+    expect lines.size == 4
+  } else {
+    expect lines.size == 5 and lines[4] == "Late: {if late.is_empty() { "none" } else { late }}"
+  }
 }

@@ -36,6 +36,7 @@ data JobEntry {
   minutes: Map<Text, Positive>,
   after: List<Text> = [],
   ready: Amount = 0,
+  due: Amount?,
 }
 
 data AbsenceEntry { from: Amount, to: Amount } where from < to, "must end after it starts"
@@ -97,7 +98,8 @@ fn read_job(entry: JobEntry, tool_by_name: Map<Text, Size>, job_by_name: Map<Tex
     needs.push(Need { tool, minutes })
   }
 
-  Job { name: entry.name, needs, after: read_after(entry, job_by_name), ready: entry.ready }
+  after = read_after(entry, job_by_name)
+  Job { name: entry.name, needs, after, ready: entry.ready, due: entry.due }
 }
 
 fn read_jobs(entries: [JobEntry], tool_by_name: Map<Text, Size>) -> List<Job> {

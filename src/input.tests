@@ -65,7 +65,7 @@ test "`after` names other jobs, once each, wherever they're listed" {
 }
 
 test "a job's times have the limits of an absence's" {
-  field = "ready"
+  field = each("ready", "due")
   expect refusal(`"lid"`, `"lid", "` + field + `": ` + each("0", "0.001", "10000000")) == "accepted"
   expect refusal(`"lid"`, `"lid", "` + field + `": ` + each("-0.001", "10000000.001"))
     == "jobs[0].{field}: must be 0 to 10000000"

@@ -190,3 +190,82 @@ test "an unknown earlier operation is refused" with scenarios {
     `
   expect_refusal(shop, `job "holes" is after "sawing", which isn't in jobs`)
 }
+
+test "--tries 0 keeps the starting order, and the late jobs are named in running order"
+    with scenarios {
+  shop = `
+    {"ring": {"pockets": 1},
+     "tools": [
+       {"name": "mill", "life": 100, "cutters": [{"remaining": 100, "pocket": 1}]}],
+     "jobs": [
+       {"name": "hub", "minutes": {"mill": 10}, "after": ["blank"], "due": 17.5},
+       {"name": "cover", "minutes": {"mill": 10}, "due": 7},
+       {"name": "blank", "minutes": {"mill": 10}, "after": [], "ready": 0},
+       {"name": "flange", "minutes": {"mill": 10}, "due": 40}]}
+    `
+  plan = """
+    4 jobs, 0 swaps in 0 stops, finished at minute 40
+    Order: cover, blank, hub, flange
+    Duplicates to prepare: none
+    Longest unattended stretch: 40 min, minute 0 to 40 (cover, blank, hub, flange)
+    Late: cover by 3 min, hub by 12.5 min
+
+    Job cover, minute 0 to 10
+      Pocket  Cutter   Cuts  Life left
+           1  mill #1    10         90
+
+    Job blank, minute 10 to 20
+      Pocket  Cutter   Cuts  Life left
+           1  mill #1    10         80
+
+    Job hub, minute 20 to 30
+      Pocket  Cutter   Cuts  Life left
+           1  mill #1    10         70
+
+    Job flange, minute 30 to 40
+      Pocket  Cutter   Cuts  Life left
+           1  mill #1    10         60
+
+    """
+  expect_plan("--tries 0", shop, plan)
+}
+
+test "only the time that's left after a stop is a wait for material" with scenarios {
+  shop = `
+    {"ring": {"pockets": 1}, "swap_minutes": 2,
+     "operator_away": [{"from": 20, "to": 50}, {"from": 60, "to": 500}],
+     "tools": [
+       {"name": "mill", "life": 100, "cutters": [{"remaining": 100, "pocket": 1}]},
+       {"name": "drill", "life": 50}],
+     "jobs": [
+       {"name": "casting", "minutes": {"drill": 20}, "ready": 100, "due": 110},
+       {"name": "plate", "minutes": {"mill": 30}}]}
+    `
+  plan = """
+    2 jobs, 1 swap in 1 stop, finished at minute 120
+    Order: plate, casting
+    Duplicates to prepare: none
+    Longest unattended stretch: 30 min, minute 0 to 30 (plate)
+    Late: casting by 10 min
+
+    At each stop, take out all the cutters listed before you put any in.
+
+    Job plate, minute 0 to 30
+      Pocket  Cutter   Cuts  Life left
+           1  mill #1    30         70
+
+    Wait for the operator, minute 30 to 50
+
+    Stop 1, minute 50 to 52: 1 swap
+      Pocket  Take out  Put in
+           1  mill #1   drill #1
+
+    Wait for material, minute 52 to 100
+
+    Job casting, minute 100 to 120
+      Pocket  Cutter    Cuts  Life left
+           1  drill #1    20         30
+
+    """
+  expect_plan("", shop, plan)
+}

@@ -18,6 +18,8 @@ pub data Stretch { stop: Stop?, contents: Contents, runs: List<Run> }
 // `cutters` has the ones on hand, and then the duplicates.
 pub data Plan { cutters: List<Cutter>, stretches: List<Stretch> }
 
+pub data Late { job: Size, minutes: Minutes }
+
 pub data NotEachJobOnce {}
 pub data OutOfOrder {}
 
@@ -119,6 +121,14 @@ pub fn Plan.swap_count(self) -> Int { @stretches.sum(stretch => stretch.stop?.sw
 pub fn Plan.stop_count(self) -> Int { @stretches.count(stretch => stretch.stop is not none) }
 
 pub fn Plan.finish(self) -> Minutes { @stretches.last()?.runs.last()?.end else 0 }
+
+// In running order.
+pub fn Plan.late_jobs(self, shop: Shop) -> List<Late> {
+  @stretches
+    .flat_map(stretch => stretch.runs)
+    .map(run => Late { job: run.job, minutes: shop.jobs[run.job].minutes_late(run.end) })
+    .filter(late => late.minutes > 0)
+}
 
 pub fn Plan.longest_stretch(self) -> read Stretch? {
   claim (result is none) == @stretches.is_empty()

@@ -13,6 +13,7 @@ pub fn describe(shop: Shop, plan: Plan) -> Text {
 
   report = Report { shop, plan, labels: cutter_labels(shop, plan) }
   var text = report.summary(), stop_number = 0, clock: Minutes = 0
+  if shop.has_due_times() { text.add(report.lateness()) }
   if plan.stop_count() > 0 {
     text.add("\nAt each stop, take out all the cutters listed before you put any in.\n")
   }
@@ -53,6 +54,10 @@ fn span(start: Minutes, end: Minutes) -> Text { "minute {show(start)} to {show(e
 
 fn count(number: Int, noun: Str) -> Text { number.with_noun(noun, "{noun}s") }
 
+fn list_or_none(items: [Text]) -> Text {
+  if items.is_empty() { "none" } else { items.join(", ") }
+}
+
 fn Report.summary(self) -> Text {
   longest = @plan.longest_stretch() else return "There are no jobs.\n"
   jobs = @plan.stretches.flat_map(each => @job_names(each.runs))
@@ -62,8 +67,14 @@ fn Report.summary(self) -> Text {
   stretch = "{show(longest.minutes())} min, {span(start, start + longest.minutes())}"
   "{count(jobs.size, "job")}, {work}, finished at minute {show(@plan.finish())}\n"
     + "Order: {jobs.join(", ")}\n"
-    + "Duplicates to prepare: {if duplicates.is_empty() { "none" } else { duplicates.join(", ") }}\n"
+    + "Duplicates to prepare: {list_or_none(duplicates)}\n"
     + "Longest unattended stretch: {stretch} ({@job_names(longest.runs).join(", ")})\n"
+}
+
+fn Report.lateness(self) -> Text {
+  jobs =
+    @plan.late_jobs(@shop).map(late => "{@shop.jobs[late.job].name} by {show(late.minutes)} min")
+  "Late: {list_or_none(jobs)}\n"
 }
 
 fn Report.job_names(self, runs: [Run]) -> List<Text> { runs.map(run => @shop.jobs[run.job].name) }

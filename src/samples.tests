@@ -23,6 +23,7 @@ pub data JobFile {
   minutes: Map<Text, Minutes>,
   after: List<Text> = [],
   ready: Minutes = 0,
+  due: Minutes? = none,
 }
 
 // A shop with an empty ring, where each job is a word. Each letter is a tool that cuts for 10
@@ -219,12 +220,14 @@ pub fn scrappy_shop(seed: u32, grain: Grain) -> ShopFile {
   file
 }
 
-// The same shop, where some jobs wait for material, or for others that may be listed anywhere.
+// The same shop, where some jobs have due times, and some wait for material, or for others that may
+// be listed anywhere.
 pub fn ShopFile.constrained(self, seed: u32, grain: Grain) -> ShopFile {
   var rng = random.new(seed), file = copy self, earlier = List<Text>()
   horizon = grain.count(@jobs.sum(job => job.minutes.values().sum())) + 20
   for edit job in file.jobs {
     if rng.chance(0.4) { job.ready = grain.draw(edit rng, 0, horizon) }
+    if rng.chance(0.5) { job.due = grain.draw(edit rng, 0, horizon) }
     if rng.chance(0.4) { job.after = rng.sample(earlier, rng.between(1, 2)) }
     earlier.push(job.name)
   }

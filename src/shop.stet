@@ -13,6 +13,7 @@ pub data Job {
   needs: List<Need>,       // One for each tool that it uses.
   after: List<Size> = [],  // The jobs that must end before it starts.
   ready: Minutes = 0,      // When its material arrives.
+  due: Minutes? = none,    // When it should have ended.
 }
 
 pub data Shop {
@@ -27,6 +28,12 @@ pub data Shop {
 } where life.size == cutters.size and swap_minutes >= 0
 
 pub fn Job.minutes(self) -> Minutes { @needs.sum(need => need.minutes) }
+
+pub fn Job.minutes_late(self, end: Minutes) -> Minutes {
+  if @due is some(due) and end > due { end - due } else { 0 }
+}
+
+pub fn Shop.has_due_times(self) -> Bool { @jobs.any(job => job.due is not none) }
 
 pub fn Shop.listed_order(self) -> List<Size> { List.filled_by(@jobs.size, job => job) }
 
