@@ -269,3 +269,42 @@ test "only the time that's left after a stop is a wait for material" with scenar
     """
   expect_plan("", shop, plan)
 }
+
+test "a swap isn't brought forward if that would make a job late" with scenarios {
+  shop = `
+    {"ring": {"pockets": 2}, "swap_minutes": 2,
+     "tools": [
+       {"name": "mill", "life": 100},
+       {"name": "drill", "life": 50}],
+     "jobs": [
+       {"name": "rush", "minutes": {"drill": 10}, "due": 12},
+       {"name": "plate", "minutes": {"mill": 60}}]}
+    `
+  plan = """
+    2 jobs, 2 swaps in 2 stops, finished at minute 74
+    Order: rush, plate
+    Duplicates to prepare: none
+    Longest unattended stretch: 60 min, minute 14 to 74 (plate)
+    Late: none
+
+    At each stop, take out all the cutters listed before you put any in.
+
+    Stop 1, minute 0 to 2: 1 swap
+      Pocket  Take out  Put in
+           1  -         drill #1
+
+    Job rush, minute 2 to 12
+      Pocket  Cutter    Cuts  Life left
+           1  drill #1    10         40
+
+    Stop 2, minute 12 to 14: 1 swap
+      Pocket  Take out  Put in
+           2  -         mill #1
+
+    Job plate, minute 14 to 74
+      Pocket  Cutter   Cuts  Life left
+           2  mill #1    60         40
+
+    """
+  expect_plan("--tries 0", shop, plan)
+}

@@ -1,11 +1,11 @@
 // Brings swaps forward into earlier stops, so that the machine runs longer by itself and waits less
 // for the operator. The swaps themselves stay the same.
 import ./loading { Loading }
-import ./minutes { Minutes }
+import ./minutes { Lateness, Minutes }
 import ./shop { Job, Shop }
 import ./timeline { Leg, Timeline }
 
-pub data Timing { finish: Minutes, stops: Int, longest_stretch: Minutes }
+pub data Timing { late: Lateness, finish: Minutes, stops: Int, longest_stretch: Minutes }
 
 // A way to reach the end of some step, with no swap of a later step done yet.
 data Progress {
@@ -15,7 +15,8 @@ data Progress {
   way: Size,         // Which of the ways to get there it follows.
 }
 
-// In a large ring hundreds of ways may turn out best. Only this many are kept, the soonest first.
+// In a large ring hundreds of ways may turn out best. Only this many are kept, the best so far
+// first, and beyond them any that could still end up the least late.
 const most_ways = 8
 
 // For each number of steps that have run, the ways to get there that may turn out best. The soonest
@@ -25,12 +26,15 @@ pub type Schedule {
   pub readonly offers: Int = 0,  // How many ways were weighed, as a measure of the work.
 }
 
-fn Timing.rank(self) -> (Int, Int, Int) { (@finish.units, @stops, -@longest_stretch.units) }
+fn Timing.rank(self) -> (Lateness, Int, Int, Int) {
+  (@late, @finish.units, @stops, -@longest_stretch.units)
+}
 
 // Whether this does at least as well as the other, whatever comes next. Before `clear_from`, being
 // sooner may bring a wait for material, and so end a stretch that the other would go on with.
 fn Progress.covers(self, other: Progress, clear_from: Minutes) -> Bool {
   if @timing.finish > other.timing.finish { return false }
+  if @timing.late != other.timing.late { return @timing.late < other.timing.late }
   if @timing.stops != other.timing.stops { return @timing.stops < other.timing.stops }
   if @timing.finish < min(other.timing.finish, clear_from) { return false }
   @timing.longest_stretch >= other.timing.longest_stretch and @stretch >= other.stretch
@@ -85,8 +89,8 @@ fn Leeway.must_reach(self, from: Size) -> Size? {
   last
 }
 
-// Chooses the stops that finish soonest. On a tie it prefers fewer stops, and then a longer
-// stretch.
+// Chooses the stops with the fewest minutes late, and of those the ones that finish soonest. On a
+// tie it prefers fewer stops, and then a longer stretch.
 pub fn schedule(shop: Shop, loading: Loading) -> Schedule {
   leeway = leeway_by_step(shop, loading)
   timeline = Timeline(shop, loading)
@@ -96,7 +100,7 @@ pub fn schedule(shop: Shop, loading: Loading) -> Schedule {
   }
 
   var found = Schedule { ways: List.filled(loading.steps.size + 1, []) }
-  start = Timing { finish: 0, stops: 0, longest_stretch: 0 }
+  start = Timing { late: 0, finish: 0, stops: 0, longest_stretch: 0 }
   found.ways[0].push(Progress { timing: start, stretch: 0, from: 0, way: 0 })
   for from, step in loading.steps {
     for way in 0..found.ways[from].size {
@@ -126,6 +130,7 @@ pub fn schedule(shop: Shop, loading: Loading) -> Schedule {
 
 fn Progress.stopping_for(self, leg: Leg) -> Progress {
   timing = Timing {
+    late: @timing.late + leg.late,
     finish: leg.finish(),
     stops: @timing.stops + 1,
     longest_stretch: max(@timing.longest_stretch, leg.longest_stretch()),
@@ -138,8 +143,9 @@ fn Progress.stopping_for(self, leg: Leg) -> Progress {
 fn Progress.running(self, job: Job, minutes: Minutes) -> Progress {
   stretch = if job.ready > @timing.finish { minutes } else { @stretch + minutes }
   finish = max(@timing.finish, job.ready) + minutes
-  timing = Timing { ..@timing, finish, longest_stretch: max(@timing.longest_stretch, stretch) }
-  Progress { ..self, timing, stretch }
+  late = @timing.late + job.minutes_late(finish).units
+  longest_stretch = max(@timing.longest_stretch, stretch)
+  Progress { ..self, timing: Timing { ..@timing, late, finish, longest_stretch }, stretch }
 }
 
 fn Schedule.offer(
@@ -160,9 +166,15 @@ fn Schedule.offer(
   if ways.any(known => known.covers(progress, clear_from)) { return }
   ways.retain(known => not progress.covers(known, clear_from))
   ways.push(progress)
-  if ways.size > most_ways {
-    ways.sort_by(known => known.timing.rank())
-    ways.truncate(most_ways)
+  if ways.size > most_ways { thin_out(edit ways) }
+}
+
+// A way that's more late than another is also sooner, or it would be covered. It may yet make up
+// for those minutes, so the best way for each number of them is always kept.
+fn thin_out(edit ways: List<Progress>) {
+  ways.sort_by(known => known.timing.rank())
+  for at in reverse most_ways..ways.size {
+    if ways[at].timing.late == ways[at - 1].timing.late { _ = ways.remove(at) }
   }
 }
 

@@ -95,8 +95,11 @@ fn rival_plans(shop: Shop) -> List<Plan> {
   plans
 }
 
-fn plan_rank(plan: Plan) -> (Int, Int, Int) {
-  (plan.finish().units, plan.stop_count(), -(plan.longest_stretch()?.minutes().units else 0))
+fn lateness(shop: Shop, plan: Plan) -> Int { plan.late_jobs(shop).sum(late => late.minutes.units) }
+
+fn plan_rank(shop: Shop, plan: Plan) -> (Int, Int, Int, Int) {
+  longest = plan.longest_stretch()?.minutes().units else 0
+  (lateness(shop, plan), plan.finish().units, plan.stop_count(), -longest)
 }
 
 // The search ranks orders by the schedule's figures, so they have to be the printed plan's.
@@ -104,12 +107,13 @@ fn check_stops(shop: Shop, rivals: [Plan]) {
   best = gathered(shop)
   expect best.swap_count() == loaded(shop).swap_count()
   expect schedule(shop, loaded(shop)).timing() == Timing {
+    late: lateness(shop, best),
     finish: best.finish(),
     stops: best.stop_count(),
     longest_stretch: best.longest_stretch()?.minutes() else 0,
   }
 
-  for rival in rivals { expect plan_rank(rival) >= plan_rank(best) }
+  for rival in rivals { expect plan_rank(shop, rival) >= plan_rank(shop, best) }
 }
 
 type Letter = a | b | c | d | e
@@ -162,6 +166,7 @@ fn roomy_shop(seed: u32, job_count: Size) -> Shop {
   var shop = lettered(job_count, List.filled_by(job_count, at => "abcdefghijkl"[at..at + 1]), away)
   for at, edit job in shop.jobs {
     if rng.chance(0.4) { job.ready = whole(11 * at + rng.below(20)) }
+    if rng.chance(0.4) { job.due = whole(11 * at + rng.below(40)) }
   }
 
   shop
@@ -177,4 +182,23 @@ test "swaps are done while the machine would wait for material anyway" {
   shop.jobs[0].ready = 50
   plan = gathered(shop)
   expect (plan.stretches[0].stop?.end, plan.stop_count(), plan.finish()) == (3, 1, 80)
+}
+
+test "a job is made a little late, to save a later one from waiting all night" {
+  var shop = lettered(2, ["a", "b"], away: [(5, 900)])
+  shop.jobs[0].due = 11
+  expect job_counts(shop) == [1, 1]
+  shop.jobs[1].due = 100
+  expect job_counts(shop) == [2]
+}
+
+test "the way that's most late so far is kept among many, since it alone beats the night" {
+  // Each swap that's added to the first stop makes the first job a minute more late. It takes all
+  // ten for the last job, which needs the whole ring, to be loaded in the operator's short visit.
+  jobs = List.filled_by(10, at => "abcdefghij"[at..at + 1]) + ["klmnopqrst"]
+  var shop = lettered(10, jobs, away: [(10, 110), (120, 9000)])
+  shop.jobs[0].due = 11
+  shop.jobs[10].due = 220
+  expect job_counts(shop) == [10, 1]
+  expect lateness(shop, gathered(shop)) == 9000
 }

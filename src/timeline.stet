@@ -4,11 +4,15 @@
 // Times are kept as idle time, which is all the minutes so far in which the machine hasn't cut.
 // Jobs that run back to back have the same idle time.
 import ./loading { Loading }
-import ./minutes { Minutes }
+import ./minutes { Lateness, Minutes }
 import ./shop { Shop }
 
-// A step that's tied to the clock. With less idle time before it, it would start before it's ready.
-data Timed { at: Size, least_idle: Minutes }
+// A step that's tied to the clock.
+data Timed {
+  at: Size,
+  least_idle: Minutes,  // With less, it would start before it's ready.
+  most_idle: Minutes?,  // With more, it would be late.
+}
 
 pub type Timeline {
   pub readonly elapsed: List<Minutes>,  // The cutting time before each step, and after the last.
@@ -23,9 +27,9 @@ pub fn Timeline.new(shop: Shop, loading: Loading) -> Timeline {
   for at, step in loading.steps {
     job = shop.jobs[step.job]
     elapsed[at + 1] = elapsed[at] + job.minutes()
-    if job.ready > elapsed[at] {
-      timed.push(Timed { at, least_idle: job.ready - elapsed[at] })
-    }
+    least_idle = job.ready - elapsed[at]
+    most_idle = job.due.map(due => due - elapsed[at + 1])
+    if least_idle > 0 or most_idle is not none { timed.push(Timed { at, least_idle, most_idle }) }
   }
 
   var clear_from: List<Minutes> = List.filled(elapsed.size, 0)
@@ -46,6 +50,11 @@ pub type Leg {
   idle: Minutes = 0,              // When the stop ends.
   waits: Deque<Timed> = Deque(),  // The steps that wait for material.
   longest_between_waits: Minutes = 0,
+  pub readonly late: Lateness = 0,
+
+  // How many jobs get more late as `idle` grows, and the `idle` from which each of the others will.
+  slipping: Int = 0,
+  margins: Heap<Minutes> = Heap(),
 }
 
 pub fn Timeline.leg(self, from: Size) -> Leg {
@@ -55,7 +64,15 @@ pub fn Timeline.leg(self, from: Size) -> Leg {
 
 // Has the stop end at `clock`, which is no sooner than it did.
 pub fn Leg.start_at(edit self, clock: Minutes) {
-  @idle = clock - @elapsed[@from]
+  idle = clock - @elapsed[@from]
+  @late += i128((idle - @idle).units) * @slipping
+  while @margins.peek() is some(margin) and margin < idle {
+    @late += (idle - margin).units
+    @slipping += 1
+    @margins.pop((a, b) => a < b)
+  }
+
+  @idle = idle
   while @waits.first() is some(wait) and wait.least_idle <= @idle { _ = @waits.pop_front() }
 }
 
@@ -73,6 +90,11 @@ fn Leg.add(edit self, step: Timed) {
     @longest_between_waits = max(@longest_between_waits, @stretch_until(step.at))
     @waits.push_back(step)
   }
+
+  most_idle = step.most_idle else return
+  margin = max(@last_idle(), most_idle)
+  @late += (margin - most_idle).units
+  if margin == @idle { @slipping += 1 } else { @margins.push(margin, (a, b) => a < b) }
 }
 
 fn Leg.last_idle(self) -> Minutes { @waits.last()?.least_idle else @idle }
