@@ -45,6 +45,7 @@ fn Floor.tool(self, cutter: Str) -> read ToolFile {
 
 // What plans are ranked by, in the order that NOTES.md gives. Lower is better.
 pub data Rank {
+  late: Minutes,
   swaps: Int,
   finish: Minutes,
   duplicates: Int,
@@ -102,6 +103,7 @@ fn Floor.longest_stretch(self) -> Minutes {
 
 fn Floor.rank(self) -> Rank {
   Rank {
+    late: @late.sum(((_, minutes)) => minutes),
     swaps: @swaps,
     finish: @clock,
     duplicates: @duplicates.size,

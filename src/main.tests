@@ -306,5 +306,84 @@ test "a swap isn't brought forward if that would make a job late" with scenarios
            2  mill #1    60         40
 
     """
-  expect_plan("--tries 0", shop, plan)
+  expect_plan(each("", "--tries 0"), shop, plan)
+}
+
+test "a rush job goes first, though that takes more swaps" with scenarios {
+  shop = `
+    {"ring": {"pockets": 1}, "swap_minutes": 2,
+     "tools": [
+       {"name": "mill", "life": 100, "cutters": [{"remaining": 100, "pocket": 1}]},
+       {"name": "drill", "life": 50}],
+     "jobs": [
+       {"name": "plate", "minutes": {"mill": 60}},
+       {"name": "rush", "minutes": {"drill": 10}, "due": 12}]}
+    `
+  plan = """
+    2 jobs, 2 swaps in 2 stops, finished at minute 74
+    Order: rush, plate
+    Duplicates to prepare: none
+    Longest unattended stretch: 60 min, minute 14 to 74 (plate)
+    Late: none
+
+    At each stop, take out all the cutters listed before you put any in.
+
+    Stop 1, minute 0 to 2: 1 swap
+      Pocket  Take out  Put in
+           1  mill #1   drill #1
+
+    Job rush, minute 2 to 12
+      Pocket  Cutter    Cuts  Life left
+           1  drill #1    10         40
+
+    Stop 2, minute 12 to 14: 1 swap
+      Pocket  Take out  Put in
+           1  drill #1  mill #1
+
+    Job plate, minute 14 to 74
+      Pocket  Cutter   Cuts  Life left
+           1  mill #1    60         40
+
+    """
+  expect_plan("", shop, plan)
+}
+
+test "the order with the fewest minutes late needn't be the one by due time" with scenarios {
+  shop = `
+    {"ring": {"pockets": 1},
+     "tools": [
+       {"name": "mill", "life": 200, "cutters": [{"remaining": 200, "pocket": 1}]}],
+     "jobs": [
+       {"name": "casting", "minutes": {"mill": 5}, "ready": 200},
+       {"name": "housing", "minutes": {"mill": 100}, "due": 20},
+       {"name": "hub", "minutes": {"mill": 10}, "due": 25},
+       {"name": "cover", "minutes": {"mill": 10.5}, "due": 10.5}]}
+    `
+  plan = """
+    4 jobs, 0 swaps in 0 stops, finished at minute 205
+    Order: cover, hub, housing, casting
+    Duplicates to prepare: none
+    Longest unattended stretch: 120.5 min, minute 0 to 120.5 (cover, hub, housing)
+    Late: housing by 100.5 min
+
+    Job cover, minute 0 to 10.5
+      Pocket  Cutter   Cuts  Life left
+           1  mill #1  10.5      189.5
+
+    Job hub, minute 10.5 to 20.5
+      Pocket  Cutter   Cuts  Life left
+           1  mill #1    10      179.5
+
+    Job housing, minute 20.5 to 120.5
+      Pocket  Cutter   Cuts  Life left
+           1  mill #1   100       79.5
+
+    Wait for material, minute 120.5 to 200
+
+    Job casting, minute 200 to 205
+      Pocket  Cutter   Cuts  Life left
+           1  mill #1     5       74.5
+
+    """
+  expect_plan("", shop, plan)
 }

@@ -2,14 +2,22 @@
 // same input always gives the same plan.
 import random
 import ./loading { Loading }
-import ./precedence { Backlog, allowed_order, starting_order }
+import ./minutes { Lateness }
+import ./precedence { Backlog, allowed_order, due_order, starting_order }
 import ./ring { Capacity }
 import ./shop { Shop }
 import ./stock
 import ./stops
 
 // Lower is better, and an earlier field outweighs all later ones. Times are in thousandths.
-data Score { swaps: Int, finish: Int, duplicates: Int, stops: Int, minus_longest_stretch: Int }
+data Score {
+  late: Lateness,
+  swaps: Int,
+  finish: Int,
+  duplicates: Int,
+  stops: Int,
+  minus_longest_stretch: Int,
+}
 
 Score is Ordered
 
@@ -17,16 +25,24 @@ data Candidate { order: List<Size>, score: Score }
 
 type Search { shop: read Shop, capacity: read Capacity, best: Candidate }
   claim @best.score.swaps == loading.load(@shop, @capacity, @best.order).swap_count()
+  claim @best.score.late == minutes_late(@shop, @capacity, @best.order)
+
+spec fn minutes_late(shop: Shop, capacity: Capacity, order: [Size]) -> Int {
+  stops.schedule(shop, loading.load(shop, capacity, order)).timing().late
+}
 
 spec fn Search.is_no_worse_than(self, earlier: Search) -> Bool {
   identical(@shop, earlier.shop)
     and identical(@capacity, earlier.capacity)
-    and @best.score.swaps <= earlier.best.score.swaps
+    and @best.score.late <= earlier.best.score.late
+    and (@best.score.late < earlier.best.score.late
+      or @best.score.swaps <= earlier.best.score.swaps)
 }
 
 fn score(shop: Shop, proposal: Loading) -> Score {
   timing = stops.schedule(shop, proposal).timing()
   Score {
+    late: timing.late,
     swaps: proposal.swap_count(),
     finish: timing.finish.units,
     duplicates: proposal.duplicates.size,
@@ -40,7 +56,7 @@ fn Search.try_order(edit self, order: [Size], limit: Score) -> Score? {
   claim @is_no_worse_than(old self)
 
   proposal = loading.load(@shop, @capacity, order)
-  if proposal.swap_count() > limit.swaps { return none }
+  if limit.late == 0 and proposal.swap_count() > limit.swaps { return none }
   found = score(@shop, proposal)
   if found < @best.score { @best = Candidate { order: copy order, score: found } }
   if found <= limit { found } else { none }
@@ -48,8 +64,16 @@ fn Search.try_order(edit self, order: [Size], limit: Score) -> Score? {
 
 // Tries the starting order and up to `most_tries` others, and returns the best.
 pub fn best_order(shop: Shop, capacity: Capacity, most_tries: Size?) -> List<Size> {
-  claim loading.load(shop, capacity, result).swap_count()
-    <= loading.load(shop, capacity, starting_order(shop)).swap_count()
+  claim minutes_late(shop, capacity, result) <= minutes_late(shop, capacity, starting_order(shop))
+  claim if minutes_late(shop, capacity, result)
+      == minutes_late(shop, capacity, starting_order(shop)) {
+    loading.load(shop, capacity, result).swap_count()
+      <= loading.load(shop, capacity, starting_order(shop)).swap_count()
+  }
+
+  claim if most_tries != 0 {
+    minutes_late(shop, capacity, result) <= minutes_late(shop, capacity, due_order(shop))
+  }
 
   starting = starting_order(shop)
   if most_tries == 0 { return starting }
@@ -58,12 +82,19 @@ pub fn best_order(shop: Shop, capacity: Capacity, most_tries: Size?) -> List<Siz
   tries = most_tries else default_tries(shop, loading.load(shop, capacity, grouped))
   first = Candidate { order: starting, score: score(shop, loading.load(shop, capacity, starting)) }
   var search = Search { shop, capacity, best: first }
+  var tries_left = tries
+  by_due = due_order(shop)
+  if by_due != starting {
+    _ = search.try_order(by_due, first.score)
+    tries_left -= 1
+  }
+
   if can_try_all(shop.jobs.size, tries) {
     var order = copy starting
     search.try_all(edit order, 0)
-  } else {
+  } else if tries_left > 0 {
     _ = search.try_order(grouped, first.score)
-    search.improve(tries - 1)
+    search.improve(tries_left - 1)
   }
 
   search.best.order

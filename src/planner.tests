@@ -22,16 +22,21 @@ fn check_shop(take file: ShopFile) {
   check_plans(file)
 }
 
-// The plan has no more swaps than the starting order takes, and only departs from it to do better.
+// The plan only departs from the starting order to do better, and only takes more swaps to be less
+// late. Even after one try, it's no more late than with the jobs listed by due time.
 fn check_plans(file: ShopFile) {
   if file.jobs.is_empty() { return }
   (chosen, starting) = (printed_plan(file, 30), printed_plan(file, 0))
   (chosen_rank, starting_rank) = (audit(file, chosen), audit(file, starting))
-  expect chosen_rank.swaps <= starting_rank.swaps
+  expect (chosen_rank.late, chosen_rank.swaps) <= (starting_rank.late, starting_rank.swaps)
   expect chosen_rank < starting_rank or chosen == starting
 
   names = file.in_starting_order().jobs.map(job => job.name)
   expect starting.lines()[1] == "Order: {names.join(", ")}"
+
+  by_due = ShopFile { ..file, jobs: file.jobs.sorted_by(job => (job.due is none, job.due else 0)) }
+  most_late = audit(by_due, printed_plan(by_due, 0)).late
+  expect chosen_rank.late <= most_late and audit(file, printed_plan(file, 1)).late <= most_late
 }
 
 test "an operator who follows the printed plan breaks no rule" (seed: u32, grain: Grain) {

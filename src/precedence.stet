@@ -62,3 +62,9 @@ pub fn allowed_order(jobs: [Job], take listing: List<Size>) -> List<Size> {
 }
 
 pub fn starting_order(shop: Shop) -> List<Size> { allowed_order(shop.jobs, shop.listed_order()) }
+
+// The starting order, if the jobs were listed by due time. Those without one come last.
+pub fn due_order(shop: Shop) -> List<Size> {
+  listing = shop.listed_order().sorted_by(job => shop.jobs[job].due?.units else Int.max_value())
+  allowed_order(shop.jobs, listing)
+}
