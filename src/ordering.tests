@@ -32,3 +32,31 @@ test "a shake changes the order, and loses no job" (seed: u32, extra: u8) {
   order = shaken(jobs, edit rng)
   expect order != jobs and order.sorted() == jobs
 }
+
+test "a few tries put a rush job and its earlier operation first, and still group the others" {
+  var shop = lettered(1, ["a", "b", "a", "b", "a", "c", "d"])
+  shop.jobs[5].after = [6]
+  shop.jobs[5].due = 22
+  expect (best_score(shop, 3).late, best_score(shop, 3).swaps) == (0, 4)
+}
+
+test "a few tries put off an urgent job until its material has come" {
+  var shop = lettered(1, ["a", "a", "a", "a"])
+  for edit job in shop.jobs { job.due = 41 }
+  shop.jobs[0].ready = 20
+  shop.jobs[0].due = 31
+  shop.jobs[3].due = none
+  expect best_score(shop, 3).late == 0
+}
+
+test "the search saves swaps when every job is in a chain" {
+  // Each part's operations need four of the tools a to e, in that order.
+  tools = "bcdeacdeabdeabceabcd"
+  var shop = lettered(1, List.filled_by(tools.size, at => tools[at..at + 1]))
+  for at, edit job in shop.jobs {
+    if at % 4 > 0 { job.after = [at - 1] }
+  }
+
+  expect best_score(shop, 0).swaps == 20 and best_score(shop, 1).swaps > 5
+  expect best_score(shop, 30_000).swaps == 5
+}

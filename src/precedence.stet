@@ -1,5 +1,6 @@
 // Which orders the jobs' `after` lists allow.
 import graph { Graph }
+import ./minutes { Minutes }
 import ./shop { Job, Shop }
 
 fn waits_for(jobs: [Job]) -> Graph { Graph.of(jobs, (edges, job) => edges.add_all(job.after)) }
@@ -67,4 +68,15 @@ pub fn starting_order(shop: Shop) -> List<Size> { allowed_order(shop.jobs, shop.
 pub fn due_order(shop: Shop) -> List<Size> {
   listing = shop.listed_order().sorted_by(job => shop.jobs[job].due?.units else Int.max_value())
   allowed_order(shop.jobs, listing)
+}
+
+// When each job has to end, for its own due time and to leave the cutting time for those after it.
+pub fn deadlines(shop: Shop) -> List<Minutes?> {
+  var ends = shop.jobs.map(job => job.due)
+  for job in reverse starting_order(shop) {
+    start = (ends[job] else continue) - shop.jobs[job].minutes()
+    for earlier in shop.jobs[job].after { ends[earlier] = min(start, ends[earlier] else start) }
+  }
+
+  ends
 }
