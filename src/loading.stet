@@ -59,6 +59,7 @@ fn Outlook.worth(self, stock: Stock, id: Size, position: Size) -> Worth {
 pub fn load(shop: Shop, capacity: Capacity, order: [Size]) -> Loading {
   var stock = Stock(shop), outlook = Outlook(shop, order), steps = List<Step>()
   var contents = shop.contents
+  steps.reserve(order.size)
   for position, index in order {
     job = shop.jobs[index]
     for need in job.needs { outlook.note_use(need.tool) }

@@ -89,6 +89,9 @@ fn Leeway.must_reach(self, from: Size) -> Size? {
   last
 }
 
+// A stop that could be made, which does the swaps of all the steps before `end`.
+data Choice { length: Minutes, end: Size }
+
 // Chooses the stops with the fewest minutes late, and of those the ones that finish soonest. On a
 // tie it prefers fewer stops, and then a longer stretch.
 pub fn schedule(shop: Shop, loading: Loading) -> Schedule {
@@ -100,9 +103,22 @@ pub fn schedule(shop: Shop, loading: Loading) -> Schedule {
   }
 
   var found = Schedule { ways: List.filled(loading.steps.size + 1, []) }
-  start = Timing { late: 0, finish: 0, stops: 0, longest_stretch: 0 }
-  found.ways[0].push(Progress { timing: start, stretch: 0, from: 0, way: 0 })
+  at_first = Timing { late: 0, finish: 0, stops: 0, longest_stretch: 0 }
+  found.ways[0].push(Progress { timing: at_first, stretch: 0, from: 0, way: 0 })
+  var upcoming = with_swaps[..], choices = List<Choice>()
   for from, step in loading.steps {
+    // A stop can pay even if the next job lacks nothing, as it does just before the operator
+    // leaves.
+    choices.clear()
+    var swap_count = 0, reach = 0
+    for last in upcoming {
+      reach = max(reach, leeway[last].must_reach(from) else break)
+      swap_count += loading.steps[last].swaps.size
+      if last >= reach {
+        choices.push(Choice { length: shop.swap_minutes * swap_count, end: last + 1 })
+      }
+    }
+
     for way in 0..found.ways[from].size {
       now = Progress { ..found.ways[from][way], from, way }
       if step.swaps.is_empty() {
@@ -110,19 +126,20 @@ pub fn schedule(shop: Shop, loading: Loading) -> Schedule {
         found.offer(loading, timeline, from + 1, now.running(shop.jobs[step.job], minutes))
       }
 
-      // A stop can pay even if the next job lacks nothing, as it does just before the operator
-      // leaves.
-      var swap_count = 0, reach = 0, leg = timeline.leg(from)
-      for last in with_swaps[with_swaps.partition_point(at => at < from)..] {
-        reach = max(reach, leeway[last].must_reach(from) else break)
-        swap_count += loading.steps[last].swaps.size
-        if last < reach { continue }
-        length = shop.swap_minutes * swap_count
-        leg.start_at(shop.operator.next_chance(now.timing.finish, length) + length)
-        leg.extend_to(last + 1)
-        found.offer(loading, timeline, last + 1, now.stopping_for(leg))
+      // A longer stop starts no sooner, so most of them need no look at the absences.
+      longest = choices.last() else continue
+      latest_start = shop.operator.next_chance(now.timing.finish, longest.length)
+      var start = now.timing.finish, leg = timeline.leg(from)
+      for choice in choices {
+        if choice == longest { start = latest_start }
+        if start < latest_start { start = shop.operator.next_chance(start, choice.length) }
+        leg.start_at(start + choice.length)
+        leg.extend_to(choice.end)
+        found.offer(loading, timeline, choice.end, now.stopping_for(leg))
       }
     }
+
+    if not step.swaps.is_empty() { upcoming = upcoming[1..] }
   }
 
   found
@@ -161,7 +178,7 @@ fn Schedule.offer(
   }
 
   @offers += 1
-  clear_from = timeline.clear_from[step_count]
+  clear_from = timeline.clear_from(step_count)
   edit ways = @ways[step_count]
   if ways.any(known => known.covers(progress, clear_from)) { return }
   ways.retain(known => not progress.covers(known, clear_from))

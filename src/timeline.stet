@@ -17,29 +17,32 @@ data Timed {
 pub type Timeline {
   pub readonly elapsed: List<Minutes>,  // The cutting time before each step, and after the last.
   timed: List<Timed>,
-
-  // For each of those points, the clock from which no later job would wait for material.
-  pub readonly clear_from: List<Minutes>,
+  clear_times: List<Minutes>,  // These end with the last step that may wait for material.
 }
 
 pub fn Timeline.new(shop: Shop, loading: Loading) -> Timeline {
   var elapsed: List<Minutes> = List.filled(loading.steps.size + 1, 0), timed = List<Timed>()
+  var waiting_ends: Size = 0
   for at, step in loading.steps {
     job = shop.jobs[step.job]
     elapsed[at + 1] = elapsed[at] + job.minutes()
     least_idle = job.ready - elapsed[at]
+    if least_idle > 0 { waiting_ends = at + 1 }
     most_idle = job.due.map(due => due - elapsed[at + 1])
     if least_idle > 0 or most_idle is not none { timed.push(Timed { at, least_idle, most_idle }) }
   }
 
-  var clear_from: List<Minutes> = List.filled(elapsed.size, 0)
-  for at, step in reverse loading.steps {
-    minutes = elapsed[at + 1] - elapsed[at]
-    clear_from[at] = max(shop.jobs[step.job].ready, clear_from[at + 1] - minutes)
+  var clear_times: List<Minutes> = List.filled(waiting_ends, 0), idle: Minutes = 0
+  for at in reverse 0..waiting_ends {
+    idle = max(idle, shop.jobs[loading.steps[at].job].ready - elapsed[at])
+    clear_times[at] = elapsed[at] + idle
   }
 
-  Timeline { elapsed, timed, clear_from }
+  Timeline { elapsed, timed, clear_times }
 }
+
+// The soonest that this step can be reached, if neither it nor a later one is to wait for material.
+pub fn Timeline.clear_from(self, at: Size) -> Minutes { @clear_times.get(at) else 0 }
 
 // The steps `from..end`, which run after one stop and need no other.
 pub type Leg {
@@ -65,7 +68,7 @@ pub fn Timeline.leg(self, from: Size) -> Leg {
 // Has the stop end at `clock`, which is no sooner than it did.
 pub fn Leg.start_at(edit self, clock: Minutes) {
   idle = clock - @elapsed[@from]
-  @late += i128((idle - @idle).units) * @slipping
+  if @slipping > 0 { @late += i128((idle - @idle).units) * @slipping }
   while @margins.peek() is some(margin) and margin < idle {
     @late += (idle - margin).units
     @slipping += 1
