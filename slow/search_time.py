@@ -12,7 +12,7 @@ import sys
 import time
 
 
-def seconds(pockets, tool_count, job_count, tools_per_job, life, limit):
+def seconds(pockets, tool_count, job_count, tools_per_job, life, limit, has_times=False):
     """How long the plan takes, or None if it's over the limit."""
     rng = random.Random(1)
     names = [f"t{at}" for at in range(tool_count)]
@@ -27,6 +27,11 @@ def seconds(pockets, tool_count, job_count, tools_per_job, life, limit):
         "tools": [{"name": name, "life": life} for name in names],
         "jobs": [{"name": f"j{at}", "minutes": minutes} for at, minutes in enumerate(jobs)],
     }
+    if has_times:
+        for at, job in enumerate(shop["jobs"]):
+            job["ready"] = 23 * tools_per_job * rng.randint(0, at)
+            job["due"] = 23 * tools_per_job * at + rng.randint(0, 300)
+            job["after"] = [f"j{at - 1}"] if at % 4 else []
     start = time.monotonic()
     try:
         subprocess.run(
@@ -41,10 +46,12 @@ def seconds(pockets, tool_count, job_count, tools_per_job, life, limit):
 limit = 4 * seconds(24, 60, 30, 8, 200, limit=120)
 too_slow = 0
 rings = [(1, 1, 1), (12, 12, 12), (12, 100, 4), (120, 1000, 1)]
-for (pockets, tools, per_job), jobs, life in itertools.product(rings, [30, 1000], [30, 100_000]):
-    taken = seconds(pockets, tools, jobs, per_job, life, limit)
+shapes = itertools.product(rings, [30, 1000], [30, 100_000], [False, True])
+for (pockets, tools, per_job), jobs, life, has_times in shapes:
+    taken = seconds(pockets, tools, jobs, per_job, life, limit, has_times)
     verdict = "too slow" if taken is None else f"{taken} s"
-    print(f"{pockets} pockets, {tools} tools, {jobs} jobs, life {life}: {verdict}")
+    times = ", chains and times" if has_times else ""
+    print(f"{pockets} pockets, {tools} tools, {jobs} jobs, life {life}{times}: {verdict}")
     too_slow += taken is None
 
 if too_slow:

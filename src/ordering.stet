@@ -7,7 +7,7 @@ import ./precedence { Backlog, allowed_order, due_order, starting_order }
 import ./ring { Capacity }
 import ./shop { Shop }
 import ./stock
-import ./stops
+import ./stops { Schedule }
 
 // Lower is better, and an earlier field outweighs all later ones. Times are in thousandths.
 data Score {
@@ -23,7 +23,13 @@ Score is Ordered
 
 data Candidate { order: List<Size>, score: Score }
 
-type Search { shop: read Shop, capacity: read Capacity, best: Candidate }
+type Search {
+  shop: read Shop,
+  capacity: read Capacity,
+  best: Candidate,
+  is_default: Bool,
+  timed_steps: Int = 0,
+}
   claim @best.score.swaps == loading.load(@shop, @capacity, @best.order).swap_count()
   claim @best.score.late == minutes_late(@shop, @capacity, @best.order)
 
@@ -39,8 +45,8 @@ spec fn Search.is_no_worse_than(self, earlier: Search) -> Bool {
       or @best.score.swaps <= earlier.best.score.swaps)
 }
 
-fn score(shop: Shop, proposal: Loading) -> Score {
-  timing = stops.schedule(shop, proposal).timing()
+fn Score.of(proposal: Loading, schedule: Schedule) -> Score {
+  timing = schedule.timing()
   Score {
     late: timing.late,
     swaps: proposal.swap_count(),
@@ -51,13 +57,19 @@ fn score(shop: Shop, proposal: Loading) -> Score {
   }
 }
 
+fn score(shop: Shop, proposal: Loading) -> Score {
+  Score.of(proposal, stops.schedule(shop, proposal))
+}
+
 // Scores an order and keeps it if it's the best yet. Returns none if it's worse than `limit`.
 fn Search.try_order(edit self, order: [Size], limit: Score) -> Score? {
   claim @is_no_worse_than(old self)
 
   proposal = loading.load(@shop, @capacity, order)
   if limit.late == 0 and proposal.swap_count() > limit.swaps { return none }
-  found = score(@shop, proposal)
+  schedule = stops.schedule(@shop, proposal)
+  @timed_steps += schedule.timed_steps
+  found = Score.of(proposal, schedule)
   if found < @best.score { @best = Candidate { order: copy order, score: found } }
   if found <= limit { found } else { none }
 }
@@ -81,7 +93,7 @@ pub fn best_order(shop: Shop, capacity: Capacity, most_tries: Size?) -> List<Siz
   grouped = similar_jobs_together(shop)
   tries = most_tries else default_tries(shop, loading.load(shop, capacity, grouped))
   first = Candidate { order: starting, score: score(shop, loading.load(shop, capacity, starting)) }
-  var search = Search { shop, capacity, best: first }
+  var search = Search { shop, capacity, best: first, is_default: most_tries is none }
   var tries_left = tries
   by_due = due_order(shop)
   if by_due != starting {
@@ -103,6 +115,10 @@ pub fn best_order(shop: Shop, capacity: Capacity, most_tries: Size?) -> List<Siz
   search.best.order
 }
 
+// That much takes a few seconds.
+const default_work = 2_000_000_000
+const work_per_timed_step = 5
+
 // A few seconds' worth, going by the work that a typical try takes.
 fn default_tries(shop: Shop, typical: Loading) -> Size {
   schedule = stops.schedule(shop, typical)
@@ -112,13 +128,20 @@ fn default_tries(shop: Shop, typical: Loading) -> Size {
 
   var work =
     100 + 20 * (shop.tools.size + shop.cutters.size) + schedule.offers * (10 + absences / 4)
+  work += work_per_timed_step * schedule.timed_steps
   for job in shop.jobs {
     work += 10 * job.needs.sum(need => on_hand[need.tool]) + 10 * job.after.size
     footprint = stock.footprint(shop, job)
     work += (footprint.narrow + 4 * footprint.wide) * (shop.ring.pockets() + 30)
   }
 
-  max(2_000_000_000 / work, 1)
+  max(default_work / work, 1)
+}
+
+// Ready and due times can make one order take a thousand times the work of another, so no order is
+// sure to be typical. A default search therefore also counts that work as it goes.
+fn Search.has_overrun(self) -> Bool {
+  @is_default and work_per_timed_step * @timed_steps > default_work
 }
 
 // How many cutters of each tool there are to choose from, once its part-worn duplicates pile up.
@@ -207,6 +230,7 @@ fn Search.improve(edit self, tries: Size) {
   slots: Slots = min(1 + tries / (tries_per_slot * current.order.size), most_slots)
   var history = List.filled(slots, current.score)
   for attempt in 0..tries {
+    if @has_overrun() { break }
     edit past = history[attempt % history.size]
     order = allowed_order(@shop.jobs, shaken(current.order, edit rng))
     if @try_order(order, max(current.score, past)) is some(found) {

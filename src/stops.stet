@@ -23,7 +23,8 @@ const most_ways = 8
 // isn't enough, since a later one catches up with it if both then wait for the operator.
 pub type Schedule {
   ways: List<List<Progress>>,
-  pub readonly offers: Int = 0,  // How many ways were weighed, as a measure of the work.
+  pub readonly offers: Int = 0,       // How many ways were weighed, as a measure of the work.
+  pub readonly timed_steps: Int = 0,  // The same, for the jobs with a ready or due time in them.
 }
 
 fn Timing.rank(self) -> (Lateness, Int, Int, Int) {
@@ -137,6 +138,8 @@ pub fn schedule(shop: Shop, loading: Loading) -> Schedule {
         leg.extend_to(choice.end)
         found.offer(loading, timeline, choice.end, now.stopping_for(leg))
       }
+
+      found.timed_steps += leg.timed_steps
     }
 
     if not step.swaps.is_empty() { upcoming = upcoming[1..] }

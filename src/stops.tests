@@ -202,3 +202,12 @@ test "the way that's most late so far is kept among many, since it alone beats t
   expect job_counts(shop) == [10, 1]
   expect lateness(shop, gathered(shop)) == 9000
 }
+
+test "the minutes late may add up to more than 64 bits hold" {
+  var shop = lettered(1, ["a"])
+  shop.jobs[0].needs[0].minutes = 10_000_000
+  shop.jobs[0].due = 0
+  steps = List.filled(50_000, loading.Step { job: 0, swaps: [], cuts: [] })
+  expect schedule(shop, Loading { steps, duplicates: [] }).timing().late
+    == i128(10_000_000_000) * (50_000 * 50_001 / 2)
+}

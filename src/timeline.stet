@@ -54,6 +54,7 @@ pub type Leg {
   waits: Deque<Timed> = Deque(),  // The steps that wait for material.
   longest_between_waits: Minutes = 0,
   pub readonly late: Lateness = 0,
+  pub readonly timed_steps: Int = 0,  // How many have been added.
 
   // How many jobs get more late as `idle` grows, and the `idle` from which each of the others will.
   slipping: Int = 0,
@@ -89,6 +90,7 @@ pub fn Leg.extend_to(edit self, end: Size) {
 }
 
 fn Leg.add(edit self, step: Timed) {
+  @timed_steps += 1
   if step.least_idle > @last_idle() {
     @longest_between_waits = max(@longest_between_waits, @stretch_until(step.at))
     @waits.push_back(step)

@@ -8,14 +8,16 @@ import subprocess
 rng = random.Random(1)
 
 
-def plan(pockets, tools, jobs, away=(), options=(), seconds=120):
+def plan(pockets, tools, jobs, away=(), options=(), seconds=120, fields=lambda at: {}):
     """Returns the number of swaps, after checking that each job runs once."""
     shop = {
         "ring": {"pockets": pockets},
         "swap_minutes": 1,
         "operator_away": [{"from": start, "to": end} for start, end in away],
         "tools": tools,
-        "jobs": [{"name": f"j{at}", "minutes": minutes} for at, minutes in enumerate(jobs)],
+        "jobs": [
+            {"name": f"j{at}", "minutes": minutes, **fields(at)} for at, minutes in enumerate(jobs)
+        ],
     }
     printed = subprocess.run(
         [os.environ["PROGRAM"], *options],
@@ -41,6 +43,14 @@ parts = [job(rng.choice(families), 15) for _ in range(2000)]
 listed = plan(120, tools(1000), parts, nights, ["--tries", "0"])
 assert plan(120, tools(1000), parts, nights) < listed / 2
 
+
+# So it does with a rush job, and with every part in three operations.
+def operations(at):
+    return {"after": [f"j{at - 1}"] if at % 3 else [], **({"due": 0} if at == 1999 else {})}
+
+
+assert plan(120, tools(1000), parts, nights, fields=operations) < listed / 2
+
 # The largest ring, kept full, and then filled with duplicates of one tool.
 plan(1000, tools(2000), [job(range(2000), 700) for _ in range(100)])
 assert plan(1000, [{"name": "a", "life": 1}], [{"a": 1000}] * 10) == 10_000
@@ -58,6 +68,14 @@ plan(1000, tools(3000), singles, nights, ["--tries", "0"])
 # Every job leaves a part-worn duplicate on the shelf.
 long_cuts = [{"a": rng.randint(16, 29)} for _ in range(5000)]
 assert plan(1, [{"name": "a", "life": 30}], long_cuts) == 5000
+
+# Thousands of due times, and a swap that could come before any of them.
+lasting = [{"name": name, "life": 10**6} for name in "ab"]
+plan(2, lasting, [{"b": 5}] + long_cuts, nights, fields=lambda at: {"due": 20 * at} if at else {})
+
+# One long chain, listed backwards.
+plan(1, lasting, [{"a": 1}] * 50_000, options=["--tries", "100"],
+     fields=lambda at: {"after": [f"j{at + 1}"]} if at < 49_999 else {"ready": 10**7})
 
 # A search with no real limit on its tries keeps going.
 batch = [job(range(30), 3) for _ in range(20)]
