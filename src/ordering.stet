@@ -28,7 +28,7 @@ type Search {
   capacity: read Capacity,
   best: Candidate,
   is_default: Bool,
-  timed_steps: Int = 0,
+  timed_work: Int = 0,
 }
   claim @best.score.swaps == loading.load(@shop, @capacity, @best.order).swap_count()
   claim @best.score.late == minutes_late(@shop, @capacity, @best.order)
@@ -68,7 +68,7 @@ fn Search.try_order(edit self, order: [Size], limit: Score) -> Score? {
   proposal = loading.load(@shop, @capacity, order)
   if limit.late == 0 and proposal.swap_count() > limit.swaps { return none }
   schedule = stops.schedule(@shop, proposal)
-  @timed_steps += schedule.timed_steps
+  @timed_work += schedule.timed_work
   found = Score.of(proposal, schedule)
   if found < @best.score { @best = Candidate { order: copy order, score: found } }
   if found <= limit { found } else { none }
@@ -117,7 +117,7 @@ pub fn best_order(shop: Shop, capacity: Capacity, most_tries: Size?) -> List<Siz
 
 // That much takes a few seconds.
 const default_work = 2_000_000_000
-const work_per_timed_step = 5
+const timed_work_weight = 5
 
 // A few seconds' worth, going by the work that a typical try takes.
 fn default_tries(shop: Shop, typical: Loading) -> Size {
@@ -128,7 +128,7 @@ fn default_tries(shop: Shop, typical: Loading) -> Size {
 
   var work =
     100 + 20 * (shop.tools.size + shop.cutters.size) + schedule.offers * (10 + absences / 4)
-  work += work_per_timed_step * schedule.timed_steps
+  work += timed_work_weight * schedule.timed_work
   for job in shop.jobs {
     work += 10 * job.needs.sum(need => on_hand[need.tool]) + 10 * job.after.size
     footprint = stock.footprint(shop, job)
@@ -141,7 +141,7 @@ fn default_tries(shop: Shop, typical: Loading) -> Size {
 // Ready and due times can make one order take a thousand times the work of another, so no order is
 // sure to be typical. A default search therefore also counts that work as it goes.
 fn Search.has_overrun(self) -> Bool {
-  @is_default and work_per_timed_step * @timed_steps > default_work
+  @is_default and timed_work_weight * @timed_work > default_work
 }
 
 // How many cutters of each tool there are to choose from, once its part-worn duplicates pile up.

@@ -23,8 +23,8 @@ const most_ways = 8
 // isn't enough, since a later one catches up with it if both then wait for the operator.
 pub type Schedule {
   ways: List<List<Progress>>,
-  pub readonly offers: Int = 0,       // How many ways were weighed, as a measure of the work.
-  pub readonly timed_steps: Int = 0,  // The same, for the jobs with a ready or due time in them.
+  pub readonly offers: Int = 0,      // How many ways were weighed, as a measure of the work.
+  pub readonly timed_work: Int = 0,  // What ready and due times added to it, in jobs or ways seen.
 }
 
 fn Timing.rank(self) -> (Lateness, Int, Int, Int) {
@@ -139,7 +139,7 @@ pub fn schedule(shop: Shop, loading: Loading) -> Schedule {
         found.offer(loading, timeline, choice.end, now.stopping_for(leg))
       }
 
-      found.timed_steps += leg.timed_steps
+      found.timed_work += leg.timed_steps
     }
 
     if not step.swaps.is_empty() { upcoming = upcoming[1..] }
@@ -183,10 +183,21 @@ fn Schedule.offer(
   @offers += 1
   clear_from = timeline.clear_from(step_count)
   edit ways = @ways[step_count]
-  if ways.any(known => known.covers(progress, clear_from)) { return }
+  var rivals = ways[..]
+  if ways.size > most_ways {
+    // They've been sorted, so of those that are no more late, the soonest come last.
+    no_more_late = ways.partition_point(known => known.timing.late <= progress.timing.late)
+    rivals = ways[..no_more_late].last_items(most_ways)
+    @timed_work += most_ways
+  }
+
+  if rivals.any(known => known.covers(progress, clear_from)) { return }
   ways.retain(known => not progress.covers(known, clear_from))
   ways.push(progress)
-  if ways.size > most_ways { thin_out(edit ways) }
+  if ways.size > most_ways {
+    thin_out(edit ways)
+    @timed_work += ways.size - most_ways
+  }
 }
 
 // A way that's more late than another is also sooner, or it would be covered. It may yet make up
