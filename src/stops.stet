@@ -16,7 +16,7 @@ data Progress {
 }
 
 // In a large ring hundreds of ways may turn out best. Only this many are kept, the best so far
-// first, and beyond them any that could still end up the least late.
+// first, apart from those that `thin_out` spares.
 const most_ways = 8
 
 // For each number of steps that have run, the ways to get there that may turn out best. The soonest
@@ -195,17 +195,24 @@ fn Schedule.offer(
   ways.retain(known => not progress.covers(known, clear_from))
   ways.push(progress)
   if ways.size > most_ways {
-    thin_out(edit ways)
+    thin_out(edit ways, clear_from)
     @timed_work += ways.size - most_ways
   }
 }
 
-// A way that's more late than another is also sooner, or it would be covered. It may yet make up
-// for those minutes, so the best way for each number of them is always kept.
-fn thin_out(edit ways: List<Progress>) {
+fn thin_out(edit ways: List<Progress>, clear_from: Minutes) {
   ways.sort_by(known => known.timing.rank())
   for at in reverse most_ways..ways.size {
-    if ways[at].timing.late == ways[at - 1].timing.late { _ = ways.remove(at) }
+    // A way that's more late than another is also sooner, so it may yet make up for those minutes.
+    timing = ways[at].timing
+    if timing.late > ways[at - 1].timing.late { continue }
+
+    // One with fewer stops wins if the sooner ones have to wait for material.
+    if timing.finish <= clear_from and ways[..at].all(other => other.timing.stops > timing.stops) {
+      continue
+    }
+
+    _ = ways.remove(at)
   }
 }
 

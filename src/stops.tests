@@ -211,3 +211,13 @@ test "the minutes late may add up to more than 64 bits hold" {
   expect schedule(shop, Loading { steps, duplicates: [] }).timing().late
     == i128(10_000_000_000) * (50_000 * 50_001 / 2)
 }
+
+test "if the last job's material comes after all else is done, no stop is made just to gain time" {
+  var rng = random.new(u32(each(0..100)))
+  starts = List.filled_by(100, _ => rng.below(25))
+  jobs = starts.map(at => "abcdefghijklmnopqrstuvwxyz"[at..at + 2])
+  away = List.filled_by(20, at => (whole(120 * at + rng.below(60)), whole(120 * at + 65)))
+  var shop = lettered(12, jobs, away)
+  shop.jobs[99].ready = 9000
+  expect gathered(shop).stop_count() == gathered(lettered(12, jobs)).stop_count()
+}
