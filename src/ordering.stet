@@ -62,16 +62,30 @@ fn score(shop: Shop, proposal: Loading) -> Score {
 }
 
 // Scores an order and keeps it if it's the best yet. Returns none if it's worse than `limit`.
-fn Search.try_order(edit self, order: [Size], limit: Score) -> Score? {
+fn Search.try_order(edit self, order: [Size], limit: Score? = none) -> Score? {
   claim @is_no_worse_than(old self)
+  claim if limit is none { @best.score.late <= minutes_late(@shop, @capacity, order) }
 
   proposal = loading.load(@shop, @capacity, order)
-  if limit.late == 0 and proposal.swap_count() > limit.swaps { return none }
+  if limit is some(worst) and worst.late == 0 and proposal.swap_count() > worst.swaps {
+    return none
+  }
+
   schedule = stops.schedule(@shop, proposal)
   @timed_work += schedule.timed_work
   found = Score.of(proposal, schedule)
   if found < @best.score { @best = Candidate { order: copy order, score: found } }
-  if found <= limit { found } else { none }
+  if limit is some(worst) and found > worst { none } else { found }
+}
+
+fn Search.try_each(edit self, orders: [List<Size>]) {
+  claim @is_no_worse_than(old self)
+
+  for order in orders {
+    invariant @is_no_worse_than(old self)
+
+    _ = @try_order(order, @best.score)
+  }
 }
 
 // Tries the starting order and up to `most_tries` others, and returns the best.
@@ -97,7 +111,7 @@ pub fn best_order(shop: Shop, capacity: Capacity, most_tries: Size?) -> List<Siz
   var tries_left = tries
   by_due = due_order(shop)
   if by_due != starting {
-    _ = search.try_order(by_due, first.score)
+    _ = search.try_order(by_due)
     tries_left -= 1
   }
 
@@ -108,7 +122,7 @@ pub fn best_order(shop: Shop, capacity: Capacity, most_tries: Size?) -> List<Siz
     var guesses: List<List<Size>> = [grouped]
     if shop.has_due_times() { guesses.push(urgent_jobs_first(shop)) }
     guesses.truncate(tries_left)
-    for order in guesses { _ = search.try_order(order, first.score) }
+    search.try_each(guesses)
     search.improve(tries_left - guesses.size)
   }
 

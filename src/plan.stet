@@ -36,6 +36,8 @@ pub fn carry_out(shop: Shop, loading: Loading) -> Plan {
     invariant machine.ring == shop.ring and rules.has_the_shops_cutters(shop, machine.cutters)
     invariant every stretch in stretches { rules.is_sound(shop, machine.cutters, stretch) }
     invariant rules.is_unbroken(shop, stretches)
+    invariant rules.starts_no_job_early(shop, rules.all_runs(stretches))
+    invariant every done in rules.all_runs(stretches) { done.end <= machine.clock }
     invariant rules.lives_follow(shop, machine.cutters, rules.all_runs(stretches))
     invariant every id in 0..machine.cutters.size {
       machine.life[id].units
@@ -61,10 +63,12 @@ pub fn carry_out(shop: Shop, loading: Loading) -> Plan {
 
     run = run_job(edit machine, shop, step)
 
-    // This lemma saves the prover a long search.
+    // These lemmas save the prover a long search.
     spec earlier = rules.all_runs(stretches)
     spec so_far = earlier + [run]
     proof rules.one_more_run(shop, machine.cutters, earlier, run)
+    proof rules.one_more_start(shop, order[..at], earlier, run)
+    proof rules.run_goes_forward(shop, machine.cutters, machine.contents, run)
     stretches[stretches.size - 1].runs.push(run)
     prove rules.all_runs(stretches) == so_far  // The new run comes last of all.
   }
@@ -124,10 +128,21 @@ pub fn Plan.finish(self) -> Minutes { @stretches.last()?.runs.last()?.end else 0
 
 // In running order.
 pub fn Plan.late_jobs(self, shop: Shop) -> List<Late> {
+  // They're exactly the jobs that end after their due time, each with the difference.
+  spec overdue = rules.all_runs(@stretches).filter(run => {
+    shop.jobs.get(run.job) is some(job) and job.due is some(due) and run.end > due
+  })
+
+  claim result.size == overdue.size and every at, run in overdue {
+    result[at].job == run.job
+      and shop.jobs[run.job].due is some(due)
+      and result[at].minutes == run.end - due
+  }
+
   @stretches
     .flat_map(stretch => stretch.runs)
+    .filter(run => shop.jobs[run.job].minutes_late(run.end) > 0)
     .map(run => Late { job: run.job, minutes: shop.jobs[run.job].minutes_late(run.end) })
-    .filter(late => late.minutes > 0)
 }
 
 pub fn Plan.longest_stretch(self) -> read Stretch? {

@@ -13,8 +13,16 @@ pub fn find_circle(jobs: [Job]) -> List<Size>? {
 
 // Whether each job in `order` comes later than all its `after` jobs.
 pub fn allows(jobs: [Job], order: [Size]) -> Bool {
+  claim if result {
+    every at, job in order {
+      every earlier in jobs[job].after { order[..at].has(earlier) }
+    }
+  }
+
   var is_taken = List.filled(jobs.size, false)
-  for job in order {
+  for at, job in order {
+    invariant every other in 0..jobs.size { is_taken[other] == order[..at].has(other) }
+
     if not jobs[job].after.all(earlier => is_taken[earlier]) { return false }
     is_taken[job] = true
   }

@@ -10,6 +10,7 @@ import ./shop { Shop }
 
 pub spec fn keeps_every_rule(shop: Shop, plan: Plan) -> Bool {
   runs_each_job_once(shop, all_runs(plan.stretches))
+    and starts_no_job_early(shop, all_runs(plan.stretches))
     and has_the_shops_cutters(shop, plan.cutters)
     and (every stretch in plan.stretches { is_sound(shop, plan.cutters, stretch) })
     and is_unbroken(shop, plan.stretches)
@@ -22,6 +23,18 @@ pub spec fn all_runs(stretches: [Stretch]) -> [Run] { stretches.flat_map(stretch
 pub spec fn runs_each_job_once(shop: Shop, runs: [Run]) -> Bool {
   runs.size == shop.jobs.size
     and every job in 0..shop.jobs.size { runs.count(run => run.job == job) == 1 }
+}
+
+pub spec fn starts_no_job_early(shop: Shop, runs: [Run]) -> Bool {
+  every at, run in runs { may_start(shop, runs[..at], run) }
+}
+
+// Whether, as the run starts, its job is ready and all its `after` jobs have ended.
+pub spec fn may_start(shop: Shop, earlier: [Run], run: Run) -> Bool {
+  job = shop.jobs.get(run.job) else return false
+  run.start >= job.ready and every awaited in job.after {
+    any other in earlier { other.job == awaited and other.end <= run.start }
+  }
 }
 
 // The cutters on hand come first, and each duplicate is as wide as its tool.

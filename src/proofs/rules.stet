@@ -20,8 +20,9 @@ proof fn stretches_go_forward(shop: Shop, stretches: [Stretch], early: Int, late
   require 0 <= early < late < stretches.size
   require is_unbroken(shop, stretches), every stretch in stretches { goes_forward(stretch) }
   claim stretches[early].runs.last() is some(last)
-    and stretches[late].stop is some(stop)
-    and last.end <= stop.start <= stop.end
+    and stretches[late].runs.first() is some(first)
+    and last.end <= first.start
+    and if stretches[late].stop is some(stop) { last.end <= stop.start <= stop.end } else { true }
 
   if early + 1 < late { stretches_go_forward(shop, stretches, early, late - 1) }
 }
@@ -45,4 +46,22 @@ pub proof fn one_more_run(shop: Shop, cutters: [Cutter], runs: [Run], run: Run) 
   }
 
   claim lives_follow(shop, cutters, runs + [run])
+}
+
+// No job has started early after a run that's ready, and follows all that it's after in `order`.
+pub proof fn one_more_start(shop: Shop, order: [Size], runs: [Run], run: Run) {
+  require starts_no_job_early(shop, runs), every done in runs { done.end <= run.start }
+  require runs.map(done => done.job) == order
+  require shop.jobs.get(run.job) is some(job)
+    and run.start >= job.ready
+    and every awaited in job.after { order.has(awaited) }
+  claim starts_no_job_early(shop, runs + [run])
+
+  prove may_start(shop, runs, run)
+}
+
+// No job takes less than no time, since its minutes are those of its cuts.
+pub proof fn run_goes_forward(shop: Shop, cutters: [Cutter], contents: [Size?], run: Run) {
+  require does_the_job(shop, cutters, contents, run), takes_its_time(shop, run)
+  claim run.start <= run.end
 }
