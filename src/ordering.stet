@@ -81,11 +81,7 @@ fn Search.try_order(edit self, order: [Size], limit: Score? = none) -> Score? {
 fn Search.try_each(edit self, orders: [List<Size>]) {
   claim @is_no_worse_than(old self)
 
-  for order in orders {
-    invariant @is_no_worse_than(old self)
-
-    _ = @try_order(order, @best.score)
-  }
+  for order in orders { _ = @try_order(order, @best.score) }
 }
 
 // Tries the starting order and up to `most_tries` others, and returns the best.

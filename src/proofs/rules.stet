@@ -56,8 +56,6 @@ pub proof fn one_more_start(shop: Shop, order: [Size], runs: [Run], run: Run) {
     and run.start >= job.ready
     and every awaited in job.after { order.has(awaited) }
   claim starts_no_job_early(shop, runs + [run])
-
-  prove may_start(shop, runs, run)
 }
 
 // No job takes less than no time, since its minutes are those of its cuts.
