@@ -42,10 +42,11 @@ None.
   save a swap. Where a duplicate is needed anyway, it's loaded before a worn cutter from the shelf.
 - A cutter is only put in for a job that can't start without it. A narrow one takes an empty pocket
   first, and then that of a cutter with no work left, the longest idle first.
-- Of a tool's cutters in the ring, the most worn cuts first, and may be run to exactly zero. One
-  that was loaded ahead for a later job waits for that job.
+- The control uses the cutters that each job lists. Of a tool's cutters in the ring,
+  the most worn cuts first, and may be run to exactly zero. One that was loaded ahead for a later
+  job waits for that job.
 - A cutter that's taken out keeps its life and may return. Moving one to another pocket is two swaps.
-- A wide cutter may hang over a pocket that's out of service.
+- A wide cutter may hang over a pocket that's out of service, and two may share one empty pocket.
 - If any job can't fit, all such jobs are named and no plan is printed.
 - The input is refused for an unknown field, a repeated name, a job with no tools, 0 cutting minutes,
   more life remaining than a new cutter has, or a starting ring that breaks rule 2. So is an

@@ -2,11 +2,12 @@
 
 Orders a milling machine's jobs and assigns cutters to the pockets of its ring, so that the operator
 has few swaps to make. It allows for wide cutters and wear, adds duplicates, and gathers the swaps
-into stops that fall while the operator is there.
+into stops that fall while the operator is there. It plans around earlier operations, late material
+and due times.
 
     stet release -o out/magazine                     # builds it
     out/magazine examples/pump-parts.json            # or give the JSON on standard input
-    out/magazine examples/pump-parts.json --tries 0  # keeps the jobs in the listed order
+    out/magazine examples/pump-parts.json --tries 0  # keeps the jobs in the starting order
 
 The plan begins like this, and goes on with every stop and job:
 
@@ -38,9 +39,20 @@ these plans are unsafe.
 **The operator counts as present after the last absence.** A plan that runs on past it gets no
 warning, so list the absences as far ahead as it may run.
 
-The search takes a few seconds, and the same input always gives the same plan. For about eight jobs
-or fewer it tries every order, and `--tries N` sets how many it may try. It finds good plans, but not
-always the fewest swaps that are possible.
+If the next job isn't ready, the machine waits and then starts it by itself, which ends an unattended
+stretch. If any job has a due time, the summary gains a line that names the late ones, or says `none`.
+
+    Late: cover by 3 min, hub by 12.5 min
+
+    Wait for material, minute 52 to 100
+
+The fewest minutes late, summed over all jobs, ranks first, and then the fewest swaps. The search
+begins from the *starting order*, which takes, again and again, the first listed job whose `after`
+jobs have all been taken. It takes a few seconds, and the same input always gives the same plan. For
+about eight jobs or fewer it tries every order that `after` allows, and `--tries N` sets how many it
+may try. It finds good plans, but not always the fewest minutes late or swaps that are possible. With
+due times, it can take minutes if one stop could load for many hundreds of jobs that each lack a tool
+and all run during one absence.
 
 It exits with 1 if a job can't fit in the ring, 2 for bad input or options, and 3 if output was lost.
 If its reader closes the pipe, it ends quietly with 141.
@@ -70,18 +82,22 @@ If its reader closes the pipe, it ends quietly with 141.
 | `tools[].wide` | Whether the pockets on both sides have to be empty | false |
 | `tools[].cutters` | Those on hand, each with its `remaining` life, and its `pocket` if it's in the ring | one new one, on the shelf |
 | `jobs[].minutes` | The cutting minutes for each tool. The job takes their sum | |
+| `jobs[].after` | The jobs, by name, that must end before it starts. Others may run in between. Jobs can't wait for each other in a circle | none |
+| `jobs[].ready` | The minute when its material arrives. It can't start sooner | 0 |
+| `jobs[].due` | The minute by which it should end. One that can't be met is no error | never late |
 
 Minutes are exact, with up to three decimal places, and go up to 10,000,000.
 
 ## How sure it is
 
 **Checked on every run.** The planner only proposes. Its swaps and cuts are carried out on a model of
-the machine (src/machine.stet). If the model refuses one, or if a job is missing or repeated, the
-command panics and prints no plan.
+the machine (src/machine.stet). If the model refuses one, or if a job is missing, repeated or ahead
+of one of its `after` jobs, the command panics and prints no plan.
 
 **Proved,** of every plan that gets past that check, and so of every plan that's handed over for
 printing (src/rules.stet):
 - Each job runs once, and cutters in the ring do exactly its minutes for each tool.
+- No job starts before it's ready, or before all its `after` jobs have ended.
 - Whenever a job runs, no cutter is beside a wide one, even across the join, or in two pockets, or in
   one that's out of service.
 - Each life left is what the cutter began with, less all that it has cut so far. A duplicate begins
@@ -89,14 +105,20 @@ printing (src/rules.stet):
 - From the starting ring on, the ring changes only at stops, and a stop lists exactly the pockets
   that change.
 - A stop has the time for its swaps, no moment of it falls in an absence, and it overlaps no job.
-  It starts at the operator's first chance, and the jobs between two stops run back to back.
+  It starts at the operator's first chance.
+- A job starts as soon as it's ready and the stop or job before it has ended. A stretch's jobs run
+  back to back, and only a stop or a wait for material comes between two stretches.
+- The jobs that are picked as late are exactly those that end after their due time, in running order,
+  each with its exact minutes.
 - No stretch is longer than the one that's picked as the longest, which is the first of any that tie.
 
 **Proved,** of the planner, whenever it doesn't panic:
 - The jobs that it refuses are exactly those whose cutters, even new, are more than the ring's
   capacity. Working out that capacity is only tested, against every layout of up to 8 pockets.
-- The loading for the chosen order has no more swaps than the one for the listed order. Counting
-  them, and that the plan has that order and that many swaps, are only tested.
+- By the planner's own figures, the chosen order has no more minutes late than the starting order,
+  and if it has as many, no more swaps. Unless `--tries 0` is given, it also has no more minutes late
+  than the order by due time. Working out those two orders and the figures, and that the plan has the
+  chosen order and its figures, are only tested.
 
 **Only tested:**
 - Reading the input, adding up the summary's totals, and printing. The proofs start from the shop as
@@ -111,7 +133,7 @@ printing (src/rules.stet):
 - That without wide cutters or wear, the swaps are the fewest possible for the chosen order.
 - That when one wide cutter comes in, no other pocket would be better in one way and as good in the
   others: fewer swaps, fewer soon-needed cutters lost, or more room left.
-- That no other choice of stops finishes sooner, if each job's swaps stay together and in their
-  turn, and no worn cutter is passed over by staying in the ring. For a small batch, none that
-  finishes at the same time has fewer stops, or as many and a longer stretch.
+- That no other choice of stops has fewer minutes late, or as many and an earlier finish, if each
+  job's swaps stay together and in their turn, and no worn cutter is passed over by staying in the
+  ring. For a small batch, none that ties on both has fewer stops, or as many and a longer stretch.
 - That the search takes a few seconds for shops of many shapes (slow/search_time.py, run by hand).
