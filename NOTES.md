@@ -1,7 +1,11 @@
 # Notes
 
 ## Open questions about the spec
-None.
+Repeating absences never end, so a stop may fit in no gap at all. The ticket doesn't say what then.
+- **May a job's swaps be spread over several stops, if no gap will ever hold them all?** That was ruled
+  out, but nothing else keeps both rule 4 and rule 6. So they're spread, as a last resort (see below).
+- **What if a swap is needed, and no gap will ever hold even one?** No plan can keep rules 1 and 4, so
+  rule 6 can't be kept in full. The absences are refused as bad input, with exit code 2.
 
 ## Rules that must always hold
 1. Every job runs once, and starts with all its tools in the ring and enough life to finish.
@@ -10,19 +14,30 @@ None.
 3. A cutter's life falls by exactly the minutes that it cuts, and never below zero.
 4. No swap happens while the operator is away.
 5. The printed swaps are all that I have to do, so the longest unattended stretch really needs nobody.
-6. My jobs are refused only if one of them can't fit in the ring, even with new cutters.
+6. My jobs are refused only if one of them can't fit in the ring, even with new cutters. My
+   absences are refused for lack of time only if, from some minute on, they leave none for one swap.
 7. The plan never has more minutes late than the starting order's, and if it has as many, it has no
    more swaps.
 8. No job starts before it's ready, or before all its `after` jobs have ended.
 9. The summary names exactly the late jobs, each with its exact minutes.
+10. A repeating absence counts on every one of its days or weeks, however far the plan runs.
+11. Each stop starts at the operator's first chance.
 
 ## Other rules that a user would notice
 - Plans are ranked by fewest minutes late in all, then fewest swaps, earliest finish, fewest
   duplicates, fewest stops and longest stretch. The starting order wins a tie. So one swap fewer is
   worth even a night's wait, unless that adds to the minutes late.
 - Unless `--tries 0` is given, the plan has no more minutes late than `--tries 0` would give with the
-  jobs listed by `due`. That order is the first try, if it isn't the starting order.
-- One job's swaps are never spread over several stops, even if that would save a night.
+  jobs listed by `due`, if that plan spreads no swaps. That order is the first try, if it isn't the
+  starting order.
+- One job's swaps aren't spread over several stops just to save a night. They're spread only if their
+  order has no plan otherwise, and no gap that's still to come would hold them. Each of those stops
+  does as many swaps as fit, and leaves the ring safe. Cutters that trade pockets take one more swap
+  if that's spread over two stops.
+- A plan that spreads swaps ranks below every plan that doesn't, apart from any that would break
+  rule 7.
+- If every order that's tried needs a swap when there will never be time for one, no plan is printed.
+  The message names the job at which the order that gets furthest is stuck.
 - A job's swaps are brought forward together to an earlier stop where that helps, but no swap is
   added to lengthen a stretch, and none is brought forward if that adds to the minutes late. The
   longest stretch is the printed plan's, and is the first of any that tie.
@@ -30,8 +45,8 @@ None.
   still starts at the operator's first chance, and only the time left after it is a wait for
   material. Such a wait ends an unattended stretch.
 - Swaps happen only between jobs, and a stop isn't split around an absence. One that wouldn't end in
-  time waits for the operator's return. One that's longer than every gap between absences comes
-  after the last, and a plan that runs on past the last absence gets no warning.
+  time waits for the operator's return. If no absence repeats, one that's longer than every gap
+  comes after the last absence, and a plan that runs on past that gets no warning.
 - The operator has left at `from` and is back at `to`. Absences may overlap. The machine starts its
   next job by itself, and a first job that lacks nothing starts even if the operator is away, unless
   waiting to load ahead gives a better plan.
