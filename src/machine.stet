@@ -13,7 +13,7 @@ pub data Stop { start: Minutes, end: Minutes, swaps: List<Swap> }
 
 pub data Cut { cutter: Size, minutes: Minutes }
 
-pub type Fault = clash(Clash) | not_loaded | worn_out | wrong_minutes
+pub type Fault = clash(Clash) | not_loaded | worn_out | wrong_minutes | no_time
 
 pub type Machine {
   pub readonly ring: Ring,
@@ -74,7 +74,13 @@ pub fn Machine.reload(
   operator: Operator,
   swap_minutes: Minutes,
 ) -> Stop? {
-  claim fails == not @ring.is_safe(contents, @cutters)
+  claim fails
+    == (not @ring.is_safe(contents, @cutters)
+      or (contents != old @contents
+        and operator.never_has_time(
+          old @clock,
+          swap_minutes * swaps_between(old @contents, contents).size,
+        )))
   claim @life == old @life and @cutters == old @cutters
   claim if succeeds {
     @contents == contents and (result is none) == (contents == old @contents)
@@ -104,7 +110,7 @@ pub fn Machine.reload(
   if swaps.is_empty() { return none }
 
   length = swap_minutes * swaps.size
-  start = operator.next_chance(@clock, length)
+  start = operator.next_chance(@clock, length) else fail Fault.no_time
   @contents = contents
   @clock = start + length
   Stop { start, end: @clock, swaps }

@@ -1,25 +1,26 @@
 // When the operator is there to swap cutters.
 import ./minutes { Minutes }
+import ./repeats { Repeat, by_time_of_day, next_gap }
 
 // The operator has left at `from`, and is back at `to`.
 pub data Absence { from: Minutes, to: Minutes }
 
-pub type Operator { pub readonly away: List<Absence> }
+pub type Operator { pub readonly away: List<Absence>, pub readonly repeats: List<Repeat> }
   claim every later in 0..@away.size {
     every earlier in 0..later { @away[earlier].from <= @away[later].from }
   }
 
 // The absences may overlap, and come in any order.
-pub fn Operator.new(away: [Absence]) -> Operator {
-  claim is_permutation(result.away, away)
+pub fn Operator.new(away: [Absence], repeating: [Repeat] = []) -> Operator {
+  claim is_permutation(result.away, away) and is_permutation(result.repeats, repeating)
 
-  Operator { away: away.sorted_by(absence => absence.from) }
+  Operator { away: away.sorted_by(absence => absence.from), repeats: by_time_of_day(repeating) }
 }
 
 // Whether the operator is there from the start of some work to its end. Even work that takes no
 // time can't be done at the moment of leaving.
 pub spec fn Operator.is_present(self, start: Minutes, length: Minutes) -> Bool {
-  every absence in @away {
+  (every repeat in @repeats { repeat.spares(start, length) }) and every absence in @away {
     start >= absence.to or (start < absence.from and start + length <= absence.from)
   }
 }
@@ -31,15 +32,26 @@ pub spec fn Operator.has_no_chance(self, now: Minutes, later: Minutes, length: M
   }
 }
 
-// The first moment, from `now` on, when the operator can do this much work without a break.
-pub fn Operator.next_chance(self, now: Minutes, length: Minutes) -> Minutes {
-  claim result >= now and @is_present(result, length)
-  claim @has_no_chance(now, result, length)
+// Whether this much work could never start, from `now` on.
+pub spec fn Operator.never_has_time(self, now: Minutes, length: Minutes) -> Bool {
+  every later: Minutes {
+    if later >= now { not @is_present(later, length) }
+  }
+}
 
-  var start = now
+// The first moment, from `now` on, when the operator can do this much work without a break.
+// Repeating absences may leave none.
+pub fn Operator.next_chance(self, now: Minutes, length: Minutes) -> Minutes? {
+  claim if result is some(chance) {
+    chance >= now and @is_present(chance, length) and @has_no_chance(now, chance, length)
+  } else {
+    @never_has_time(now, length)
+  }
+
+  var start = try next_gap(@repeats, now, length)
   for absence in @away {
     if start < absence.from and start + length <= absence.from { break }
-    start = max(start, absence.to)
+    if start < absence.to { start = try next_gap(@repeats, absence.to, length) }
   }
 
   start

@@ -132,8 +132,11 @@ pub fn schedule(shop: Shop, loading: Loading) -> Schedule {
       latest_start = shop.operator.next_chance(now.timing.finish, longest.length)
       var start = now.timing.finish, leg = timeline.leg(from)
       for choice in choices {
-        if choice == longest { start = latest_start }
-        if start < latest_start { start = shop.operator.next_chance(start, choice.length) }
+        if choice == longest { start = latest_start else break }
+        if start != latest_start {
+          start = shop.operator.next_chance(start, choice.length) else break
+        }
+
         leg.start_at(start + choice.length)
         leg.extend_to(choice.end)
         found.offer(loading, timeline, choice.end, now.stopping_for(leg))
