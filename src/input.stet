@@ -3,6 +3,7 @@ import json { Json }
 import ./minutes { Minutes }
 import ./operator { Absence, Operator }
 import ./precedence
+import ./repeats { Period, Repeat }
 import ./ring { Clash, Contents, Cutter, Ring }
 import ./shop { Job, Need, Shop, Tool }
 
@@ -39,7 +40,11 @@ data JobEntry {
   due: Amount?,
 }
 
-data AbsenceEntry { from: Amount, to: Amount } where from < to, "must end after it starts"
+data AbsenceEntry { from: Amount, to: Amount, period: Period? }
+  where from < to, "must end after it starts",
+    period is not some(each) or to - from < each.minutes, "must be shorter than its day or week"
+
+AbsenceEntry is Json { period as "every" }
 
 // A tool that doesn't list its cutters has one new one, on the shelf.
 fn ToolEntry.on_hand(self) -> List<CutterEntry> {
@@ -64,6 +69,19 @@ fn read_ring(entry: RingEntry) -> Ring {
   var in_service = List.filled(entry.pockets, true)
   for pocket in entry.out_of_service { in_service[pocket_index(pocket, entry.pockets)] = false }
   Ring(in_service)
+}
+
+fn read_operator(entries: [AbsenceEntry]) -> Operator {
+  var away = List<Absence>(), repeating = List<Repeat>()
+  for entry in entries {
+    if entry.period is some(period) {
+      repeating.push(Repeat { from: entry.from, to: entry.to, period })
+    } else {
+      away.push(Absence { from: entry.from, to: entry.to })
+    }
+  }
+
+  Operator(away, repeating)
 }
 
 fn refuse_repeats(kind: Str, names: [Text]) {
@@ -160,7 +178,7 @@ pub fn read_shop(source: [u8]) -> Shop {
     life,
     contents,
     jobs: read_jobs(entry.jobs, tool_by_name),
-    operator: Operator(entry.operator_away.map(away => Absence { from: away.from, to: away.to })),
+    operator: read_operator(entry.operator_away),
     swap_minutes: entry.swap_minutes,
   }
 }

@@ -71,6 +71,18 @@ test "a job's times have the limits of an absence's" {
     == "jobs[0].{field}: must be 0 to 10000000"
 }
 
+test "an absence may repeat every day or week, if it's shorter than that" {
+  shop = read_shop(sample.replace(`"to": 90`, `"to": 10139.999, "every": "week"`))
+  expect shop.operator.repeats == [Repeat { from: 60, to: 10_139.999, period: :week }]
+  expect shop.operator.away.is_empty()
+  expect refusal("90", `1499.999, "every": "day"`) == "accepted"
+  expect refusal("90", each(`1500, "every": "day"`, `10140, "every": "week"`))
+    == "operator_away[0]: must be shorter than its day or week"
+  expect refusal("90", `60, "every": "day"`) == "operator_away[0]: must end after it starts"
+  expect refusal("90", `90, "every": ` + each(`"Day"`, `""`, "1440", "0", `{"day": null}`))
+    .starts_with("operator_away[0].every")
+}
+
 test "a bad value is refused with its place, and never rounded or skipped" {
   expect refusal(`"wide"`, `"wid"`)
     == "tools[0].wid: line 5: wid isn't allowed here. Did you mean wide?"
