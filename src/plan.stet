@@ -1,18 +1,19 @@
 // Carries a proposed loading out on the model of the machine, and records what happens.
 import ./loading { Loading, Step }
-import ./machine { Machine, Stop }
+import ./machine { Machine, Stop, Swap }
 import ./minutes { Minutes }
 import ./precedence
 import ./ring { Contents, Cutter }
 import ./rules
 import ./shop { Shop }
+import ./spreading
 
 pub data Wear { cutter: Size, pocket: Size, minutes: Minutes, life_left: Minutes }
 
 pub data Run { job: Size, start: Minutes, end: Minutes, wear: List<Wear> }
 
 // Jobs that run back to back with no swap. Each stretch but the first comes after a stop, a wait
-// for material, or both.
+// for material, or both. If a job's swaps are spread over several stops, only the last has runs.
 pub data Stretch { stop: Stop?, contents: Contents, runs: List<Run> }
 
 // `cutters` has the ones on hand, and then the duplicates.
@@ -23,7 +24,8 @@ pub data Late { job: Size, minutes: Minutes }
 pub data NotEachJobOnce {}
 pub data OutOfOrder {}
 
-// Fails if the loading breaks a rule, which is a bug in the planner.
+// Fails if the time for swaps runs out, or if the loading breaks a rule, which is a bug in the
+// planner.
 pub fn carry_out(shop: Shop, loading: Loading) -> Plan {
   claim if succeeds { rules.keeps_every_rule(shop, result) }
 
@@ -53,8 +55,8 @@ pub fn carry_out(shop: Shop, loading: Loading) -> Plan {
     invariant rules.all_runs(stretches).map(run => run.job)
       == loading.steps[..at].map(each => each.job)
 
-    var contents = copy machine.contents
-    for swap in step.swaps { contents[swap.pocket] = swap.put_in }
+    make_early_stops(edit machine, edit stretches, shop, step)
+    contents = swapped(machine.contents, step.swaps)
     stop = machine.reload(contents, shop.operator, shop.swap_minutes)
     has_waited = machine.wait_for_material(shop.jobs[step.job])
     if stop is not none or has_waited or stretches.is_empty() {
@@ -77,6 +79,21 @@ pub fn carry_out(shop: Shop, loading: Loading) -> Plan {
   prove rules.all_runs(stretches).map(run => run.job) == loading.steps.map(step => step.job)
   proof rules.each_job_once(shop, rules.all_runs(stretches), shop.listed_order())
   Plan { cutters: machine.cutters, stretches }
+}
+
+fn swapped(take contents: Contents, swaps: [Swap]) -> Contents {
+  for swap in swaps { contents[swap.pocket] = swap.put_in }
+  contents
+}
+
+// If no gap will ever hold the step's swaps, makes all but the last of the stops that they take.
+fn make_early_stops(edit machine: Machine, edit stretches: List<Stretch>, shop: Shop, step: Step) {
+  proposed = spreading.stops_for(shop, step.job, step.swaps, machine.clock)
+  for at in 0..proposed.size - 1 {
+    contents = swapped(machine.contents, proposed[at].swaps)
+    stop = machine.reload(contents, shop.operator, shop.swap_minutes) else continue
+    stretches.push(Stretch { stop, contents, runs: [] })
+  }
 }
 
 fn run_job(edit machine: Machine, shop: Shop, step: Step) -> Run {

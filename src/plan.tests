@@ -1,3 +1,5 @@
+import ./operator { Operator }
+import ./repeats { Repeat }
 import ./samples { lettered }
 
 fn loaded(shop: Shop) -> Loading {
@@ -43,4 +45,13 @@ test "a wait for material ends a stretch, but material that comes just in time d
   plan = carry_out(shop, loaded(shop))
   expect plan.stretches.map(stretch => stretch.runs.map(run => run.start)) == [[1, 11], [21.001]]
   expect plan.stop_count() == 1
+}
+
+test "swaps that no gap will ever hold take several stops, and the job runs after the last" {
+  var shop = lettered(5, ["abcde"])
+  shop.operator = Operator([], [Repeat { from: 2, to: 1440, period: :day }])
+  plan = carry_out(shop, loaded(shop))
+  expect plan.stretches.map(stretch => (stretch.stop?.start else -1, stretch.runs.size))
+    == [(0, 0), (1440, 0), (2880, 1)]
+  expect plan.swap_count() == 5 and plan.stop_count() == 3 and plan.finish() == 2931
 }
