@@ -6,9 +6,11 @@ import io
 import json
 import system
 import ./input
-import ./planner { Misfit }
+import ./minutes { show }
+import ./planner { JobsDontFit, Misfit }
 import ./report
 import ./shop { Shop }
+import ./spreading { NoTimeToSwap }
 
 // Orders a milling machine's jobs and assigns cutters to the pockets of its magazine.
 data Options {
@@ -31,6 +33,11 @@ fn explain(shop: Shop, misfit: Misfit) -> Text {
     + "{misfit.footprint.wide} wide and {misfit.footprint.narrow} narrow"
 }
 
+fn explain_no_time(shop: Shop, stuck: NoTimeToSwap) -> Text {
+  "operator_away leaves no time for a swap from minute {show(stuck.since)} on, "
+    + "but job {json.quote(shop.jobs[stuck.job].name)} needs one"
+}
+
 fn main() -> u8 {
   options = cli.read<Options>("magazine") catch e { return cli.report(e) }
   source = io.reader_or_stdin(options.file?.path()).read_all() catch e {
@@ -39,8 +46,13 @@ fn main() -> u8 {
 
   shop = input.read_shop(source) catch e { return complain(exit_bad_input, e.message) }
   plan = planner.make_plan(shop, options.tries) catch e {
-    for misfit in e.misfits { _ = complain(exit_no_plan, explain(shop, misfit)) }
-    return exit_no_plan
+    match e {
+      JobsDontFit(refusal) => {
+        for misfit in refusal.misfits { _ = complain(exit_no_plan, explain(shop, misfit)) }
+        return exit_no_plan
+      }
+      NoTimeToSwap(stuck) => return complain(exit_bad_input, explain_no_time(shop, stuck))
+    }
   }
 
   io.with_stdout(print => print(report.describe(shop, plan))) catch e {

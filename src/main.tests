@@ -734,3 +734,57 @@ test "a daily absence can't last a whole day" with scenarios {
     `
   expect_refusal(shop, "operator_away[1]: must be shorter than its day or week")
 }
+
+test "absences that leave no time for a swap are refused, unless an order gets by" with scenarios {
+  shop = `
+    {"ring": {"pockets": 1}, "swap_minutes": 5,
+     "operator_away": [{"from": 60, "to": 1496, "every": "day"}],
+     "tools": [{"name": "face", "life": 200}, {"name": "drill", "life": 200}],
+     "jobs": [{"name": "base", "minutes": {"face": 100}, "due": 105},
+              {"name": "cover", "minutes": {"drill": 50}}]}
+    `
+  expect_refusal(
+    shop.replace("50", "50.001"),
+    `operator_away leaves no time for a swap from minute 55.001 on, but job "base" needs one`,
+  )
+
+  with_tool(() => {
+    expect run_command("--tries 0", input: shop).exit_code == 2
+    expect run_command("", input: shop).stdout.lines()[..2]
+      == ["2 jobs, 2 swaps in 2 stops, finished at minute 160", "Order: cover, base"]
+  })
+}
+
+test "a job isn't refused because its swaps are too many for any gap" with scenarios {
+  shop = `
+    {"ring": {"pockets": 2}, "swap_minutes": 5,
+     "operator_away": [{"from": 9, "to": 1440, "every": "day"}],
+     "tools": [{"name": "face", "life": 200}, {"name": "drill", "life": 200}],
+     "jobs": [{"name": "base", "minutes": {"face": 10, "drill": 20}}]}
+    `
+  plan = """
+    1 job, 2 swaps in 2 stops, finished at minute 1475
+    Order: base
+    Duplicates to prepare: none
+    Longest unattended stretch: 30 min, minute 1445 to 1475 (base)
+
+    At each stop, take out all the cutters listed before you put any in.
+
+    Stop 1, minute 0 to 5: 1 swap
+      Pocket  Take out  Put in
+           1  -         face #1
+
+    Wait for the operator, minute 5 to 1440
+
+    Stop 2, minute 1440 to 1445: 1 swap
+      Pocket  Take out  Put in
+           2  -         drill #1
+
+    Job base, minute 1445 to 1475
+      Pocket  Cutter    Cuts  Life left
+           1  face #1     10        190
+           2  drill #1    20        180
+
+    """
+  expect_plan("", shop, plan)
+}

@@ -11,6 +11,7 @@ import ./stops { Schedule }
 
 // Lower is better, and an earlier field outweighs all later ones. Times are in thousandths.
 data Score {
+  jobs_left: Size,
   late: Lateness,
   swaps: Int,
   finish: Int,
@@ -48,8 +49,9 @@ spec fn Search.is_no_worse_than(self, earlier: Search) -> Bool {
 fn Score.of(proposal: Loading, schedule: Schedule) -> Score {
   timing = schedule.timing()
   Score {
+    jobs_left: schedule.jobs_left(),
     late: timing.late,
-    swaps: proposal.swap_count(),
+    swaps: proposal.swap_count() + schedule.added_swaps(),
     finish: timing.finish.units,
     duplicates: proposal.duplicates.size,
     stops: timing.stops,
@@ -67,7 +69,10 @@ fn Search.try_order(edit self, order: [Size], limit: Score? = none) -> Score? {
   claim if limit is none { @best.score.late <= minutes_late(@shop, @capacity, order) }
 
   proposal = loading.load(@shop, @capacity, order)
-  if limit is some(worst) and worst.late == 0 and proposal.swap_count() > worst.swaps {
+  if limit is some(worst)
+      and worst.jobs_left == 0
+      and worst.late == 0
+      and proposal.swap_count() > worst.swaps {
     return none
   }
 

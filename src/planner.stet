@@ -4,6 +4,7 @@ import ./ordering
 import ./plan { Plan }
 import ./rules
 import ./shop { Shop }
+import ./spreading { NoTimeToSwap }
 import ./stock { Footprint }
 import ./stops
 
@@ -16,12 +17,18 @@ pub fn make_plan(shop: Shop, tries: Size?) -> Plan {
   claim if succeeds { rules.keeps_every_rule(shop, result) }
 
   // The jobs are refused just when one doesn't fit, and then exactly those are named.
-  claim fails == any job in shop.jobs { not stock.footprint(shop, job).fits(shop.ring.capacity()) }
+  claim (fails JobsDontFit)
+    == any job in shop.jobs { not stock.footprint(shop, job).fits(shop.ring.capacity()) }
   claim if fails JobsDontFit(refusal) {
     every index, job in shop.jobs {
       stock.footprint(shop, job).fits(shop.ring.capacity())
         == not any misfit in refusal.misfits { misfit.job == index }
     }
+  }
+
+  // The absences are refused only if, from some minute on, they leave no time for a single swap.
+  claim if fails NoTimeToSwap(stuck) {
+    shop.operator.never_has_time(stuck.since, shop.swap_minutes)
   }
 
   capacity = shop.ring.capacity()
@@ -43,7 +50,10 @@ pub fn make_plan(shop: Shop, tries: Size?) -> Plan {
   if not misfits.is_empty() { fail JobsDontFit { misfits } }
   order = ordering.best_order(shop, capacity, tries)
   proposal = loading.load(shop, capacity, order)
-  plan.carry_out(shop, stops.schedule(shop, proposal).gather(proposal)) catch _ {
-    panic("the planner proposed something that the machine refuses")
+  plan.carry_out(shop, stops.schedule(shop, proposal).gather(proposal)) catch e {
+    match e {
+      NoTimeToSwap(stuck) => fail stuck
+      else => panic("the planner proposed something that the machine refuses")
+    }
   }
 }

@@ -1,8 +1,9 @@
 // Brings swaps forward into earlier stops, so that the machine runs longer by itself and waits less
 // for the operator. The swaps themselves stay the same.
-import ./loading { Loading }
+import ./loading { Loading, Step }
 import ./minutes { Lateness, Minutes }
 import ./shop { Job, Shop }
+import ./spreading
 import ./timeline { Leg, Timeline }
 
 pub data Timing { late: Lateness, finish: Minutes, stops: Int, longest_stretch: Minutes }
@@ -10,9 +11,10 @@ pub data Timing { late: Lateness, finish: Minutes, stops: Int, longest_stretch: 
 // A way to reach the end of some step, with no swap of a later step done yet.
 data Progress {
   timing: Timing,
-  stretch: Minutes,  // The cutting time since the last stop or wait, or 0 if it can't go on.
-  from: Size,        // The step before which this step's swaps are done.
-  way: Size,         // Which of the ways to get there it follows.
+  stretch: Minutes,      // The cutting time since the last stop or wait, or 0 if it can't go on.
+  from: Size,            // The step before which this step's swaps are done.
+  way: Size,             // Which of the ways to get there it follows.
+  added_swaps: Int = 0,  // By spreading swaps over several stops.
 }
 
 // In a large ring hundreds of ways may turn out best. Only this many are kept, the best so far
@@ -23,6 +25,7 @@ const most_ways = 8
 // isn't enough, since a later one catches up with it if both then wait for the operator.
 pub type Schedule {
   ways: List<List<Progress>>,
+  pub readonly may_spread: Bool,
   pub readonly offers: Int = 0,      // How many ways were weighed, as a measure of the work.
   pub readonly timed_work: Int = 0,  // What ready and due times added to it, in jobs or ways seen.
 }
@@ -94,8 +97,16 @@ fn Leeway.must_reach(self, from: Size) -> Size? {
 data Choice { length: Minutes, end: Size }
 
 // Chooses the stops with the fewest minutes late, and of those the ones that finish soonest. On a
-// tie it prefers fewer stops, and then a longer stretch.
+// tie it prefers fewer stops, and then a longer stretch. It only spreads a job's swaps over several
+// stops if the jobs can't all run otherwise, and if they still can't, it gets as far as it can.
 pub fn schedule(shop: Shop, loading: Loading) -> Schedule {
+  claim result.may_spread or result.jobs_left() == 0
+
+  together = choose_stops(shop, loading, may_spread: false)
+  if together.jobs_left() == 0 { together } else { choose_stops(shop, loading, may_spread: true) }
+}
+
+fn choose_stops(shop: Shop, loading: Loading, may_spread: Bool) -> Schedule {
   leeway = leeway_by_step(shop, loading)
   timeline = Timeline(shop, loading)
   var with_swaps = List<Size>()
@@ -103,7 +114,7 @@ pub fn schedule(shop: Shop, loading: Loading) -> Schedule {
     if not step.swaps.is_empty() { with_swaps.push(at) }
   }
 
-  var found = Schedule { ways: List.filled(loading.steps.size + 1, []) }
+  var found = Schedule { ways: List.filled(loading.steps.size + 1, []), may_spread }
   at_first = Timing { late: 0, finish: 0, stops: 0, longest_stretch: 0 }
   found.ways[0].push(Progress { timing: at_first, stretch: 0, from: 0, way: 0 })
   var upcoming = with_swaps[..], choices = List<Choice>()
@@ -125,6 +136,8 @@ pub fn schedule(shop: Shop, loading: Loading) -> Schedule {
       if step.swaps.is_empty() {
         minutes = timeline.elapsed[from + 1] - timeline.elapsed[from]
         found.offer(loading, timeline, from + 1, now.running(shop.jobs[step.job], minutes))
+      } else if may_spread and now.spreading(shop, step) is some(progress) {
+        found.offer(loading, timeline, from + 1, progress)
       }
 
       // A longer stop starts no sooner, so most of them need no look at the absences.
@@ -160,6 +173,15 @@ fn Progress.stopping_for(self, leg: Leg) -> Progress {
   }
 
   Progress { ..self, timing, stretch: leg.last_stretch() }
+}
+
+// Does a step's swaps in as many stops as it takes, and runs its job, unless the time runs out.
+fn Progress.spreading(self, shop: Shop, step: Step) -> Progress? {
+  made = spreading.stops_for(shop, step.job, step.swaps, @timing.finish) catch _ { return none }
+  timing = Timing { ..@timing, finish: made[made.size - 1].end, stops: @timing.stops + made.size }
+  added_swaps = @added_swaps + made.sum(stop => stop.swaps.size) - step.swaps.size
+  job = shop.jobs[step.job]
+  Progress { ..self, timing, stretch: 0, added_swaps }.running(job, job.minutes())
 }
 
 // Goes on without a stop to a job that takes so many minutes.
@@ -219,16 +241,24 @@ fn thin_out(edit ways: List<Progress>, clear_from: Minutes) {
   }
 }
 
-fn Schedule.best(self) -> Progress {
-  @ways[@ways.size - 1].min_by(progress => progress.timing.rank())
-    else panic("a step's own swaps can always come just before it")
+fn Schedule.jobs_run(self) -> Size {
+  @ways.find_last_where(ways => not ways.is_empty()) else panic("there's a way to the start")
 }
+
+// How many jobs can't run, because the time for swaps has run out.
+pub fn Schedule.jobs_left(self) -> Size { @ways.size - 1 - @jobs_run() }
+
+fn Schedule.best(self) -> Progress {
+  @ways[@jobs_run()].min_by(progress => progress.timing.rank()) else panic("a way gets that far")
+}
+
+pub fn Schedule.added_swaps(self) -> Int { @best().added_swaps }
 
 pub fn Schedule.timing(self) -> Timing { @best().timing }
 
 // Moves each swap to the stop where this schedule does it.
 pub fn Schedule.gather(self, take loading: Loading) -> Loading {
-  var end = loading.steps.size, progress = @best()
+  var end = @jobs_run(), progress = @best()
   while end > 0 {
     from = progress.from
     for later in from + 1..end {
