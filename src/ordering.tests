@@ -1,3 +1,5 @@
+import ./operator { Operator }
+import ./repeats { Repeat }
 import ./samples { lettered }
 
 fn best_score(shop: Shop, tries: Size) -> Score {
@@ -59,4 +61,22 @@ test "the search saves swaps when every job is in a chain" {
 
   expect best_score(shop, 0).swaps == 20 and best_score(shop, 1).swaps > 5
   expect best_score(shop, 30_000).swaps == 5
+}
+
+// The operator has time for two swaps a day.
+fn with_short_visits(shop: Shop) -> Shop {
+  Shop { ..shop, operator: Operator([], [Repeat { from: 2, to: 1440, period: :day }]) }
+}
+
+test "swaps aren't spread to save a night" {
+  shop = with_short_visits(lettered(4, ["abcd", "a", "abc"]))
+  expect (best_score(shop, 0).finish, best_score(shop, 6).finish) == (1_522_000, 2_921_000)
+}
+
+test "nor to be less late, unless the starting order does so" {
+  var shop = with_short_visits(lettered(4, ["a", "abc", "abcd"]))
+  shop.jobs[2].due = 1500
+  expect best_order(shop, shop.ring.capacity(), 6) == [0, 1, 2]
+  shop.jobs.reverse()
+  expect best_order(shop, shop.ring.capacity(), 6) == [0, 1, 2]
 }
