@@ -13,6 +13,9 @@ type Floor {
   just_put_in: List<Text> = [],  // At the latest stop, and not used since.
   is_cutter_waiting: Bool = false,
   clock: Minutes = 0,
+  idle_since: Minutes = 0,                   // When the last job or stop ended.
+  stops_since_job: List<Minutes> = [],       // Their lengths.
+  swaps_since_job: List<(Text, Text)> = [],  // What they took out, and put in.
   jobs_done: List<Text> = [],
   late: List<(Text, Minutes)> = [],
   swaps: Int = 0,
@@ -113,7 +116,7 @@ fn Floor.rank(self) -> Rank {
 }
 
 fn Floor.wait(edit self, start: Minutes, end: Minutes) {
-  expect start == @clock and @file.operator_away.any(away => away.to == end)
+  expect start == @clock and @file.absences_until(end).any(away => away.to == end)
   expect not @has_waited_for_material
   @clock = end
 }
@@ -128,9 +131,7 @@ fn Floor.wait_for_material(edit self, start: Minutes, end: Minutes) {
 fn Floor.stop(edit self, start: Minutes, end: Minutes, rows: [List<Str>]) {
   expect not @has_waited_for_material
   expect rows.size > 0 and start == @clock and end == start + @file.swap_minutes * rows.size
-  for away in @file.operator_away {
-    expect not (away.from <= start < away.to) and not (start < away.from < end)
-  }
+  expect @first_chance(@idle_since, end - start) == start
 
   for row in rows {
     expect (@pockets.swap_remove(number(row[0])) else "-") == row[1]
@@ -140,16 +141,41 @@ fn Floor.stop(edit self, start: Minutes, end: Minutes, rows: [List<Str>]) {
     if row[2] != "-" { @put_in(number(row[0]), row[2]) }
   }
 
-  for row in rows {
-    if row[2] != "-" and not rows.any(other => other[1] == row[2]) { @check_from_shelf(row[2]) }
-  }
-
+  @swaps_since_job += rows.map(row => (Text(row[1]), Text(row[2])))
   @clock = end
   expect not @is_cutter_waiting
-  @just_put_in = rows.map(row => Text(row[2]))
+  @idle_since = end
+  if @stops_since_job.is_empty() { @just_put_in.clear() }
+  @just_put_in += rows.map(row => Text(row[2]))
+  @stops_since_job.push(end - start)
   @swaps += rows.size
   @stops += 1
   @is_running = false
+}
+
+// Work can only become possible as an absence ends. The samples have no new gaps after eight weeks.
+fn Floor.first_chance(self, now: Minutes, length: Minutes) -> Minutes? {
+  horizon = now + 80_640
+  absences = @file.absences_until(horizon + length)
+  starts = absences.map(away => away.to).filter(end => now < end < horizon) + [now]
+  starts.sorted().first_where(start => {
+    not absences.any(away => away.from <= start < away.to or start < away.from < start + length)
+  })
+}
+
+// Several stops only come in a row if no gap would hold their swaps together.
+fn Floor.check_stops_since_job(edit self) {
+  if @stops_since_job.size > 1 {
+    expect @first_chance(@unattended.last()?.1 else 0, @stops_since_job.sum()) is none
+  }
+
+  for (_, put_in) in @swaps_since_job {
+    is_moved = @swaps_since_job.any(((taken_out, _)) => taken_out == put_in)
+    if put_in != "-" and not is_moved { @check_from_shelf(put_in) }
+  }
+
+  @stops_since_job.clear()
+  @swaps_since_job.clear()
 }
 
 fn Floor.put_in(edit self, pocket: Int, cutter: Str) {
@@ -168,6 +194,7 @@ fn Floor.put_in(edit self, pocket: Int, cutter: Str) {
 
 fn Floor.run(edit self, name: Str, start: Minutes, end: Minutes, rows: [List<Str>]) {
   job = @file.jobs.first_where(each => each.name == name) else panic("no such job")
+  @check_stops_since_job()
   expect job.after.all(earlier => @jobs_done.has(earlier))
   expect if @has_waited_for_material { start == job.ready } else { start >= job.ready }
   @has_waited_for_material = false
@@ -196,6 +223,7 @@ fn Floor.run(edit self, name: Str, start: Minutes, end: Minutes, rows: [List<Str
   stretch.1 = end
   stretch.2.push(name)
   @clock = end
+  @idle_since = end
   @jobs_done.push(name)
   if job.due is some(due) and due < end { @late.push((name, end - due)) }
   @is_running = true

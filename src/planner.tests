@@ -23,19 +23,23 @@ fn check_shop(take file: ShopFile) {
 }
 
 // The plan only departs from the starting order to do better, and only takes more swaps to be less
-// late. Even after one try, it's no more late than with the jobs listed by due time.
+// late. Even after one try, it's no more late than with the jobs listed by due time, unless
+// that takes spreading swaps.
 fn check_plans(file: ShopFile) {
   if file.jobs.is_empty() { return }
   (chosen, starting) = (printed_plan(file, 30), printed_plan(file, 0))
   (chosen_rank, starting_rank) = (audit(file, chosen), audit(file, starting))
   expect (chosen_rank.late, chosen_rank.swaps) <= (starting_rank.late, starting_rank.swaps)
-  expect chosen_rank < starting_rank or chosen == starting
+  expect (spreads_swaps(chosen), chosen_rank) < (spreads_swaps(starting), starting_rank)
+    or chosen == starting
 
   names = file.in_starting_order().jobs.map(job => job.name)
   expect starting.lines()[1] == "Order: {names.join(", ")}"
 
   by_due = ShopFile { ..file, jobs: file.jobs.sorted_by(job => (job.due is none, job.due else 0)) }
-  most_late = audit(by_due, printed_plan(by_due, 0)).late
+  plan_by_due = printed_plan(by_due, 0)
+  most_late = audit(by_due, plan_by_due).late
+  if spreads_swaps(plan_by_due) { return }
   expect chosen_rank.late <= most_late and audit(file, printed_plan(file, 1)).late <= most_late
 }
 
@@ -54,6 +58,36 @@ test "and for a fixed set whose worn cutters crowd the ring" {
 
 test "and for shops whose jobs can't run at just any time" (seed: u32, grain: Grain) {
   check_plans(samples.fitting_shop(seed, grain, most_jobs: 12).constrained(seed, grain))
+}
+
+fn shop_on_shifts(seed: u32, grain: Grain, most_jobs: Int) -> ShopFile {
+  file = samples.fitting_shop(seed, grain, most_jobs)
+  (if seed % 2 == 0 { file } else { file.constrained(seed, grain) }).on_shifts(seed, grain)
+}
+
+// Whether a stop is followed by another, with no job in between.
+fn spreads_swaps(printed: Str) -> Bool {
+  events = printed.lines().filter(line => line.starts_with("Stop ") or line.starts_with("Job "))
+  events.map(line => line[..1]).join("").contains("SS")
+}
+
+test "and for shops whose absences repeat" (seed: u32) {
+  check_plans(shop_on_shifts(seed, :nudged, most_jobs: 12))
+}
+
+test "and for a fixed set of those" {
+  check_plans(shop_on_shifts(u32(each(0..500)), each(Grain.whole, :nudged), most_jobs: 12))
+}
+
+test "repeats give the plan that listing them would, unless that one outlasts the list" {
+  file = shop_on_shifts(u32(each(0..500)), each(Grain.whole, :nudged), most_jobs: 12)
+  if file.jobs.is_empty() { return }
+  listed = ShopFile { ..file, operator_away: file.absences_until(500_000) }
+  if make_plan(listed.shop(), 0).finish() < 500_000 {
+    expect printed_plan(file, 0) == printed_plan(listed, 0)
+  } else {
+    expect spreads_swaps(printed_plan(file, 0))
+  }
 }
 
 // The best rank that listing the jobs in any order gives, if the first `settled` stay in place.

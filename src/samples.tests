@@ -14,9 +14,11 @@ pub data ShopFile is Json {
 }
 
 pub data RingFile { pockets: Int, out_of_service: List<Int> }
-pub data AwayFile { from: Minutes, to: Minutes }
+pub data AwayFile { from: Minutes, to: Minutes, period: Text? = none }
 pub data ToolFile { name: Text, wide: Bool, life: Minutes, cutters: List<CutterFile> }
 pub data CutterFile { remaining: Minutes, pocket: Int? }
+
+pub AwayFile is Json { period as "every" }
 
 pub data JobFile {
   name: Text,
@@ -234,6 +236,52 @@ pub fn ShopFile.constrained(self, seed: u32, grain: Grain) -> ShopFile {
 
   rng.shuffle(edit file.jobs)
   file
+}
+
+// The same shop at thirty times the length, so that it runs for days, with absences that repeat.
+// Some gaps hold only a swap or two, but there's always time for one as a week ends.
+pub fn ShopFile.on_shifts(self, seed: u32, grain: Grain) -> ShopFile {
+  var rng = random.new(seed), file = copy self
+  file.swap_minutes *= 30
+  for edit away in file.operator_away { away = AwayFile { from: away.from * 30, to: away.to * 30 } }
+  for edit tool in file.tools {
+    tool.life *= 30
+    for edit cutter in tool.cutters { cutter.remaining *= 30 }
+  }
+
+  for edit job in file.jobs {
+    for _, edit minutes in job.minutes { minutes *= 30 }
+    job.ready *= 30
+    job.due = job.due.map(due => due * 30)
+  }
+
+  for _ in 0..rng.between(1, 4) {
+    (period, half_hours) = if rng.chance(0.7) { ("day", 48) } else { ("week", 336) }
+    first = if rng.chance(0.5) { 0 } else { rng.below(half_hours - 3) }
+    last = if rng.chance(0.5) { half_hours - 3 } else { rng.between(first + 1, half_hours - 3) }
+    skipped = half_hours * rng.below(3)
+    from = grain.draw(edit rng, skipped + first, skipped + first) * 30
+    to = grain.draw(edit rng, skipped + last, skipped + last) * 30
+    file.operator_away.push(AwayFile { from, to, period })
+  }
+
+  file
+}
+
+// Each time that the operator is away, with repeats listed as far as `end`.
+pub fn ShopFile.absences_until(self, end: Minutes) -> List<AwayFile> {
+  var listed = List<AwayFile>()
+  for away in @operator_away {
+    var time = AwayFile { ..away, period: none }
+    loop {
+      listed.push(time)
+      if away.period is none or time.from > end { break }
+      step: Minutes = if away.period == "day" { 1440 } else { 10_080 }
+      time = AwayFile { from: time.from + step, to: time.to + step }
+    }
+  }
+
+  listed
 }
 
 // Lists the jobs by taking, again and again, the first whose `after` jobs have all been taken.

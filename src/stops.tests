@@ -95,6 +95,8 @@ fn rival_plans(shop: Shop) -> List<Plan> {
   plans
 }
 
+fn is_spread(plan: Plan) -> Bool { plan.stretches.any(stretch => stretch.runs.is_empty()) }
+
 fn lateness(shop: Shop, plan: Plan) -> Int { plan.late_jobs(shop).sum(late => late.minutes.units) }
 
 fn plan_rank(shop: Shop, plan: Plan) -> (Int, Int, Int, Int) {
@@ -105,7 +107,8 @@ fn plan_rank(shop: Shop, plan: Plan) -> (Int, Int, Int, Int) {
 // The search ranks orders by the schedule's figures, so they have to be the printed plan's.
 fn check_stops(shop: Shop, rivals: [Plan]) {
   best = gathered(shop)
-  expect best.swap_count() == loaded(shop).swap_count()
+  expect best.swap_count() == loaded(shop).swap_count() + schedule(shop, loaded(shop)).added_swaps()
+  expect is_spread(best) or best.swap_count() == loaded(shop).swap_count()
   expect schedule(shop, loaded(shop)).timing() == Timing {
     late: lateness(shop, best),
     finish: best.finish(),
@@ -152,6 +155,28 @@ test "nor does one when jobs are tied to the clock" {
   shop = file.in_starting_order().shop()
   swaps = loaded(shop).swap_count()
   check_stops(shop, rival_plans(shop).filter(rival => rival.swap_count() == swaps))
+}
+
+test "nor when absences repeat, and swaps are only spread if every choice has to" {
+  (seed, grain) = (u32(each(0..300)), each(Grain.whole, :nudged))
+  file = samples.fitting_shop(seed, grain, most_jobs: 7).constrained(seed, grain)
+  shop = file.on_shifts(seed, grain).in_starting_order().shop()
+  swaps = loaded(shop).swap_count()
+  rivals = rival_plans(shop).filter(rival => rival.swap_count() == swaps and not is_spread(rival))
+  expect is_spread(gathered(shop)) == rivals.is_empty()
+  check_stops(shop, rivals)
+}
+
+test "a swap that spreading adds is counted" {
+  // To make room for the third cutter, the wide one has to trade pockets with the narrow one.
+  var file = worn(6, [[30], [30], [30]], [[10, 10, 10]])
+  file.ring.out_of_service = [2, 5, 6]
+  file.tools[0].cutters[0].pocket = 1
+  file.tools[1].cutters[0].pocket = 3
+  file.tools[1].wide = true
+  file.operator_away = [samples.AwayFile { from: 1, to: 1440, period: "day" }]
+  expect (loaded(file.shop()).swap_count(), gathered(file.shop()).swap_count()) == (3, 4)
+  check_stops(file.shop(), [])
 }
 
 // Each job has a tool of its own and the ring holds them all, so a stop could come anywhere. Its
