@@ -27,7 +27,7 @@ pub type Schedule {
   ways: List<List<Progress>>,
   pub readonly may_spread: Bool,
   pub readonly offers: Int = 0,      // How many ways were weighed, as a measure of the work.
-  pub readonly timed_work: Int = 0,  // What ready and due times added to it, in jobs or ways seen.
+  pub readonly timed_work: Int = 0,  // What ready and due times and repeats added, in items seen.
 }
 
 fn Timing.rank(self) -> (Lateness, Int, Int, Int) {
@@ -148,6 +148,7 @@ fn choose_stops(shop: Shop, loading: Loading, may_spread: Bool) -> Schedule {
         if choice == longest { start = latest_start else break }
         if start != latest_start {
           start = shop.operator.next_chance(start, choice.length) else break
+          found.timed_work += shop.operator.repeats.size
         }
 
         leg.start_at(start + choice.length)
@@ -155,7 +156,7 @@ fn choose_stops(shop: Shop, loading: Loading, may_spread: Bool) -> Schedule {
         found.offer(loading, timeline, choice.end, now.stopping_for(leg))
       }
 
-      found.timed_work += leg.timed_steps
+      found.timed_work += leg.timed_steps + shop.operator.repeats.size
     }
 
     if not step.swaps.is_empty() { upcoming = upcoming[1..] }

@@ -13,7 +13,7 @@ def plan(pockets, tools, jobs, away=(), options=(), seconds=120, fields=lambda a
     shop = {
         "ring": {"pockets": pockets},
         "swap_minutes": 1,
-        "operator_away": [{"from": start, "to": end} for start, end in away],
+        "operator_away": [dict(zip(["from", "to", "every"], absence)) for absence in away],
         "tools": tools,
         "jobs": [
             {"name": f"j{at}", "minutes": minutes, **fields(at)} for at, minutes in enumerate(jobs)
