@@ -46,13 +46,14 @@ fn one_by_one(swaps: [Swap]) -> List<Swap> {
   var ordered = swaps.filter(swap => swap.put_in is none)
   var exchanges = swaps.filter(swap => swap.take_out is not none and swap.put_in is not none)
   var yet_to_leave = Set.of(exchanges.map(swap => swap.take_out))
+  exchanges.reverse()  // It's quicker to take them from the end.
   while not exchanges.is_empty() {
-    possible = exchanges.find_where(swap => not yet_to_leave.has(swap.put_in))
-    var next = exchanges.remove(possible else 0)
+    possible = exchanges.find_last_where(swap => not yet_to_leave.has(swap.put_in))
+    var next = exchanges.remove(possible else (exchanges.size - 1))
 
     // If cutters trade pockets, one of them has to wait on the shelf.
     if possible is none {
-      exchanges.push(Swap { ..next, take_out: none })
+      exchanges.insert(0, Swap { ..next, take_out: none })
       next.put_in = none
     }
 

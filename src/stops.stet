@@ -136,8 +136,10 @@ fn choose_stops(shop: Shop, loading: Loading, may_spread: Bool) -> Schedule {
       if step.swaps.is_empty() {
         minutes = timeline.elapsed[from + 1] - timeline.elapsed[from]
         found.offer(loading, timeline, from + 1, now.running(shop.jobs[step.job], minutes))
-      } else if may_spread and now.spreading(shop, step) is some(progress) {
-        found.offer(loading, timeline, from + 1, progress)
+      } else if may_spread {
+        // Each swap takes a look at the repeats, and a vain search for a gap takes a week of looks.
+        found.timed_work += shop.operator.repeats.size * (step.swaps.size + 7)
+        found.offer(loading, timeline, from + 1, now.spreading(shop, step) else continue)
       }
 
       // A longer stop starts no sooner, so most of them need no look at the absences.
