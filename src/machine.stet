@@ -2,6 +2,7 @@
 // Every time and life in the report comes from carrying them out here.
 import ./minutes { Minutes }
 import ./operator { Operator }
+import ./repeats
 import ./ring { Clash, Contents, Cutter, Ring }
 import ./shop { Job, Shop }
 
@@ -100,7 +101,8 @@ pub fn Machine.reload(
   claim if succeeds and result is some(stop) {
     every moment: Minutes {
       if moment == stop.start or stop.start < moment < stop.end {
-        every absence in operator.away { not (absence.from <= moment < absence.to) }
+        (every absence in operator.away { not (absence.from <= moment < absence.to) })
+          and every repeat in operator.repeats { not repeat.covers(moment) }
       }
     }
   }
@@ -111,6 +113,7 @@ pub fn Machine.reload(
 
   length = swap_minutes * swaps.size
   start = operator.next_chance(@clock, length) else fail Fault.no_time
+  proof repeats.none_covers_a_moment(operator.repeats, start, length)
   @contents = contents
   @clock = start + length
   Stop { start, end: @clock, swaps }

@@ -1,6 +1,6 @@
 // When the operator is there to swap cutters.
 import ./minutes { Minutes }
-import ./repeats { Repeat, by_time_of_day, next_gap }
+import ./repeats { Repeat, all_spare, by_time_of_day, next_gap }
 
 // The operator has left at `from`, and is back at `to`.
 pub data Absence { from: Minutes, to: Minutes }
@@ -20,7 +20,7 @@ pub fn Operator.new(away: [Absence], repeating: [Repeat] = []) -> Operator {
 // Whether the operator is there from the start of some work to its end. Even work that takes no
 // time can't be done at the moment of leaving.
 pub spec fn Operator.is_present(self, start: Minutes, length: Minutes) -> Bool {
-  (every repeat in @repeats { repeat.spares(start, length) }) and every absence in @away {
+  all_spare(@repeats, start, length) and every absence in @away {
     start >= absence.to or (start < absence.from and start + length <= absence.from)
   }
 }
@@ -45,7 +45,7 @@ pub fn Operator.next_chance(self, now: Minutes, length: Minutes) -> Minutes? {
   claim if result is some(chance) {
     chance >= now and @is_present(chance, length) and @has_no_chance(now, chance, length)
   } else {
-    @never_has_time(now, length)
+    not @repeats.is_empty() and @never_has_time(now, length)
   }
 
   var start = try next_gap(@repeats, now, length)

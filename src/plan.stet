@@ -6,7 +6,7 @@ import ./precedence
 import ./ring { Contents, Cutter }
 import ./rules
 import ./shop { Shop }
-import ./spreading
+import ./spreading { NoTimeToSwap }
 
 pub data Wear { cutter: Size, pocket: Size, minutes: Minutes, life_left: Minutes }
 
@@ -28,6 +28,9 @@ pub data OutOfOrder {}
 // planner.
 pub fn carry_out(shop: Shop, loading: Loading) -> Plan {
   claim if succeeds { rules.keeps_every_rule(shop, result) }
+  claim if fails NoTimeToSwap(stuck) {
+    shop.operator.never_has_time(stuck.since, shop.swap_minutes)
+  }
 
   order = loading.steps.map(step => step.job)
   if order.sorted() != shop.listed_order() { fail NotEachJobOnce {} }
@@ -46,12 +49,7 @@ pub fn carry_out(shop: Shop, loading: Loading) -> Plan {
         == rules.life_after(shop, machine.cutters, rules.all_runs(stretches), id)
     }
 
-    invariant if stretches.last() is some(last) {
-      last.contents == machine.contents and last.runs.last()?.end == machine.clock
-    } else {
-      machine.contents == shop.contents and machine.clock == 0
-    }
-
+    invariant leads_to(shop, stretches, machine) and rules.ends_with_a_job(stretches)
     invariant rules.all_runs(stretches).map(run => run.job)
       == loading.steps[..at].map(each => each.job)
 
@@ -81,6 +79,12 @@ pub fn carry_out(shop: Shop, loading: Loading) -> Plan {
   Plan { cutters: machine.cutters, stretches }
 }
 
+// Whether the machine's ring and clock are where these stretches leave them.
+spec fn leads_to(shop: Shop, stretches: [Stretch], machine: Machine) -> Bool {
+  last = stretches.last() else return machine.contents == shop.contents and machine.clock == 0
+  last.contents == machine.contents and rules.end_of(last) == machine.clock
+}
+
 fn swapped(take contents: Contents, swaps: [Swap]) -> Contents {
   for swap in swaps { contents[swap.pocket] = swap.put_in }
   contents
@@ -88,6 +92,29 @@ fn swapped(take contents: Contents, swaps: [Swap]) -> Contents {
 
 // If no gap will ever hold the step's swaps, makes all but the last of the stops that they take.
 fn make_early_stops(edit machine: Machine, edit stretches: List<Stretch>, shop: Shop, step: Step) {
+  proved require machine.ring == shop.ring and leads_to(shop, stretches, machine)
+  proved require rules.is_unbroken(shop, stretches)
+  proved require every stretch in stretches { rules.is_sound(shop, machine.cutters, stretch) }
+  claim machine.ring == shop.ring
+    and machine.cutters == old machine.cutters
+    and machine.life == old machine.life
+  claim if succeeds {
+    leads_to(shop, stretches, machine) and rules.is_unbroken(shop, stretches)
+  }
+
+  claim if succeeds {
+    every stretch in stretches { rules.is_sound(shop, machine.cutters, stretch) }
+  }
+
+  claim if succeeds {
+    machine.clock >= old machine.clock
+      and rules.all_runs(stretches) == rules.all_runs(old stretches)
+  }
+
+  claim if fails NoTimeToSwap(stuck) {
+    shop.operator.never_has_time(stuck.since, shop.swap_minutes)
+  }
+
   proposed = spreading.stops_for(shop, step.job, step.swaps, machine.clock)
   for at in 0..proposed.size - 1 {
     contents = swapped(machine.contents, proposed[at].swaps)

@@ -1,5 +1,7 @@
 // Absences that come again every day or week, without end. Their times are worked out and never
 // listed, so they hold however far a plan runs.
+part proofs/repeats
+
 import ./minutes { Minutes }
 
 pub table Period | minutes: Minutes {
@@ -12,17 +14,53 @@ pub data Repeat { from: Minutes, to: Minutes, period: Period }
 
 // Whether some work misses this absence, every time that it comes.
 pub spec fn Repeat.spares(self, start: Minutes, length: Minutes) -> Bool {
-  every count: Int {
-    (from, to) = (@from + @period.minutes * count, @to + @period.minutes * count)
-    count < 0 or start >= to or (start < from and start + length <= from)
+  every count: Int { count < 0 or @spares_once(count, start, length) }
+}
+
+// Whether it misses the time that comes `count` days or weeks after the first.
+spec fn Repeat.spares_once(self, count: Int, start: Minutes, length: Minutes) -> Bool {
+  (from, to) = (@from + @period.minutes * count, @to + @period.minutes * count)
+  start >= to or (start < from and start + length <= from)
+}
+
+pub spec fn all_spare(repeats: [Repeat], start: Minutes, length: Minutes) -> Bool {
+  every repeat in repeats { repeat.spares(start, length) }
+}
+
+// Whether the work would meet an absence, if it started from `now` until just before `later`.
+spec fn are_in_the_way(repeats: [Repeat], now: Minutes, later: Minutes, length: Minutes) -> Bool {
+  every start: Minutes {
+    if now <= start < later { not all_spare(repeats, start, length) }
   }
+}
+
+// Whether this absence has the operator away at that moment.
+pub spec fn Repeat.covers(self, moment: Minutes) -> Bool {
+  thousandths = match @period {
+    :day => 24 * 60 * 1000
+    :week => 7 * 24 * 60 * 1000
+  }
+
+  moment >= @from and (moment.units - @from.units) % thousandths < @to.units - @from.units
 }
 
 // When the operator is back, if this absence is in the way of the work.
 fn Repeat.blocks_until(self, start: Minutes, length: Minutes) -> Minutes? {
+  claim if result is some(back) {
+    back > start and every sooner: Minutes {
+      if start <= sooner < back { not @spares(sooner, length) }
+    }
+  } else {
+    @spares(start, length)
+  }
+
   times_ended = if start < @to { 0 } else { (start - @to).units / @period.minutes.units + 1 }
   shift = @period.minutes * times_ended
   if start < @from + shift and start + length <= @from + shift { return none }
+  prove every sooner: Minutes {
+    if start <= sooner < @to + shift { not @spares_once(times_ended, sooner, length) }
+  }
+
   @to + shift
 }
 
@@ -34,16 +72,38 @@ pub fn by_time_of_day(repeats: [Repeat]) -> List<Repeat> {
 // The first moment, from `now` on, when this much work misses all the repeats, if there ever is
 // one.
 pub fn next_gap(repeats: [Repeat], now: Minutes, length: Minutes) -> Minutes? {
+  claim terminates
+  claim result is not none or not repeats.is_empty()
+  claim if result is some(gap) { gap >= now and all_spare(repeats, gap, length) }
+  claim every sooner: Minutes {
+    if now <= sooner and (result is not some(gap) or sooner < gap) {
+      not all_spare(repeats, sooner, length)
+    }
+  }
+
   var start = now
 
   // What's in the way at one moment is in the way a week later, so one week settles it for good.
   while start - now < Period.week.minutes {
+    invariant start >= now and are_in_the_way(repeats, now, start, length)
+    invariant start == now or not repeats.is_empty()
+    decreases now.units + Period.week.minutes.units - start.units
+
     tried = start
-    for repeat in repeats {
+    for at, repeat in repeats {
+      invariant start >= tried and are_in_the_way(repeats, now, start, length)
+      invariant if start == tried { all_spare(repeats[..at], start, length) } else { at > 0 }
+
       if repeat.blocks_until(start, length) is some(back) { start = back }
     }
 
     if start == tried { return start }
+  }
+
+  prove every later: Minutes {
+    if later >= now { not all_spare(repeats, later, length) }
+  } by {
+    one_week_settles_it(repeats, now, start, later, length)
   }
 
   none

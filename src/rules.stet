@@ -14,6 +14,7 @@ pub spec fn keeps_every_rule(shop: Shop, plan: Plan) -> Bool {
     and has_the_shops_cutters(shop, plan.cutters)
     and (every stretch in plan.stretches { is_sound(shop, plan.cutters, stretch) })
     and is_unbroken(shop, plan.stretches)
+    and ends_with_a_job(plan.stretches)
     and lives_follow(shop, plan.cutters, all_runs(plan.stretches))
     and overworks_no_cutter(shop, plan.cutters, all_runs(plan.stretches))
 }
@@ -86,26 +87,40 @@ pub spec fn is_unbroken(shop: Shop, stretches: [Stretch]) -> Bool {
     })
     and every at in 1..stretches.size {
       earlier = stretches[at - 1]
-      earlier.runs.last() is some(last)
-        and follows(shop, earlier.contents, last.end, stretches[at])
-        and (stretches[at].stop is not none or stretches[at].runs[0].start > last.end)
+      end_of(earlier) is some(end)
+        and follows(shop, earlier.contents, end, stretches[at])
+        and (stretches[at].stop is not none or stretches[at].runs[0].start > end)
     }
 }
 
 // Whether the ring changes from `before` by the stop's swaps and no others. The stop starts at
 // the operator's first chance from `clock` on, and has the time for them all. The first job then
-// starts as soon as it's ready.
+// starts as soon as it's ready. Only repeating absences can put another stop in between.
 pub spec fn follows(shop: Shop, before: [Size?], clock: Minutes, stretch: Stretch) -> Bool {
-  first = stretch.runs.first() else return false
-  job = shop.jobs.get(first.job) else return false
   stop =
-    stretch.stop else return stretch.contents == before and first.start == max(clock, job.ready)
+    stretch.stop else return stretch.contents == before and starts_promptly(shop, clock, stretch)
   not stop.swaps.is_empty()
     and are_the_changes(stop.swaps, before, stretch.contents)
     and stop.start >= clock
     and shop.operator.has_no_chance(clock, stop.start, stop.end - stop.start)
     and stop.end - stop.start == shop.swap_minutes * stop.swaps.size
-    and first.start == max(stop.end, job.ready)
+    and if stretch.runs.is_empty() {
+      not shop.operator.repeats.is_empty()
+    } else {
+      starts_promptly(shop, stop.end, stretch)
+    }
+}
+
+pub spec fn starts_promptly(shop: Shop, clock: Minutes, stretch: Stretch) -> Bool {
+  stretch.runs.first() is some(first)
+    and shop.jobs.get(first.job) is some(job)
+    and first.start == max(clock, job.ready)
+}
+
+pub spec fn end_of(stretch: Stretch) -> Minutes? { stretch.runs.last()?.end else stretch.stop?.end }
+
+pub spec fn ends_with_a_job(stretches: [Stretch]) -> Bool {
+  stretches.last() is not some(last) or not last.runs.is_empty()
 }
 
 pub spec fn runs_back_to_back(shop: Shop, stretch: Stretch) -> Bool {

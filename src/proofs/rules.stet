@@ -19,10 +19,9 @@ proof fn stretch_goes_forward(shop: Shop, cutters: [Cutter], stretch: Stretch) {
 proof fn stretches_go_forward(shop: Shop, stretches: [Stretch], early: Int, late: Int) {
   require 0 <= early < late < stretches.size
   require is_unbroken(shop, stretches), every stretch in stretches { goes_forward(stretch) }
-  claim stretches[early].runs.last() is some(last)
-    and stretches[late].runs.first() is some(first)
-    and last.end <= first.start
-    and if stretches[late].stop is some(stop) { last.end <= stop.start <= stop.end } else { true }
+  claim end_of(stretches[early]) is some(end)
+    and (if stretches[late].runs.first() is some(first) { end <= first.start } else { true })
+    and if stretches[late].stop is some(stop) { end <= stop.start <= stop.end } else { true }
 
   if early + 1 < late { stretches_go_forward(shop, stretches, early, late - 1) }
 }

@@ -1,0 +1,79 @@
+// The lemmas that the proofs about repeating absences use.
+part of repeats
+
+proof fn is_in_the_way_again(repeat: Repeat, start: Minutes, later: Minutes, length: Minutes) {
+  require later >= start, (later.units - start.units) % Period.week.minutes.units == 0
+  require repeat.spares(later, length)
+  claim repeat.spares(start, length)
+
+  ended = times_ended(repeat, start)
+  only_the_next_time_counts(repeat, start, length)
+  prove repeat.spares_once(
+    ended + (later.units - start.units) / repeat.period.minutes.units,
+    later,
+    length,
+  ) by {
+    cases repeat.period
+  }
+
+  prove repeat.spares_once(ended, start, length) by { cases repeat.period }
+}
+
+spec fn times_ended(repeat: Repeat, now: Minutes) -> Int {
+  if now < repeat.to {
+    0
+  } else {
+    (now.units - repeat.to.units) / repeat.period.minutes.units + 1
+  }
+}
+
+proof fn only_the_next_time_counts(repeat: Repeat, start: Minutes, length: Minutes) {
+  claim repeat.spares(start, length)
+    == repeat.spares_once(times_ended(repeat, start), start, length)
+}
+
+// If some work has no chance for a whole week, it has none later either.
+proof fn one_week_settles_it(
+  repeats: [Repeat],
+  now: Minutes,
+  end: Minutes,
+  later: Minutes,
+  length: Minutes,
+) {
+  require end - now >= Period.week.minutes, are_in_the_way(repeats, now, end, length), later >= now
+  claim not all_spare(repeats, later, length)
+
+  start = Minutes.units(now.units + (later.units - now.units) % Period.week.minutes.units)
+  prove not all_spare(repeats, start, length)
+  prove every repeat in repeats {
+    if repeat.spares(later, length) { repeat.spares(start, length) }
+  } by {
+    is_in_the_way_again(repeat, start, later, length)
+  }
+}
+
+proof fn covers_no_moment(repeat: Repeat, start: Minutes, length: Minutes) {
+  require repeat.spares(start, length)
+  claim every moment: Minutes {
+    if moment == start or start < moment < start + length { not repeat.covers(moment) }
+  } by {
+    prove moment < repeat.from
+      or repeat.spares_once(
+        (moment.units - repeat.from.units) / repeat.period.minutes.units,
+        start,
+        length,
+      )
+    cases repeat.period
+  }
+}
+
+pub proof fn none_covers_a_moment(repeats: [Repeat], start: Minutes, length: Minutes) {
+  require all_spare(repeats, start, length)
+  claim every repeat in repeats {
+    every moment: Minutes {
+      if moment == start or start < moment < start + length { not repeat.covers(moment) }
+    }
+  } by {
+    covers_no_moment(repeat, start, length)
+  }
+}
