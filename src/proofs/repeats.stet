@@ -7,16 +7,11 @@ proof fn is_in_the_way_again(repeat: Repeat, start: Minutes, later: Minutes, len
   claim repeat.spares(start, length)
 
   ended = times_ended(repeat, start)
-  only_the_next_time_counts(repeat, start, length)
   prove repeat.spares_once(
     ended + (later.units - start.units) / repeat.period.minutes.units,
     later,
     length,
-  ) by {
-    cases repeat.period
-  }
-
-  prove repeat.spares_once(ended, start, length) by { cases repeat.period }
+  )
 }
 
 spec fn times_ended(repeat: Repeat, now: Minutes) -> Int {
@@ -25,11 +20,6 @@ spec fn times_ended(repeat: Repeat, now: Minutes) -> Int {
   } else {
     (now.units - repeat.to.units) / repeat.period.minutes.units + 1
   }
-}
-
-proof fn only_the_next_time_counts(repeat: Repeat, start: Minutes, length: Minutes) {
-  claim repeat.spares(start, length)
-    == repeat.spares_once(times_ended(repeat, start), start, length)
 }
 
 // If some work has no chance for a whole week, it has none later either.
@@ -63,7 +53,6 @@ proof fn covers_no_moment(repeat: Repeat, start: Minutes, length: Minutes) {
         start,
         length,
       )
-    cases repeat.period
   }
 }
 
