@@ -1,7 +1,7 @@
 import ./audit { Rank, audit }
 import ./minutes { Minutes, show }
 import ./report
-import ./samples { Grain, ShopFile, worn }
+import ./samples { AwayFile, Grain, ShopFile, worn }
 
 fn printed_plan(file: ShopFile, tries: Size) -> Text {
   shop = file.shop()
@@ -87,6 +87,27 @@ test "repeats give the plan that listing them would, unless that one outlasts th
     expect printed_plan(file, 0) == printed_plan(listed, 0)
   } else {
     expect spreads_swaps(printed_plan(file, 0))
+  }
+}
+
+test "an operator who leaves for good is refused just if the plan would wait for their return" {
+  seed = each(0..500)
+  var file = samples.fitting_shop(u32(seed), :whole, most_jobs: 12).constrained(u32(seed), :whole)
+  if file.jobs.is_empty() { return }
+  from = samples.whole(seed % 100)
+  var listed = copy file
+  listed.operator_away.push(AwayFile { from, to: 500_000 })
+  for start in [from, from + 720] {
+    file.operator_away.push(AwayFile { from: start, to: start + 720, period: "day" })
+  }
+
+  // Due times can make a plan wait that needn't.
+  var undated = copy listed
+  for edit job in undated.jobs { job.due = none }
+  if make_plan(undated.shop(), 0).finish() < 500_000 {
+    expect audit(file, printed_plan(file, 30)) <= audit(file, printed_plan(file, 0))
+  } else {
+    expect make_plan(file.shop(), 0) fails NoTimeToSwap { .. }
   }
 }
 
