@@ -33,7 +33,7 @@ Repeating absences never end, so a stop may fit in no gap at all. The ticket doe
 - One job's swaps aren't spread over several stops just to save a night. They're spread only if their
   order has no plan otherwise, and no gap that's still to come would hold them. Each of those stops
   does as many swaps as fit, and leaves the ring safe. Cutters that trade pockets take one more swap
-  if that's spread over two stops.
+  if one stop can't move them all.
 - A plan that spreads swaps ranks below every plan that doesn't, apart from any that would break
   rule 7.
 - If every order that's tried needs a swap when there will never be time for one, no plan is printed.

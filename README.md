@@ -36,8 +36,8 @@ If it picks among a tool's cutters by itself, a later job may run out of life.
 **Two wide cutters may share the one empty pocket between them.** On a machine where they'd touch,
 these plans are unsafe.
 
-**The operator counts as present after the last absence.** A plan that runs on past it gets no
-warning, so list the absences as far ahead as it may run.
+**Unless an absence repeats, the operator counts as present after the last one.** A plan that runs on
+past it gets no warning, so give nights, breaks and weekends an `every`, as in the working week below.
 
 If the next job isn't ready, the machine waits and then starts it by itself, which ends an unattended
 stretch. If any job has a due time, the summary gains a line that names the late ones, or says `none`.
@@ -55,6 +55,7 @@ due times, it can take minutes if one stop could load for many hundreds of jobs 
 and all run during one absence.
 
 It exits with 1 if a job can't fit in the ring, 2 for bad input or options, and 3 if output was lost.
+Absences that leave no time for a swap that's needed are bad input.
 If its reader closes the pipe, it ends quietly with 141.
 
 ## The input
@@ -78,6 +79,7 @@ If its reader closes the pipe, it ends quietly with 141.
 | `ring.out_of_service` | Pockets that have to stay empty | none |
 | `swap_minutes` | How long the machine stands still for each swap | 0 |
 | `operator_away` | Absences, in minutes from the plan's start | never away |
+| `operator_away[].every` | `"day"` (1,440 minutes) or `"week"` (10,080). `from` and `to` give the first time, and it then comes again without end. It has to be shorter than its day or week | just once |
 | `tools[].life` | A new cutter's minutes of cutting | |
 | `tools[].wide` | Whether the pockets on both sides have to be empty | false |
 | `tools[].cutters` | Those on hand, each with its `remaining` life, and its `pocket` if it's in the ring | one new one, on the shelf |
@@ -87,6 +89,21 @@ If its reader closes the pipe, it ends quietly with 141.
 | `jobs[].due` | The minute by which it should end. One that can't be met is no error | never late |
 
 Minutes are exact, with up to three decimal places, and go up to 10,000,000.
+
+This is a working week, for a plan that starts on Monday at 8:00. Lunch is from 12:00 to 12:30, the
+shift ends at 16:00, weekends are free, and the third Monday is a holiday.
+
+```json
+"operator_away": [
+  {"from": 240, "to": 270, "every": "day"},
+  {"from": 480, "to": 1440, "every": "day"},
+  {"from": 7200, "to": 10080, "every": "week"},
+  {"from": 20160, "to": 21600}
+]
+```
+
+No stop can then take over 240 minutes. As a last resort, a job whose swaps take longer than that gets
+several stops in a row.
 
 ## How sure it is
 
@@ -104,8 +121,8 @@ printing (src/rules.stet):
   new, and no cutter is given more work than it had life.
 - From the starting ring on, the ring changes only at stops, and a stop lists exactly the pockets
   that change.
-- A stop has the time for its swaps, no moment of it falls in an absence, and it overlaps no job.
-  It starts at the operator's first chance.
+- A stop has the time for its swaps, no moment of it falls in an absence or in any of its repeats,
+  however far off, and it overlaps no job. It starts at the operator's first chance.
 - A job starts as soon as it's ready and the stop or job before it has ended. A stretch's jobs run
   back to back, and only a stop or a wait for material comes between two stretches.
 - The jobs that are picked as late are exactly those that end after their due time, in running order,
@@ -115,10 +132,12 @@ printing (src/rules.stet):
 **Proved,** of the planner, whenever it doesn't panic:
 - The jobs that it refuses are exactly those whose cutters, even new, are more than the ring's
   capacity. Working out that capacity is only tested, against every layout of up to 8 pockets.
-- By the planner's own figures, the chosen order has no more minutes late than the starting order,
-  and if it has as many, no more swaps. Unless `--tries 0` is given, it also has no more minutes late
-  than the order by due time. Working out those two orders and the figures, and that the plan has the
-  chosen order and its figures, are only tested.
+- It refuses the absences only if, from some minute on, they leave no time for a single swap. That a
+  swap is needed by then is only tested, and only for the orders that it tries.
+- By the planner's own figures, if the starting order has a plan, so has the chosen order, with no more
+  minutes late, and if it has as many, no more swaps. Unless `--tries 0` is given, the same goes for
+  the order by due time, if that needn't spread a job's swaps over several stops. Working out those
+  two orders and the figures, and that the plan has the chosen order and its figures, are only tested.
 
 **Only tested:**
 - Reading the input, adding up the summary's totals, and printing. The proofs start from the shop as
@@ -126,6 +145,8 @@ printing (src/rules.stet):
   line, as an operator would, with whole minutes and with thousandths.
 - That the planner's proposal passes the check, so that there's a plan whenever each job fits.
 - That the ring is safe partway through a stop.
+- That a job's swaps are spread over several stops only as a last resort, and that otherwise an order
+  gets the same plan from repeating absences as from listing each of their times.
 - When a duplicate may be added, that each one is used, and which of a tool's cutters cuts first.
 - That each cutter that's put in is needed, and, without wide cutters, that those with no work left
   are taken out first.
