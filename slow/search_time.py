@@ -16,7 +16,8 @@ shifts = [{**away, "every": "day"} for away in breaks[:6]]
 shifts.append({"from": 7200, "to": 10080, "every": "week"})
 
 
-def seconds(pockets, tool_count, job_count, tools_per_job, life, limit, has_times=False, away=breaks):
+def seconds(pockets, tool_count, job_count, tools_per_job, life, limit,
+            has_times=False, away=breaks):
     """How long the plan takes, or None if it's over the limit."""
     rng = random.Random(1)
     names = [f"t{at}" for at in range(tool_count)]

@@ -69,8 +69,7 @@ pub fn by_time_of_day(repeats: [Repeat]) -> List<Repeat> {
   repeats.sorted_by(repeat => repeat.from % Period.day.minutes)
 }
 
-// The first moment, from `now` on, when this much work misses all the repeats, if there ever is
-// one.
+// The first moment, from `now` on, when this much work misses all the repeats, if one ever comes.
 pub fn next_gap(repeats: [Repeat], now: Minutes, length: Minutes) -> Minutes? {
   claim terminates
   claim result is not none or not repeats.is_empty()
