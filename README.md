@@ -132,18 +132,21 @@ printing (src/rules.stet):
 **Proved,** of the planner, whenever it doesn't panic:
 - The jobs that it refuses are exactly those whose cutters, even new, are more than the ring's
   capacity. Working out that capacity is only tested, against every layout of up to 8 pockets.
-- It refuses the absences only if, from some minute on, they leave no time for a single swap. That a
-  swap is needed by then is only tested, and only for the orders that it tries.
-- By the planner's own figures, if the starting order has a plan, so has the chosen order, with no more
-  minutes late, and if it has as many, no more swaps. Unless `--tries 0` is given, the same goes for
-  the order by due time, if that needn't spread a job's swaps over several stops. Working out those
-  two orders and the figures, and that the plan has the chosen order and its figures, are only tested.
+- It refuses the absences only if, from some minute on, they leave no time for a single swap. It isn't
+  proved that a swap is still needed by then, and some shops that have a plan are refused (REVIEWS.md).
+- If it finds a plan for the starting order, it chooses an order that's no worse: one with fewer
+  minutes late, or with as many and no more swaps.
+- The chosen order is also no worse than the order by due time, unless `--tries 0` is given, or that
+  order needs a job's swaps spread over several stops.
+
+The last two go by the planner's own count of minutes late and swaps. It's only tested that it works
+out the two orders correctly, and that the printed plan has the chosen order and matches that count.
 
 **Only tested:**
 - Reading the input, adding up the summary's totals, and printing. The proofs start from the shop as
   it was read, and end before the text. The tests follow the printed plans of random shops line by
   line, as an operator would, with whole minutes and with thousandths.
-- That the planner's proposal passes the check, so that there's a plan whenever each job fits.
+- That the planner's proposal passes the check, so that the command doesn't panic.
 - That the ring is safe partway through a stop.
 - That a job's swaps are spread over several stops only as a last resort, and that otherwise an order
   gets the same plan from repeating absences as from listing each of their times.
@@ -157,4 +160,5 @@ printing (src/rules.stet):
 - That no other choice of stops has fewer minutes late, or as many and an earlier finish, if each
   job's swaps stay together and in their turn, and no worn cutter is passed over by staying in the
   ring. For a small batch, none that ties on both has fewer stops, or as many and a longer stretch.
+  This compares stops for the same swaps. Other pockets might give a better plan.
 - That the search takes a few seconds for shops of many shapes (slow/search_time.py, run by hand).
