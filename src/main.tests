@@ -788,3 +788,81 @@ test "a job isn't refused because its swaps are too many for any gap" with scena
     """
   expect_plan("", shop, plan)
 }
+
+test "a wide cutter goes in beside another, and doesn't wait overnight to replace it"
+    with scenarios {
+  shop = `
+    {"ring": {"pockets": 4}, "swap_minutes": 2,
+     "operator_away": [
+       {"from": 480, "to": 1440, "every": "day"}],
+     "tools": [
+       {"name": "face", "wide": true, "life": 900, "cutters": [{"remaining": 900, "pocket": 1}]},
+       {"name": "bore", "wide": true, "life": 900}],
+     "jobs": [
+       {"name": "base", "minutes": {"face": 500}, "due": 1200},
+       {"name": "hub", "minutes": {"bore": 500}, "due": 1200}]}
+    `
+  plan = """
+    2 jobs, 1 swap in 1 stop, finished at minute 1002
+    Order: base, hub
+    Duplicates to prepare: none
+    Longest unattended stretch: 1000 min, minute 2 to 1002 (base, hub)
+    Late: none
+
+    At each stop, take out all the cutters listed before you put any in.
+
+    Stop 1, minute 0 to 2: 1 swap
+      Pocket  Take out  Put in
+           3  -         bore #1 (wide)
+
+    Job base, minute 2 to 502
+      Pocket  Cutter   Cuts  Life left
+           1  face #1   500        400
+
+    Job hub, minute 502 to 1002
+      Pocket  Cutter   Cuts  Life left
+           3  bore #1   500        400
+
+    """
+  expect_plan("--tries 0", shop, plan)
+}
+
+test "a wide cutter stays in while there's room, however far off its next job is" with scenarios {
+  var jobs = List<Text>(), runs = ""
+  for at in 0..28 {
+    (tool, heading, row) = match at {
+      0 => ("face", "Cutter ", "1  face #1    10        890")
+      1 => ("bore", "Cutter ", "3  bore #1    10        890")
+      27 => ("face", "Cutter ", "1  face #1    10        880")
+      else => ("drill", "Cutter  ", "5  drill #1    10        {910 - 10 * at}")
+    }
+
+    jobs.push("\{\"name\": \"j{at}\", \"minutes\": \{\"{tool}\": 10}}")
+    runs.add("\nJob j{at}, minute {10 * at + 2} to {10 * at + 12}\n")
+    runs.add("  Pocket  {heading}  Cuts  Life left\n       {row}\n")
+  }
+
+  shop = `
+    {"ring": {"pockets": 6}, "swap_minutes": 2,
+     "tools": [
+       {"name": "face", "wide": true, "life": 900, "cutters": [{"remaining": 900, "pocket": 1}]},
+       {"name": "bore", "wide": true, "life": 900},
+       {"name": "drill", "life": 900, "cutters": [{"remaining": 900, "pocket": 5}]}],
+     "jobs": [JOBS]}
+    `
+  names = List.filled_by(28, at => "j{at}").join(", ")
+  plan = """
+    28 jobs, 1 swap in 1 stop, finished at minute 282
+    Order: {names}
+    Duplicates to prepare: none
+    Longest unattended stretch: 280 min, minute 2 to 282 ({names})
+
+    At each stop, take out all the cutters listed before you put any in.
+
+    Stop 1, minute 0 to 2: 1 swap
+      Pocket  Take out  Put in
+           3  -         bore #1 (wide)
+    {runs}
+    """
+  expect_plan("--tries 0", shop.replace("JOBS", jobs.join(", ")), plan)
+}
