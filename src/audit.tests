@@ -16,6 +16,8 @@ type Floor {
   idle_since: Minutes = 0,                   // When the last job or stop ended.
   stops_since_job: List<Minutes> = [],       // Their lengths.
   swaps_since_job: List<(Text, Text)> = [],  // What they took out, and put in.
+  ever_put_in: Set<Text> = Set(),
+  has_taken_out: Bool = false,
   jobs_done: List<Text> = [],
   late: List<(Text, Minutes)> = [],
   swaps: Int = 0,
@@ -45,6 +47,9 @@ fn written(minutes: Minutes) -> Text {
 fn Floor.tool(self, cutter: Str) -> read ToolFile {
   @file.tools.first_where(tool => tool.name == cutter.cut('#').0) else panic("no such tool")
 }
+
+// Among its tool's cutters, from 0.
+fn position(cutter: Str) -> Int { number(cutter.cut('#').1 else panic("no number")) - 1 }
 
 // What plans are ranked by, in the order that NOTES.md gives. Lower is better.
 pub data Rank {
@@ -96,6 +101,7 @@ pub fn audit(file: ShopFile, printed: Str) -> Rank {
   }
 
   expect floor.unused.is_empty() and not floor.is_cutter_waiting
+  floor.check_room()
   floor.check_summary(summary)
   floor.rank()
 }
@@ -135,6 +141,7 @@ fn Floor.stop(edit self, start: Minutes, end: Minutes, rows: [List<Str>]) {
 
   for row in rows {
     expect (@pockets.swap_remove(number(row[0])) else "-") == row[1]
+    if row[1] != "-" { @has_taken_out = true }
   }
 
   for row in rows {
@@ -189,6 +196,7 @@ fn Floor.put_in(edit self, pocket: Int, cutter: Str) {
   }
 
   @pockets[pocket] = cutter
+  @ever_put_in.add(cutter)
   _ = @unloaded.swap_remove(cutter)
 }
 
@@ -232,7 +240,7 @@ fn Floor.run(edit self, name: Str, start: Minutes, end: Minutes, rows: [List<Str
 // Whether the tool's cutters with lower numbers than this one won't last through all the jobs.
 fn Floor.is_needed_anyway(self, duplicate: Str) -> Bool {
   tool = @tool(duplicate)
-  earlier = number(duplicate.cut('#').1 else panic("no number")) - 1 - tool.cutters.size
+  earlier = position(duplicate) - tool.cutters.size
   tool.cutters.sum(cutter => cutter.remaining) + tool.life * earlier
     < @file.jobs.sum(job => job.minutes.get(tool.name) else 0)
 }
@@ -293,6 +301,13 @@ fn Floor.check_most_worn_first(edit self, rows: [List<Str>]) {
 
   @just_put_in.retain(cutter => not rows.any(row => row[1] == cutter))
   @is_cutter_waiting = is_waiting
+}
+
+// A cutter is only taken out or moved if the starting ring lacks the room for those that go in.
+fn Floor.check_room(self) {
+  added = @ever_put_in.filter(cutter => @tool(cutter).cutters.get(position(cutter))?.pocket is none)
+  wide = added.count(cutter => @tool(cutter).wide)
+  expect not (@has_taken_out and @file.has_room_to_add(wide, added.size - wide))
 }
 
 fn Floor.check_summary(self, lines: [Str]) {

@@ -60,6 +60,18 @@ test "and for shops whose jobs can't run at just any time" (seed: u32, grain: Gr
   check_plans(samples.fitting_shop(seed, grain, most_jobs: 12).constrained(seed, grain))
 }
 
+// The ring grows from too small for all the cutters, through just enough, to plenty.
+test "and for rings with pockets to spare" {
+  seed = u32(each(0..300))
+  var file =
+    each(samples.fitting_shop(seed, :whole, most_jobs: 6), samples.scrappy_shop(seed, :whole))
+  for _ in 0..12 {
+    file.ring.pockets += 1
+    file.jobs = file.jobs.filter(job => file.can_fit(job))
+    if not file.jobs.is_empty() { _ = audit(file, printed_plan(file, seed % 2)) }
+  }
+}
+
 fn shop_on_shifts(seed: u32, grain: Grain, most_jobs: Int) -> ShopFile {
   file = samples.fitting_shop(seed, grain, most_jobs)
   (if seed % 2 == 0 { file } else { file.constrained(seed, grain) }).on_shifts(seed, grain)

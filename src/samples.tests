@@ -176,15 +176,40 @@ pub fn ShopFile.can_fit(self, job: JobFile) -> Bool {
   @ring.has_room(wide, narrow)
 }
 
-// Tries every choice of pockets for the wide cutters that don't have one of these seats yet.
-pub fn RingFile.has_room(self, wide: Int, narrow: Int, seats: [Int] = []) -> Bool {
-  free = List.filled_by(@pockets, at => at + 1).filter(pocket => {
-    not @out_of_service.has(pocket)
-      and not seats.any(seat => [0, 1, @pockets - 1].has((seat - pocket).abs()))
-  })
+// Whether a wide cutter in one of these seats would take or block the pocket.
+fn RingFile.is_covered(self, pocket: Int, seats: [Int]) -> Bool {
+  seats.any(seat => [0, 1, @pockets - 1].has((seat - pocket).abs()))
+}
 
-  if seats.size == wide { return free.size >= narrow }
-  free.any(seat => seat > (seats.last() else 0) and @has_room(wide, narrow, seats + [seat]))
+fn RingFile.in_service(self) -> List<Int> {
+  List.filled_by(@pockets, at => at + 1).filter(pocket => not @out_of_service.has(pocket))
+}
+
+// Tries every choice of `seats` for the wide cutters. The narrow ones get what's left of `free`.
+fn RingFile.can_seat(self, wide: Int, narrow: Int, seats: [Int], free: [Int]) -> Bool {
+  if free.size < wide + narrow { return false }
+  wide == 0 or seats.any(seat => {
+    left = free.filter(pocket => not @is_covered(pocket, [seat]))
+    @can_seat(wide - 1, narrow, seats.filter(other => other > seat and left.has(other)), left)
+  })
+}
+
+pub fn RingFile.has_room(self, wide: Int, narrow: Int) -> Bool {
+  @can_seat(wide, narrow, @in_service(), @in_service())
+}
+
+// Whether so many more cutters fit, while those that start in the ring stay where they are.
+pub fn ShopFile.has_room_to_add(self, wide: Int, narrow: Int) -> Bool {
+  var taken = List<Int>(), free = @ring.in_service()
+  for tool in @tools {
+    pockets = tool.cutters.filter_map(cutter => cutter.pocket)
+    free.retain(
+      each => not pockets.has(each) and not (tool.wide and @ring.is_covered(each, pockets))
+    )
+    taken += pockets
+  }
+
+  @ring.can_seat(wide, narrow, free.filter(pocket => not @ring.is_covered(pocket, taken)), free)
 }
 
 // A small ring and a few tools with many worn cutters, which often won't all fit in it together.

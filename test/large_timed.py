@@ -1,6 +1,6 @@
 #!/usr/bin/env python3
 """Runs the built program, $PROGRAM, on large shops with earlier operations, ready and due times."""
-from shops import job, nights, plan, rng, tools
+from shops import job, nights, plan, rng, summary, tools
 
 
 def operations(at):
@@ -25,3 +25,11 @@ plan(1, lasting, [{"a": 1}] * 50_000, options=["--tries", "100"],
 # Each swap that's done before a long absence makes the first job more late, and the last one less.
 singles = [{f"t{at}": 10 if at else 200} for at in range(200)]
 plan(250, tools(200), singles, [(200, 2400)], fields=lambda at: {} if at % 199 else {"due": 0})
+
+# The ring has room for all 75 tools, of which 15 are wide, and one stop leaves nothing late.
+week = [(240, 270, "day"), (480, 1440, "day"), (7200, 10080, "week")]
+mixed = [{"name": f"t{at}", "life": 10**6, "wide": at % 5 == 0} for at in range(75)]
+batch = [job(range(75), 5) for _ in range(200)]
+ends = [75 + sum(sum(each.values()) for each in batch[:at + 1]) for at in range(200)]
+lines = summary(120, mixed, batch, week, fields=lambda at: {"due": ends[at]})
+assert lines[0].startswith("200 jobs, 75 swaps in 1 stop,") and lines[-1] == "Late: none"

@@ -8,8 +8,8 @@ rng = random.Random(1)
 nights = [(day * 1440 + 600, day * 1440 + 1440) for day in range(365)]
 
 
-def plan(pockets, tools, jobs, away=(), options=(), seconds=120, fields=lambda at: {}):
-    """Returns the number of swaps, after checking that each job runs once."""
+def summary(pockets, tools, jobs, away=(), options=(), seconds=120, fields=lambda at: {}):
+    """Returns the summary's lines, after checking that each job runs once."""
     shop = {
         "ring": {"pockets": pockets},
         "swap_minutes": 1,
@@ -25,7 +25,12 @@ def plan(pockets, tools, jobs, away=(), options=(), seconds=120, fields=lambda a
     ).stdout.splitlines()
     ran = [line.split()[1].rstrip(",") for line in printed if line.startswith("Job ")]
     assert sorted(ran) == sorted(job["name"] for job in shop["jobs"])
-    return int(printed[0].split()[2].replace(",", ""))
+    return printed[:printed.index("")]
+
+
+def plan(*shop, **details):
+    """Returns the number of swaps."""
+    return int(summary(*shop, **details)[0].split()[2].replace(",", ""))
 
 
 def tools(count):
