@@ -22,6 +22,8 @@ Repeating absences never end, so a stop may fit in no gap at all. The ticket doe
 9. The summary names exactly the late jobs, each with its exact minutes.
 10. A repeating absence counts on every one of its days or weeks, however far the plan runs.
 11. Each stop starts at the operator's first chance.
+12. If the starting ring has room for all the cutters that the plan puts in, no cutter is taken out
+    or moved.
 
 ## Other rules that a user would notice
 - Plans are ranked by fewest minutes late in all, then fewest swaps, earliest finish, fewest

@@ -5,6 +5,7 @@ import ./placing { Worth, swap_cost }
 import ./ring { Capacity, Contents, Ring }
 import ./shop { Job, Shop }
 import ./stock { Stock }
+import ./vacancies
 
 // A job, and the swaps just before it.
 pub data Step { job: Size, swaps: List<Swap>, cuts: List<Cut> }
@@ -57,6 +58,12 @@ fn Outlook.worth(self, stock: Stock, id: Size, position: Size) -> Worth {
 
 // `order` has each job once, and each job's footprint fits in the ring.
 pub fn load(shop: Shop, capacity: Capacity, order: [Size]) -> Loading {
+  loading = load_job_by_job(shop, capacity, order)
+  takes_out = loading.steps.any(step => step.swaps.any(swap => swap.take_out is not none))
+  if takes_out { vacancies.fill(shop, loading) else loading } else { loading }
+}
+
+fn load_job_by_job(shop: Shop, capacity: Capacity, order: [Size]) -> Loading {
   var stock = Stock(shop), outlook = Outlook(shop, order), steps = List<Step>()
   var contents = shop.contents
   steps.reserve(order.size)

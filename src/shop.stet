@@ -35,6 +35,16 @@ pub fn Job.minutes_late(self, end: Minutes) -> Minutes {
 
 pub fn Shop.has_due_times(self) -> Bool { @jobs.any(job => job.due is not none) }
 
+// Each tool's minutes in all the jobs.
+pub fn Shop.demand(self) -> List<Minutes> {
+  var demand: List<Minutes> = List.filled(@tools.size, 0)
+  for job in @jobs {
+    for need in job.needs { demand[need.tool] += need.minutes }
+  }
+
+  demand
+}
+
 pub fn Shop.listed_order(self) -> List<Size> { List.filled_by(@jobs.size, job => job) }
 
 pub fn Shop.new_cutter(self, tool: Size) -> Cutter {

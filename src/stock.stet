@@ -56,7 +56,7 @@ pub fn Stock.new(shop: Shop) -> Stock {
     life: shop.life,
     is_loaded: List.filled(shop.cutters.size, false),
     usable: List.filled(shop.tools.size, []),
-    demand: List.filled(shop.tools.size, 0),
+    demand: shop.demand(),
   }
 
   for content in shop.contents {
@@ -65,10 +65,6 @@ pub fn Stock.new(shop: Shop) -> Stock {
 
   for id, cutter in shop.cutters { stock.usable[cutter.tool].push(id) }
   for tool in 0..shop.tools.size { stock.tidy(tool) }
-  for job in shop.jobs {
-    for need in job.needs { stock.demand[need.tool] += need.minutes }
-  }
-
   stock
 }
 
@@ -82,7 +78,7 @@ pub fn Stock.duplicates(self) -> List<Size> {
   @cutters[@shop.cutters.size..].map(cutter => cutter.tool)
 }
 
-fn Stock.add_duplicate(edit self, tool: Size) -> Size {
+pub fn Stock.add_duplicate(edit self, tool: Size) -> Size {
   id = @cutters.size
   @cutters.push(@shop.new_cutter(tool))
   @life.push(@shop.tools[tool].life)
@@ -94,7 +90,7 @@ fn Stock.add_duplicate(edit self, tool: Size) -> Size {
 
 fn Stock.total_life(self, ids: [Size]) -> Minutes { ids.sum(id => @life[id]) }
 
-fn Stock.loaded_life(self, tool: Size) -> Minutes {
+pub fn Stock.loaded_life(self, tool: Size) -> Minutes {
   @usable[tool].sum(id => if @is_loaded[id] { @life[id] } else { 0 })
 }
 

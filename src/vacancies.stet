@@ -1,0 +1,98 @@
+// Does without taking any cutter out, if the starting ring has the room. That can't be seen one job
+// at a time, since the first cutters have to leave seats for the wide ones that come later.
+import ./loading { Loading, Step }
+import ./machine { Swap }
+import ./ring { Cutter, Ring }
+import ./seating { Price }
+import ./shop { Shop }
+import ./stock { Stock }
+
+// A cutter that doesn't start in the ring, and has to go in.
+data Arrival { id: Size, cutter: Cutter }
+
+// The same jobs with no cutter taken out or moved, or none if there isn't the room. It puts in no
+// cutter that `loading` doesn't.
+pub fn fill(shop: Shop, loading: Loading) -> Loading? {
+  var waiting = try arrivals(shop, loading)
+  var pockets = try pockets_for(shop, waiting)
+  var stock = Stock(shop), steps = List<Step>()
+  for tool in loading.duplicates { _ = stock.add_duplicate(tool) }
+  for step in loading.steps {
+    job = shop.jobs[step.job]
+    var swaps = List<Swap>()
+    for need in job.needs {
+      while stock.loaded_life(need.tool) < need.minutes {
+        at = waiting.find_where(each => each.cutter.tool == need.tool)
+          else panic("the arrivals last through all the jobs")
+        swap = Swap { pocket: pockets.remove(at), take_out: none, put_in: waiting.remove(at).id }
+        stock.note_swaps([swap])
+        swaps.push(swap)
+      }
+    }
+
+    steps.push(Step { job: step.job, swaps, cuts: stock.cut(job) })
+  }
+
+  Loading { steps, duplicates: loading.duplicates }
+}
+
+// The cutters that `loading` brings in, in their turn, until each tool's would last through all the
+// jobs. It's none if they outnumber the empty pockets, which soon settles it for a crowded ring.
+fn arrivals(shop: Shop, loading: Loading) -> List<Arrival>? {
+  var lacking = shop.demand()
+  var is_loaded = List.filled(shop.cutters.size + loading.duplicates.size, false)
+  for content in shop.contents {
+    id = content else continue
+    is_loaded[id] = true
+    lacking[shop.cutters[id].tool] -= shop.life[id]
+  }
+
+  empty = shop.contents.count(content => content is none)
+  var found = List<Arrival>()
+  for step in loading.steps {
+    // The freshest cutter is the first to go in, and the last to cut.
+    for cut in reverse step.cuts {
+      id = cut.cutter
+      cutter = shop.cutters.get(id) else shop.new_cutter(loading.duplicates[id - shop.cutters.size])
+      if is_loaded[id] or lacking[cutter.tool] <= 0 { continue }
+      if found.size == empty { return none }
+      is_loaded[id] = true
+      lacking[cutter.tool] -= shop.life.get(id) else shop.tools[cutter.tool].life
+      found.push(Arrival { id, cutter })
+    }
+  }
+
+  found
+}
+
+// A pocket for each of these cutters, if they all fit around those in the starting ring.
+fn pockets_for(shop: Shop, arriving: [Arrival]) -> List<Size>? {
+  ring = shop.ring
+  var is_free = copy ring.in_service, suits_wide = copy ring.in_service
+  for at, content in shop.contents {
+    id = content else continue
+    is_free[at] = false
+    cover(ring, edit suits_wide, at)
+    if shop.cutters[id].is_wide { cover(ring, edit is_free, at) }
+  }
+
+  // The seats that block the fewest free pockets leave the most for narrow cutters.
+  prices = is_free.map(free => Price { seat: 0, clear: Int(free) })
+  wide_count = arriving.count(each => each.cutter.is_wide)
+  var seats = (try seating.cheapest_seats(Ring(suits_wide), prices, wide_count)).reversed()
+  for at in seats { cover(ring, edit is_free, at) }
+
+  var pockets = List<Size>()
+  for each in arriving {
+    at = try if each.cutter.is_wide { seats.pop() } else { is_free.find(true) }
+    is_free[at] = false
+    pockets.push(at)
+  }
+
+  pockets
+}
+
+// Rules out a pocket and both its neighbors.
+fn cover(ring: Ring, edit is_open: List<Bool>, at: Size) {
+  for covered in [ring.previous(at), at, ring.next(at)] { is_open[covered] = false }
+}
