@@ -103,11 +103,27 @@ fn Layout.room_beside(self, seats: [Size]) -> Size {
   is_free.count(free => free)
 }
 
+// Whether a wide cutter could go somewhere without displacing any other.
+fn Layout.has_open_seat(self) -> Bool {
+  for at, pocket in @pockets {
+    if pocket.cutter is none
+        and @ring.in_service[at]
+        and @pockets[@ring.previous(at)].cutter is none
+        and @pockets[@ring.next(at)].cutter is none {
+      return true
+    }
+  }
+
+  false
+}
+
 // Charges more and more for each blocked pocket, until the narrow cutters fit. The last charge
 // outweighs all other costs together, so it finds the tightest seating that there is.
 fn Layout.choose_seats(self, count: Size, narrow_count: Size) -> List<Size> {
+  // An open seat can be filled ahead of time, which is worth all the room that it takes.
+  displacing = if @has_open_seat() { 3 * room_cost } else { 0 }
   for crowding in [0, swap_cost, 4 * swap_cost * @pockets.size] {
-    prices = List.filled_by(@pockets.size, at => @price(at, crowding))
+    prices = List.filled_by(@pockets.size, at => @price(at, displacing, crowding))
     seats = seating.cheapest_seats(@ring, prices, count) else break
     if @room_beside(seats) >= narrow_count { return seats }
   }
@@ -115,7 +131,7 @@ fn Layout.choose_seats(self, count: Size, narrow_count: Size) -> List<Size> {
   panic("the ring has the capacity for the wanted cutters")
 }
 
-fn Layout.price(self, at: Size, crowding: Int) -> Price {
+fn Layout.price(self, at: Size, displacing: Int, crowding: Int) -> Price {
   if not @ring.in_service[at] { return Price { seat: 0, clear: 0 } }
 
   // Leaving a wanted wide cutter where it is saves taking it out.
@@ -123,7 +139,7 @@ fn Layout.price(self, at: Size, crowding: Int) -> Price {
   if pocket.is_wide and pocket.is_wanted { return Price { seat: -swap_cost, clear: crowding } }
 
   room = if pocket.is_wide or @is_blocked(at) { 0 } else { room_cost }
-  loss = if pocket.cutter is none { 0 } else { pocket.worth }
+  loss = if pocket.cutter is none { 0 } else { pocket.worth + displacing }
   removal = if pocket.cutter is none { 0 } else { swap_cost }
   Price { seat: swap_cost + loss + room, clear: removal + loss + room + crowding }
 }

@@ -115,5 +115,8 @@ test "no other seat for a wide cutter does less of one harm and no more of the o
     after[seat] = 0
     other = harms(ring, before, after)
     expect other == chosen or [0, 1, 2].any(harm => other[harm] > chosen[harm])
+
+    // No cutter leaves if another seat would spare them all.
+    if other[1] == 0 { expect chosen[1] == 0 }
   }
 }

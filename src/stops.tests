@@ -28,6 +28,10 @@ test "the operator loads for the night before leaving" {
   expect gathered(shop).finish() == 55
 }
 
+test "two wide cutters go in before the night, even if a later job needs the whole ring" {
+  expect job_counts(lettered(6, ["W", "X", "abcdef"], away: [(5, 900)])) == [2, 1]
+}
+
 test "a worn cutter is loaded ahead for a later job, and waits for that job" {
   plan = gathered(worn(2, [[30, 8]], [[10], [25]], away: [(5, 900)]).shop())
   expect plan.finish() == 37
