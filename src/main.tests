@@ -866,3 +866,54 @@ test "a wide cutter stays in while there's room, however far off its next job is
     """
   expect_plan("--tries 0", shop.replace("JOBS", jobs.join(", ")), plan)
 }
+
+test "of two cutters that the same job needs next, the idle one makes way before the night"
+    with scenarios {
+  shop = `
+    {"ring": {"pockets": 2}, "swap_minutes": 2,
+     "operator_away": [
+       {"from": 480, "to": 1440, "every": "day"}],
+     "tools": [
+       {"name": "A", "life": 900, "cutters": [{"remaining": 900, "pocket": 1}]},
+       {"name": "B", "life": 900, "cutters": [{"remaining": 900, "pocket": 2}]},
+       {"name": "C", "life": 900}],
+     "jobs": [
+       {"name": "j0", "minutes": {"A": 500}},
+       {"name": "j1", "minutes": {"C": 500}, "after": ["j0"], "due": 1200},
+       {"name": "j2", "minutes": {"A": 10, "B": 10}, "after": ["j1"]}]}
+    `
+  plan = """
+    3 jobs, 2 swaps in 2 stops, finished at minute 1462
+    Order: j0, j1, j2
+    Duplicates to prepare: none
+    Longest unattended stretch: 1000 min, minute 2 to 1002 (j0, j1)
+    Late: none
+
+    At each stop, take out all the cutters listed before you put any in.
+
+    Stop 1, minute 0 to 2: 1 swap
+      Pocket  Take out  Put in
+           2  B #1      C #1
+
+    Job j0, minute 2 to 502
+      Pocket  Cutter  Cuts  Life left
+           1  A #1     500        400
+
+    Job j1, minute 502 to 1002
+      Pocket  Cutter  Cuts  Life left
+           2  C #1     500        400
+
+    Wait for the operator, minute 1002 to 1440
+
+    Stop 2, minute 1440 to 1442: 1 swap
+      Pocket  Take out  Put in
+           2  C #1      B #1
+
+    Job j2, minute 1442 to 1462
+      Pocket  Cutter  Cuts  Life left
+           1  A #1      10        390
+           2  B #1      10        890
+
+    """
+  expect_plan("", shop, plan)
+}
