@@ -164,6 +164,27 @@ test "of the cutters with no work left, the one that has been idle longest is ta
   }
 }
 
+fn Scene.next_job(self, id: Size) -> Int? {
+  @jobs.find_where(job => job.needs.any(need => need.tool == @tool[id]))
+}
+
+test "and so is the longer idle of two that the same job needs next" {
+  for scene in narrow_scenes(u32(each(0..500)), each(Grain.all)) {
+    for id in scene.leaving().filter(each => not scene.is_finished(each)) {
+      rivals = scene.staying().filter(other => scene.next_job(other) == scene.next_job(id))
+      expect scene.next_job(id) == 0
+        or rivals.all(other => scene.last_cut[id] <= scene.last_cut[other])
+    }
+  }
+}
+
+test "and so are those that a wide cutter displaces" {
+  turn = each(0..6)
+  shop = lettered(6, ["abcdef", "abcdefabcdef"[turn..turn + 3], "W", "abcdef"])
+  pockets = loaded(shop).steps[2].swaps.map(swap => (swap.pocket + 6 - turn) % 6)
+  expect pockets.sorted() == [3, 4, 5]
+}
+
 fn check_what_goes_in(file: ShopFile) {
   for scene in scenes(file) {
     for pocket, content in scene.after {

@@ -1,3 +1,4 @@
+import random
 import ./audit { Rank, audit }
 import ./minutes { Minutes, show }
 import ./report
@@ -120,6 +121,25 @@ test "an operator who leaves for good is refused just if the plan would wait for
     expect audit(file, printed_plan(file, 30)) <= audit(file, printed_plan(file, 0))
   } else {
     expect make_plan(file.shop(), 0) fails NoTimeToSwap { .. }
+  }
+}
+
+test "without wide tools, the summary is the same whichever pockets the cutters start in" {
+  seed = u32(each(0..300))
+  var file = each(shop_on_shifts(seed, :whole, most_jobs: 12), samples.scrappy_shop(seed, :whole))
+  for edit tool in file.tools { tool.wide = false }
+
+  var moved = copy file, pockets = file.ring.in_service(), rng = random.new(seed)
+  rng.shuffle(edit pockets)
+  for edit tool in moved.tools {
+    for edit cutter in tool.cutters {
+      if cutter.pocket is not none { cutter.pocket = pockets.pop() }
+    }
+  }
+
+  for tries in [0, 2, 30] {
+    expect printed_plan(moved, tries).cut_text("\n\n").0
+      == printed_plan(file, tries).cut_text("\n\n").0
   }
 }
 

@@ -181,7 +181,7 @@ fn RingFile.is_covered(self, pocket: Int, seats: [Int]) -> Bool {
   seats.any(seat => [0, 1, @pockets - 1].has((seat - pocket).abs()))
 }
 
-fn RingFile.in_service(self) -> List<Int> {
+pub fn RingFile.in_service(self) -> List<Int> {
   List.filled_by(@pockets, at => at + 1).filter(pocket => not @out_of_service.has(pocket))
 }
 
