@@ -24,6 +24,7 @@ Repeating absences never end, so a stop may fit in no gap at all. The ticket doe
 11. Each stop starts at the operator's first chance.
 12. If the starting ring has room for all the cutters that the plan puts in, no cutter is taken out
     or moved.
+13. Without wide tools, the summary is the same whichever pockets the ring's cutters start in.
 
 ## Other rules that a user would notice
 - Plans are ranked by fewest minutes late in all, then fewest swaps, earliest finish, fewest
@@ -58,7 +59,9 @@ Repeating absences never end, so a stop may fit in no gap at all. The ticket doe
   worn ones wouldn't fit in the ring together. So worn cutters are used even when a new one would
   save a swap. Where a duplicate is needed anyway, it's loaded before a worn cutter from the shelf.
 - A cutter is only put in for a job that can't start without it. A narrow one takes an empty pocket
-  first, and then that of a cutter with no work left, the longest idle first.
+  first, then that of a cutter with no work left, and then that of the one that's needed latest. On a
+  tie the longest idle comes out, and then the first listed. A wide one prefers an empty pocket with
+  empty neighbors.
 - The control uses the cutters that each job lists. Of a tool's cutters in the ring,
   the most worn cuts first, and may be run to exactly zero. One that was loaded ahead for a later
   job waits for that job.

@@ -11,23 +11,22 @@ and due times.
 
 The plan begins like this, and goes on with every stop and job:
 
-    8 jobs, 13 swaps in 3 stops, finished at minute 798.5
-    Order: flange, housing, bracket, cover, impeller, diffuser, coupling, hub
+    8 jobs, 13 swaps in 4 stops, finished at minute 798.5
+    Order: cover, bracket, housing, flange, coupling, diffuser, impeller, hub
     Duplicates to prepare: rough-16 #3, face-80 #2, ball-6 #2
-    Longest unattended stretch: 487 min, minute 311.5 to 798.5 (impeller, diffuser, coupling, hub)
+    Longest unattended stretch: 487 min, minute 311.5 to 798.5 (coupling, diffuser, impeller, hub)
 
     At each stop, take out all the cutters listed before you put any in.
 
-    Stop 1, minute 0 to 8: 4 swaps
+    Stop 1, minute 0 to 6: 3 swaps
       Pocket  Take out  Put in
-           6  -         drill-8.5 #1
-           8  -         bore-62 #1 (wide)
-          10  -         tap-M10 #1
-          11  -         rough-16 #3
+           6  -         drill-5 #1
+           8  -         tap-M6 #1
+           9  -         chamfer #1
 
-    Job flange, minute 8 to 71
-      Pocket  Cutter        Cuts  Life left
-           1  face-80 #1      20         50
+    Job cover, minute 6 to 50.5
+      Pocket  Cutter      Cuts  Life left
+           1  face-80 #1    18         52
 
 A *swap* is one pocket being filled, emptied or exchanged. Each tool's cutters are numbered as you
 list them, and then come its duplicates. **The control has to use the cutters that each job lists.**

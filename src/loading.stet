@@ -17,7 +17,6 @@ pub fn Loading.swap_count(self) -> Int { @steps.sum(step => step.swaps.size) }
 
 // When each tool is needed next, and when each cutter last cut, by position in the order.
 type Outlook {
-  job_count: Size,
   upcoming: List<List<Size>>,  // For each tool. The soonest is last.
   idle_since: List<Size>,      // For each cutter.
 }
@@ -28,7 +27,7 @@ fn Outlook.new(shop: Shop, order: [Size]) -> Outlook {
     for need in shop.jobs[job].needs { upcoming[need.tool].push(position) }
   }
 
-  Outlook { job_count: order.size, upcoming, idle_since: List.filled(shop.cutters.size, 0) }
+  Outlook { upcoming, idle_since: List.filled(shop.cutters.size, 0) }
 }
 
 fn Outlook.note_use(edit self, tool: Size) {
@@ -46,13 +45,16 @@ const least_useful = swap_cost / 64
 // The odds that a cutter can stay until it's needed halve over about this many jobs.
 const horizon = 8
 
-// Of the cutters with no more work, the longest idle goes first, as that swap can be done earliest.
+// Of the cutters that the same job needs next, or that have no more work, the longest idle goes
+// first, as that swap can be done earliest.
 fn Outlook.worth(self, stock: Stock, id: Size, position: Size) -> Worth {
   tool = stock.cutters[id].tool
   if @upcoming[tool].last() is some(next_use) and stock.is_useful(id) {
-    least_useful + (swap_cost - least_useful) * horizon / (horizon + next_use - position)
+    least_useful
+      + (swap_cost - least_useful) * horizon / (horizon + next_use - position)
+      + @idle_since[id]
   } else {
-    1 + (least_useful - 2) * @idle_since[id] / @job_count
+    1 + @idle_since[id]
   }
 }
 

@@ -102,8 +102,8 @@ test "the README's example" with scenarios {
   set_time_limit(120s)
   with_tool(() => {
     expect run_command("", input: pump_parts).stdout.lines()[..3] == [
-      "8 jobs, 13 swaps in 3 stops, finished at minute 798.5",
-      "Order: flange, housing, bracket, cover, impeller, diffuser, coupling, hub",
+      "8 jobs, 13 swaps in 4 stops, finished at minute 798.5",
+      "Order: cover, bracket, housing, flange, coupling, diffuser, impeller, hub",
       "Duplicates to prepare: rough-16 #3, face-80 #2, ball-6 #2",
     ]
   })

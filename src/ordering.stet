@@ -228,6 +228,7 @@ fn urgent_jobs_first(shop: Shop) -> List<Size> {
 // the tools that were used most recently.
 fn greedy_order(shop: Shop, priority: fn(Size, Minutes) -> (Int, Int)) -> List<Size> {
   var recent = shop.contents.filter_map(content => content.map(id => shop.cutters[id].tool))
+  recent.sort()  // Their pockets mustn't matter.
   var backlog = Backlog(shop.jobs), order = List<Size>(), elapsed: Minutes = 0
   var waiting = shop.listed_order().filter(job => backlog.is_free(job))
   loop {

@@ -3,7 +3,8 @@ import ./ring { Contents, Cutter, Ring }
 import ./seating { Price }
 
 // Costs are in fractions of a swap, since a cutter that's taken out may or may not have to return.
-pub const swap_cost = 1 << 24
+// They're fine enough for small amounts to break ties, and the largest ring's still add up.
+pub const swap_cost = 1 << 40
 
 // A wide cutter would rather share a pocket that's already blocked than block another.
 const room_cost = swap_cost / 8
@@ -58,15 +59,14 @@ fn Layout.is_blocked(self, at: Size) -> Bool {
 }
 
 // A blocked pocket is never needed: replacing the wide cutter beside it frees it for the next one.
+// A tie goes by cutter and not by pocket, so that it doesn't matter where the cutters started.
 fn Layout.cheapest_for_narrow(self) -> Size {
-  var best: Size? = none, least = Int.max_value()
+  var best: Size? = none, least = (Int.max_value(), 0)
   for at, pocket in @pockets {
-    if pocket.worth < least
-        and not pocket.is_wanted
-        and @ring.in_service[at]
-        and not @is_blocked(at) {
+    cost: (Int, Int) = (pocket.worth, pocket.cutter else 0)
+    if cost < least and not pocket.is_wanted and @ring.in_service[at] and not @is_blocked(at) {
       best = at
-      least = pocket.worth
+      least = cost
     }
   }
 
