@@ -917,3 +917,47 @@ test "of two cutters that the same job needs next, the idle one makes way before
     """
   expect_plan("", shop, plan)
 }
+
+test "a rush job goes first, though its swaps then have to be spread" with scenarios {
+  shop = `
+    {"ring": {"pockets": 2}, "swap_minutes": 5,
+     "operator_away": [
+       {"from": 9, "to": 1440, "every": "day"}],
+     "tools": [
+       {"name": "face", "life": 9000},
+       {"name": "drill", "life": 9000}],
+     "jobs": [
+       {"name": "base", "minutes": {"face": 3000}},
+       {"name": "cover", "minutes": {"face": 10, "drill": 20}, "due": 1500}]}
+    `
+  plan = """
+    2 jobs, 2 swaps in 2 stops, finished at minute 4475
+    Order: cover, base
+    Duplicates to prepare: none
+    Longest unattended stretch: 3030 min, minute 1445 to 4475 (cover, base)
+    Late: none
+
+    At each stop, take out all the cutters listed before you put any in.
+
+    Stop 1, minute 0 to 5: 1 swap
+      Pocket  Take out  Put in
+           1  -         face #1
+
+    Wait for the operator, minute 5 to 1440
+
+    Stop 2, minute 1440 to 1445: 1 swap
+      Pocket  Take out  Put in
+           2  -         drill #1
+
+    Job cover, minute 1445 to 1475
+      Pocket  Cutter    Cuts  Life left
+           1  face #1     10       8990
+           2  drill #1    20       8980
+
+    Job base, minute 1475 to 4475
+      Pocket  Cutter   Cuts  Life left
+           1  face #1  3000       5990
+
+    """
+  expect_plan("", shop, plan)
+}
