@@ -110,7 +110,7 @@ fn Search.try_each(edit self, orders: [List<Size>]) {
 // Tries the starting order and up to `most_tries` others, and returns the best.
 pub fn best_order(shop: Shop, capacity: Capacity, most_tries: Size?) -> List<Size> {
   claim cost(shop, capacity, result) <= cost(shop, capacity, starting_order(shop))
-  claim if most_tries != 0 and not needs_spreading(shop, capacity, due_order(shop)) {
+  claim if most_tries != 0 {
     cost(shop, capacity, result) <= cost(shop, capacity, due_order(shop))
   }
 

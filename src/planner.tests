@@ -24,23 +24,19 @@ fn check_shop(take file: ShopFile) {
 }
 
 // The plan only departs from the starting order to do better, and only takes more swaps to be less
-// late. Even after one try, it's no more late than with the jobs listed by due time, unless
-// that takes spreading swaps.
+// late. Even after one try, it's no more late than with the jobs listed by due time.
 fn check_plans(file: ShopFile) {
   if file.jobs.is_empty() { return }
   (chosen, starting) = (printed_plan(file, 30), printed_plan(file, 0))
   (chosen_rank, starting_rank) = (audit(file, chosen), audit(file, starting))
   expect (chosen_rank.late, chosen_rank.swaps) <= (starting_rank.late, starting_rank.swaps)
-  expect (spreads_swaps(chosen), chosen_rank) < (spreads_swaps(starting), starting_rank)
-    or chosen == starting
+  expect chosen_rank < starting_rank or chosen == starting
 
   names = file.in_starting_order().jobs.map(job => job.name)
   expect starting.lines()[1] == "Order: {names.join(", ")}"
 
   by_due = ShopFile { ..file, jobs: file.jobs.sorted_by(job => (job.due is none, job.due else 0)) }
-  plan_by_due = printed_plan(by_due, 0)
-  most_late = audit(by_due, plan_by_due).late
-  if spreads_swaps(plan_by_due) { return }
+  most_late = audit(by_due, printed_plan(by_due, 0)).late
   expect chosen_rank.late <= most_late and audit(file, printed_plan(file, 1)).late <= most_late
 }
 
@@ -164,6 +160,12 @@ test "no order of a small batch ranks above the chosen one" {
 test "nor does any order that's allowed, when jobs can't run at just any time" {
   (seed, grain) = (u32(each(0..150)), each(Grain.whole, :nudged))
   file = samples.fitting_shop(seed, grain, most_jobs: 4).constrained(seed, grain)
+  if file.jobs.is_empty() { return }
+  expect audit(file, printed_plan(file, 24)) == best_rank(file, 0)
+}
+
+test "nor when absences repeat, whether or not either order spreads swaps" {
+  file = shop_on_shifts(u32(each(0..300)), :whole, most_jobs: 4)
   if file.jobs.is_empty() { return }
   expect audit(file, printed_plan(file, 24)) == best_rank(file, 0)
 }
