@@ -1,11 +1,8 @@
 # Notes
 
 ## Open questions about the spec
-Repeating absences never end, so a stop may fit in no gap at all. The ticket doesn't say what then.
-- **May a job's swaps be spread over several stops, if no gap will ever hold them all?** That was ruled
-  out, but nothing else keeps both rule 4 and rule 6. So they're spread, as a last resort (see below).
-- **What if a swap is needed, and no gap will ever hold even one?** No plan can keep rules 1 and 4, so
-  rule 6 can't be kept in full. The absences are refused as bad input, with exit code 2.
+- **Should swaps be spread, if an earlier stop could hold them but would make a job late?** That takes
+  a repeat that only begins later on. A gap does hold them, so they're done in it, and not spread.
 
 ## Rules that must always hold
 1. Every job runs once, and starts with all its tools in the ring and enough life to finish.
@@ -25,20 +22,20 @@ Repeating absences never end, so a stop may fit in no gap at all. The ticket doe
 12. If the starting ring has room for all the cutters that the plan puts in, no cutter is taken out
     or moved.
 13. Without wide tools, the summary is the same whichever pockets the ring's cutters start in.
+14. Unless `--tries 0` is given, the plan has no more minutes late than the order by due time, whether
+    or not either spreads swaps.
 
 ## Other rules that a user would notice
 - Plans are ranked by fewest minutes late in all, then fewest swaps, earliest finish, fewest
   duplicates, fewest stops and longest stretch. The starting order wins a tie. So one swap fewer is
   worth even a night's wait, unless that adds to the minutes late.
-- Unless `--tries 0` is given, the plan has no more minutes late than `--tries 0` would give with the
-  jobs listed by `due`, if that plan spreads no swaps. That order is the first try, if it isn't the
-  starting order.
+- The order by due time is what `--tries 0` would give with the jobs listed by `due`. It's the first
+  try, if it isn't the starting order.
 - One job's swaps aren't spread over several stops just to save a night. They're spread only if their
   order has no plan otherwise, and no gap that's still to come would hold them. Each of those stops
   does as many swaps as fit, and leaves the ring safe. Cutters that trade pockets take one more swap
   if one stop can't move them all.
-- A plan that spreads swaps ranks below every plan that doesn't, apart from any that would break
-  rule 7.
+- A plan that spreads swaps ranks like any other.
 - If every order that's tried needs a swap when there will never be time for one, no plan is printed.
   The message names the job at which the order that gets furthest is stuck.
 - A job's swaps are brought forward together to an earlier stop where that helps, but no swap is

@@ -101,8 +101,11 @@ shift ends at 16:00, weekends are free, and the third Monday is a holiday.
 ]
 ```
 
-No stop can then take over 240 minutes. As a last resort, a job whose swaps take longer than that gets
-several stops in a row.
+No stop can then take over 240 minutes, and a job whose swaps take longer gets several stops in a row.
+
+**A long stop may wait for a far-off gap.** A job's swaps are spread only where no gap will ever hold
+them. If you list a year of breaks one by one, a stop that fits between none of them waits until they
+run out, with no warning. Give them an `every` instead.
 
 ## How sure it is
 
@@ -135,8 +138,7 @@ printing (src/rules.stet):
   proved that a swap is still needed by then, and some shops that have a plan are refused (REVIEWS.md).
 - If it finds a plan for the starting order, it chooses an order that's no worse: one with fewer
   minutes late, or with as many and no more swaps.
-- The chosen order is also no worse than the order by due time, unless `--tries 0` is given, or that
-  order needs a job's swaps spread over several stops.
+- The chosen order is also no worse than the order by due time, unless `--tries 0` is given.
 
 The last two go by the planner's own count of minutes late and swaps. It's only tested that it works
 out the two orders correctly, and that the printed plan has the chosen order and matches that count.

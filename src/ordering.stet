@@ -11,7 +11,6 @@ import ./stops { Schedule }
 
 // Lower is better, and an earlier field outweighs all later ones. Times are in thousandths.
 data Score {
-  is_last_resort: Bool,  // It has to spread swaps, or costs more than the starting order.
   jobs_left: Size,
   late: Lateness,
   swaps: Int,
@@ -28,13 +27,11 @@ data Candidate { order: List<Size>, score: Score }
 type Search {
   shop: read Shop,
   capacity: read Capacity,
-  starting_cost: Cost,
   best: Candidate,
   is_default: Bool,
   timed_work: Int = 0,
 }
   claim @best.score.cost() == cost(@shop, @capacity, @best.order)
-  claim @best.score.cost() <= @starting_cost
 
 // What rule 7 compares: the jobs that can't run, then the minutes late, and then the swaps.
 type Cost = (Size, Lateness, Int)
@@ -47,22 +44,15 @@ spec fn cost(shop: Shop, capacity: Capacity, order: [Size]) -> (Int, Int, Int) {
   (schedule.jobs_left(), schedule.timing().late, proposal.swap_count() + schedule.added_swaps())
 }
 
-spec fn needs_spreading(shop: Shop, capacity: Capacity, order: [Size]) -> Bool {
-  stops.schedule(shop, loading.load(shop, capacity, order)).may_spread
-}
-
 spec fn Search.is_no_worse_than(self, earlier: Search) -> Bool {
   identical(@shop, earlier.shop)
     and identical(@capacity, earlier.capacity)
-    and @starting_cost == earlier.starting_cost
-    and (@best.score.is_last_resort, @best.score.cost())
-      <= (earlier.best.score.is_last_resort, earlier.best.score.cost())
+    and @best.score.cost() <= earlier.best.score.cost()
 }
 
 fn Score.of(proposal: Loading, schedule: Schedule) -> Score {
   timing = schedule.timing()
   Score {
-    is_last_resort: schedule.may_spread,
     jobs_left: schedule.jobs_left(),
     late: timing.late,
     swaps: proposal.swap_count() + schedule.added_swaps(),
@@ -80,14 +70,11 @@ fn score(shop: Shop, proposal: Loading) -> Score {
 // Scores an order and keeps it if it's the best yet. Returns none if it's worse than `limit`.
 fn Search.try_order(edit self, order: [Size], limit: Score? = none) -> Score? {
   claim @is_no_worse_than(old self)
-  claim if limit is none and not needs_spreading(@shop, @capacity, order) {
-    cost(@shop, @capacity, order) > @starting_cost
-      or (not @best.score.is_last_resort and @best.score.cost() <= cost(@shop, @capacity, order))
-  }
+  claim if limit is none { @best.score.cost() <= cost(@shop, @capacity, order) }
 
   proposal = loading.load(@shop, @capacity, order)
   if limit is some(worst)
-      and not worst.is_last_resort
+      and worst.jobs_left == 0
       and worst.late == 0
       and proposal.swap_count() > worst.swaps {
     return none
@@ -95,8 +82,7 @@ fn Search.try_order(edit self, order: [Size], limit: Score? = none) -> Score? {
 
   schedule = stops.schedule(@shop, proposal)
   @timed_work += schedule.timed_work
-  var found = Score.of(proposal, schedule)
-  if found.cost() > @starting_cost { found.is_last_resort = true }
+  found = Score.of(proposal, schedule)
   if found < @best.score { @best = Candidate { order: copy order, score: found } }
   if limit is some(worst) and found > worst { none } else { found }
 }
@@ -120,13 +106,7 @@ pub fn best_order(shop: Shop, capacity: Capacity, most_tries: Size?) -> List<Siz
   grouped = similar_jobs_together(shop)
   tries = most_tries else default_tries(shop, loading.load(shop, capacity, grouped))
   first = Candidate { order: starting, score: score(shop, loading.load(shop, capacity, starting)) }
-  var search = Search {
-    shop,
-    capacity,
-    starting_cost: first.score.cost(),
-    best: first,
-    is_default: most_tries is none,
-  }
+  var search = Search { shop, capacity, best: first, is_default: most_tries is none }
 
   var tries_left = tries
   by_due = due_order(shop)

@@ -68,15 +68,16 @@ fn with_short_visits(shop: Shop) -> Shop {
   Shop { ..shop, operator: Operator([], [Repeat { from: 2, to: 1440, period: :day }]) }
 }
 
-test "swaps aren't spread to save a night" {
-  shop = with_short_visits(lettered(4, ["abcd", "a", "abc"]))
-  expect (best_score(shop, 0).finish, best_score(shop, 6).finish) == (1_522_000, 2_921_000)
+test "an order that has to spread swaps wins if it saves a night" {
+  shop = with_short_visits(lettered(4, ["a", "abc", "abcd"]))
+  expect (best_score(shop, 0).finish, best_score(shop, 6).finish) == (2_921_000, 1_522_000)
 }
 
-test "nor to be less late, unless the starting order does so" {
+test "or if it's less late, however the jobs are listed" {
   var shop = with_short_visits(lettered(4, ["a", "abc", "abcd"]))
   shop.jobs[2].due = 1500
-  expect best_order(shop, shop.ring.capacity(), 6) == [0, 1, 2]
+  expect best_score(shop, 0).late > 0 and best_score(shop, 6).late == 0
+  expect best_order(shop, shop.ring.capacity(), 6) == [2, 0, 1]
   shop.jobs.reverse()
   expect best_order(shop, shop.ring.capacity(), 6) == [0, 1, 2]
 }

@@ -25,7 +25,6 @@ const most_ways = 8
 // isn't enough, since a later one catches up with it if both then wait for the operator.
 pub type Schedule {
   ways: List<List<Progress>>,
-  pub readonly may_spread: Bool,
   pub readonly offers: Int = 0,      // How many ways were weighed, as a measure of the work.
   pub readonly timed_work: Int = 0,  // What ready and due times and repeats added, in items seen.
 }
@@ -100,8 +99,6 @@ data Choice { length: Minutes, end: Size }
 // tie it prefers fewer stops, and then a longer stretch. It only spreads a job's swaps over several
 // stops if the jobs can't all run otherwise, and if they still can't, it gets as far as it can.
 pub fn schedule(shop: Shop, loading: Loading) -> Schedule {
-  claim result.may_spread or result.jobs_left() == 0
-
   together = choose_stops(shop, loading, may_spread: false)
   if together.jobs_left() == 0 { together } else { choose_stops(shop, loading, may_spread: true) }
 }
@@ -114,7 +111,7 @@ fn choose_stops(shop: Shop, loading: Loading, may_spread: Bool) -> Schedule {
     if not step.swaps.is_empty() { with_swaps.push(at) }
   }
 
-  var found = Schedule { ways: List.filled(loading.steps.size + 1, []), may_spread }
+  var found = Schedule { ways: List.filled(loading.steps.size + 1, []) }
   at_first = Timing { late: 0, finish: 0, stops: 0, longest_stretch: 0 }
   found.ways[0].push(Progress { timing: at_first, stretch: 0, from: 0, way: 0 })
   var upcoming = with_swaps[..], choices = List<Choice>()
