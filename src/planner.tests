@@ -99,6 +99,12 @@ test "repeats give the plan that listing them would, unless that one outlasts th
   }
 }
 
+fn ShopFile.leave_for_good(edit self, from: Minutes) {
+  for start in [from, from + 720] {
+    @operator_away.push(AwayFile { from: start, to: start + 720, period: "day" })
+  }
+}
+
 test "an operator who leaves for good is refused just if the plan would wait for their return" {
   seed = each(0..500)
   var file = samples.fitting_shop(u32(seed), :whole, most_jobs: 12).constrained(u32(seed), :whole)
@@ -106,9 +112,7 @@ test "an operator who leaves for good is refused just if the plan would wait for
   from = samples.whole(seed % 100)
   var listed = copy file
   listed.operator_away.push(AwayFile { from, to: 500_000 })
-  for start in [from, from + 720] {
-    file.operator_away.push(AwayFile { from: start, to: start + 720, period: "day" })
-  }
+  file.leave_for_good(from)
 
   // Due times can make a plan wait that needn't.
   var undated = copy listed
@@ -137,6 +141,22 @@ test "without wide tools, the summary is the same whichever pockets the cutters 
     expect printed_plan(moved, tries).cut_text("\n\n").0
       == printed_plan(file, tries).cut_text("\n\n").0
   }
+}
+
+test "life that saves no duplicate never makes the plan worse, or gets the shop refused" {
+  (seed, grain) = (u32(each(0..400)), each(Grain.whole, :nudged))
+  var file = each(shop_on_shifts(seed, grain, most_jobs: 6), samples.scrappy_shop(seed, grain))
+  if file.jobs.is_empty() { return }
+  if seed % 3 == 0 { file.leave_for_good(samples.whole(seed)) }
+
+  var spent = copy file
+  for edit tool in spent.tools {
+    if not file.can_spare_cutters(tool) { continue }
+    for edit cutter in tool.cutters { cutter.remaining = 0 }
+  }
+
+  without = printed_plan(spent, 0) catch NoTimeToSwap(_) { return }
+  expect audit(file, printed_plan(file, 0)) <= audit(spent, without)
 }
 
 // The best rank that listing the jobs in any order gives, if the first `settled` stay in place.

@@ -212,6 +212,14 @@ pub fn ShopFile.has_room_to_add(self, wide: Int, narrow: Int) -> Bool {
   @ring.can_seat(wide, narrow, free.filter(pocket => not @ring.is_covered(pocket, taken)), free)
 }
 
+// Whether the duplicates that the tool needs anyway could do all its work.
+pub fn ShopFile.can_spare_cutters(self, tool: ToolFile) -> Bool {
+  work = @jobs.sum(job => job.minutes.get(tool.name) else 0)
+  var new: Minutes = 0
+  while new + tool.cutters.sum(cutter => cutter.remaining) < work { new += tool.life }
+  new >= work
+}
+
 // A small ring and a few tools with many worn cutters, which often won't all fit in it together.
 pub fn scrappy_shop(seed: u32, grain: Grain) -> ShopFile {
   var rng = random.new(seed)
