@@ -1,6 +1,10 @@
 # Notes
 
 ## Open questions about the spec
+- **Does a worn cutter "save a duplicate" if it only saves one that's added to make room?** Whether
+  duplicates could do all of a tool's work goes by minutes alone. In a tight ring, leaving the worn
+  cutters unused can then, rarely, take one more. That plan is still chosen if it ranks higher, since
+  it would be with 0 left on them.
 - **Should swaps be spread, if an earlier stop could hold them but would make a job late?** That takes
   a repeat that only begins later on. A gap does hold them, so they're done in it, and not spread.
 
@@ -55,6 +59,8 @@
 - A duplicate is added only if a tool's cutters on hand won't last through all the jobs, or if the
   worn ones wouldn't fit in the ring together. So worn cutters are used even when a new one would
   save a swap. Where a duplicate is needed anyway, it's loaded before a worn cutter from the shelf.
+- Where the duplicates that a tool needs anyway could do all its work, its worn cutters go unused if
+  that ranks higher, but not on a tie. For the other rules here, they then count as having no life.
 - A cutter is only put in for a job that can't start without it. A narrow one takes an empty pocket
   first, then that of a cutter with no work left, and then that of the one that's needed latest. On a
   tie the longest idle comes out, and then the first listed. A wide one prefers an empty pocket with

@@ -11,22 +11,24 @@ and due times.
 
 The plan begins like this, and goes on with every stop and job:
 
-    8 jobs, 13 swaps in 4 stops, finished at minute 798.5
-    Order: cover, bracket, housing, flange, coupling, diffuser, impeller, hub
-    Duplicates to prepare: rough-16 #3, face-80 #2, ball-6 #2
-    Longest unattended stretch: 487 min, minute 311.5 to 798.5 (coupling, diffuser, impeller, hub)
+    8 jobs, 13 swaps in 3 stops, finished at minute 798.5
+    Order: housing, flange, cover, bracket, impeller, diffuser, coupling, hub
+    Duplicates to prepare: face-80 #2, rough-16 #3, ball-6 #2
+    Longest unattended stretch: 487 min, minute 311.5 to 798.5 (impeller, diffuser, coupling, hub)
 
     At each stop, take out all the cutters listed before you put any in.
 
-    Stop 1, minute 0 to 6: 3 swaps
-      Pocket  Take out  Put in
-           6  -         drill-5 #1
-           8  -         tap-M6 #1
-           9  -         chamfer #1
+    Stop 1, minute 0 to 10: 5 swaps
+      Pocket  Take out           Put in
+           1  face-80 #1 (wide)  drill-8.5 #1
+           2  -                  tap-M10 #1
+           6  -                  rough-16 #3
+           8  -                  face-80 #2 (wide)
+          10  -                  bore-62 #1 (wide)
 
-    Job cover, minute 6 to 50.5
-      Pocket  Cutter      Cuts  Life left
-           1  face-80 #1    18         52
+    Job housing, minute 10 to 140
+      Pocket  Cutter        Cuts  Life left
+           8  face-80 #2      25        155
 
 A *swap* is one pocket being filled, emptied or exchanged. Each tool's cutters are numbered as you
 list them, and then come its duplicates. **The control has to use the cutters that each job lists.**
@@ -37,6 +39,10 @@ these plans are unsafe.
 
 **Unless an absence repeats, the operator counts as present after the last one.** A plan that runs on
 past it gets no warning, so give nights, breaks and weekends an `every`, as in the working week below.
+
+Where the duplicates that a tool needs anyway have the life for all its work, its worn cutters go
+unused if that gives a better plan. With several such tools it's all of them or none. So the plan ranks
+no lower than its order would with 0 left on all those cutters, but using just some might be better.
 
 If the next job isn't ready, the machine waits and then starts it by itself, which ends an unattended
 stretch. If any job has a due time, the summary gains a line that names the late ones, or says `none`.

@@ -63,18 +63,28 @@ pub data Rank {
 
 pub Rank is Ordered
 
+fn uses_cutter_on_hand(tool: ToolFile, blocks: [Str]) -> Bool {
+  blocks.any(
+    block => block.starts_with("Job ") and block.words().any(word => {
+      word.starts_with("{tool.name}#") and position(word) < tool.cutters.size
+    })
+  )
+}
+
 // The audited text has names with no spaces.
 pub fn audit(file: ShopFile, printed: Str) -> Rank {
+  text = printed.replace(" #", "#").replace(" (wide)", "")
+  blocks = text.split_text("\n\n").list()
   var floor = Floor { file }
   for tool in file.tools {
+    // If duplicates can do all the work, the cutters on hand may all go unused, as dead ones do.
+    is_spared = file.can_spare_cutters(tool) and not uses_cutter_on_hand(tool, blocks)
     for at, cutter in tool.cutters {
-      floor.life["{tool.name}#{at + 1}"] = cutter.remaining
+      floor.life["{tool.name}#{at + 1}"] = if is_spared { 0 } else { cutter.remaining }
       if cutter.pocket is some(pocket) { floor.pockets[pocket] = "{tool.name}#{at + 1}" }
     }
   }
 
-  text = printed.replace(" #", "#").replace(" (wide)", "")
-  blocks = text.split_text("\n\n").list()
   summary = blocks[0].lines()
   for cutter in summary[2].trim_prefix("Duplicates to prepare: ").split_text(", ") {
     if cutter == "none" { continue }

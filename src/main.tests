@@ -102,9 +102,9 @@ test "the README's example" with scenarios {
   set_time_limit(120s)
   with_tool(() => {
     expect run_command("", input: pump_parts).stdout.lines()[..3] == [
-      "8 jobs, 13 swaps in 4 stops, finished at minute 798.5",
-      "Order: cover, bracket, housing, flange, coupling, diffuser, impeller, hub",
-      "Duplicates to prepare: rough-16 #3, face-80 #2, ball-6 #2",
+      "8 jobs, 13 swaps in 3 stops, finished at minute 798.5",
+      "Order: housing, flange, cover, bracket, impeller, diffuser, coupling, hub",
+      "Duplicates to prepare: face-80 #2, rough-16 #3, ball-6 #2",
     ]
   })
 }

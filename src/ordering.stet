@@ -22,30 +22,39 @@ data Score {
 
 Score is Ordered
 
-data Candidate { order: List<Size>, score: Score }
+data Candidate { order: List<Size>, spares_worn: Bool, score: Score }
 
 type Search {
   shop: read Shop,
+  spent: Shop?,  // The shop without its spare life, if it has any.
   capacity: read Capacity,
   best: Candidate,
   is_default: Bool,
   timed_work: Int = 0,
 }
-  claim @best.score.cost() == cost(@shop, @capacity, @best.order)
+  claim @best.score.cost() == cost(@shop, @load(@best.order, @best.spares_worn))
 
 // What rule 7 compares: the jobs that can't run, then the minutes late, and then the swaps.
 type Cost = (Size, Lateness, Int)
 
 fn Score.cost(self) -> Cost { (@jobs_left, @late, @swaps) }
 
-spec fn cost(shop: Shop, capacity: Capacity, order: [Size]) -> (Int, Int, Int) {
-  proposal = loading.load(shop, capacity, order)
+spec fn cost(shop: Shop, proposal: Loading) -> (Int, Int, Int) {
   schedule = stops.schedule(shop, proposal)
   (schedule.jobs_left(), schedule.timing().late, proposal.swap_count() + schedule.added_swaps())
 }
 
+// That of an order's better loading.
+spec fn least_cost(shop: Shop, spent: Shop?, capacity: Capacity, order: [Size]) -> (Int, Int, Int) {
+  using = cost(shop, loading.load(shop, capacity, order))
+  other = spent else return using
+  sparing = cost(shop, loading.load(other, capacity, order))
+  if sparing < using { sparing } else { using }
+}
+
 spec fn Search.is_no_worse_than(self, earlier: Search) -> Bool {
   identical(@shop, earlier.shop)
+    and identical(@spent, earlier.spent)
     and identical(@capacity, earlier.capacity)
     and @best.score.cost() <= earlier.best.score.cost()
 }
@@ -67,12 +76,30 @@ fn score(shop: Shop, proposal: Loading) -> Score {
   Score.of(proposal, stops.schedule(shop, proposal))
 }
 
-// Scores an order and keeps it if it's the best yet. Returns none if it's worse than `limit`.
-fn Search.try_order(edit self, order: [Size], limit: Score? = none) -> Score? {
-  claim @is_no_worse_than(old self)
-  claim if limit is none { @best.score.cost() <= cost(@shop, @capacity, order) }
+// An order's loading. Worn cutters that save no duplicate go unused if that gives a better plan.
+pub fn best_loading(shop: Shop, capacity: Capacity, order: [Size]) -> Loading {
+  claim cost(shop, result) == least_cost(shop, stock.without_spare_life(shop), capacity, order)
+  claim score(shop, result) <= score(shop, loading.load(shop, capacity, order))
+  claim if stock.without_spare_life(shop) is some(spent) {
+    score(shop, result) <= score(shop, loading.load(spent, capacity, order))
+  }
 
-  proposal = loading.load(@shop, @capacity, order)
+  using = loading.load(shop, capacity, order)
+  sparing = loading.load(stock.without_spare_life(shop) else return using, capacity, order)
+  if score(shop, sparing) < score(shop, using) { sparing } else { using }
+}
+
+fn Search.load(self, order: [Size], spares_worn: Bool) -> Loading {
+  if spares_worn and @spent is some(spent) { return loading.load(spent, @capacity, order) }
+  loading.load(@shop, @capacity, order)
+}
+
+// Scores one loading and keeps it if it's the best yet. Returns none if it's worse than `limit`.
+fn Search.try_loading(edit self, order: [Size], spares_worn: Bool, limit: Score? = none) -> Score? {
+  claim @is_no_worse_than(old self)
+  claim if limit is none { @best.score.cost() <= cost(@shop, @load(order, spares_worn)) }
+
+  proposal = @load(order, spares_worn)
   if limit is some(worst)
       and worst.jobs_left == 0
       and worst.late == 0
@@ -83,21 +110,36 @@ fn Search.try_order(edit self, order: [Size], limit: Score? = none) -> Score? {
   schedule = stops.schedule(@shop, proposal)
   @timed_work += schedule.timed_work
   found = Score.of(proposal, schedule)
-  if found < @best.score { @best = Candidate { order: copy order, score: found } }
+  if found < @best.score {
+    @best = Candidate { order: copy order, spares_worn, score: found }
+  }
+
   if limit is some(worst) and found > worst { none } else { found }
+}
+
+fn Search.try_order(edit self, order: [Size], limit: Score? = none) {
+  claim @is_no_worse_than(old self)
+  claim if limit is none {
+    @best.score.cost() <= least_cost(@shop, @spent, @capacity, order)
+  }
+
+  _ = @try_loading(order, spares_worn: false, limit)
+  if @spent is not none { _ = @try_loading(order, spares_worn: true, limit) }
 }
 
 fn Search.try_each(edit self, orders: [List<Size>]) {
   claim @is_no_worse_than(old self)
 
-  for order in orders { _ = @try_order(order, @best.score) }
+  for order in orders { @try_order(order, @best.score) }
 }
 
 // Tries the starting order and up to `most_tries` others, and returns the best.
 pub fn best_order(shop: Shop, capacity: Capacity, most_tries: Size?) -> List<Size> {
-  claim cost(shop, capacity, result) <= cost(shop, capacity, starting_order(shop))
+  spec spent = stock.without_spare_life(shop)
+  claim least_cost(shop, spent, capacity, result)
+    <= least_cost(shop, spent, capacity, starting_order(shop))
   claim if most_tries != 0 {
-    cost(shop, capacity, result) <= cost(shop, capacity, due_order(shop))
+    least_cost(shop, spent, capacity, result) <= least_cost(shop, spent, capacity, due_order(shop))
   }
 
   starting = starting_order(shop)
@@ -105,13 +147,22 @@ pub fn best_order(shop: Shop, capacity: Capacity, most_tries: Size?) -> List<Siz
 
   grouped = similar_jobs_together(shop)
   tries = most_tries else default_tries(shop, loading.load(shop, capacity, grouped))
-  first = Candidate { order: starting, score: score(shop, loading.load(shop, capacity, starting)) }
-  var search = Search { shop, capacity, best: first, is_default: most_tries is none }
+  first_score = score(shop, loading.load(shop, capacity, starting))
+  var search = Search {
+    shop,
+    spent: stock.without_spare_life(shop),
+    capacity,
+    best: Candidate { order: starting, spares_worn: false, score: first_score },
+    is_default: most_tries is none,
+  }
+
+  if search.spent is not none { _ = search.try_loading(starting, spares_worn: true) }
+  prove search.best.score.cost() <= least_cost(shop, search.spent, capacity, starting)
 
   var tries_left = tries
   by_due = due_order(shop)
   if by_due != starting {
-    _ = search.try_order(by_due)
+    search.try_order(by_due)
     tries_left -= 1
   }
 
@@ -126,6 +177,8 @@ pub fn best_order(shop: Shop, capacity: Capacity, most_tries: Size?) -> List<Siz
     search.improve(tries_left - guesses.size)
   }
 
+  prove identical(search.spent, stock.without_spare_life(shop))
+  prove least_cost(shop, search.spent, capacity, search.best.order) <= search.best.score.cost()
   search.best.order
 }
 
@@ -183,7 +236,7 @@ fn can_try_all(job_count: Size, tries: Size) -> Bool {
 fn Search.try_all(edit self, edit order: List<Size>, settled: Size) {
   claim @is_no_worse_than(old self)
 
-  if settled == order.size { _ = @try_order(order, @best.score) }
+  if settled == order.size { @try_order(order, @best.score) }
   for at in settled..order.size {
     if not @shop.jobs[order[at]].after.all(earlier => order[..settled].has(earlier)) { continue }
     order.swap(settled, at)
@@ -236,6 +289,10 @@ const tries_per_slot = 12
 const most_slots = 1_000_000
 type Slots = Int where 1 <= it <= most_slots
 
+// Trying both loadings of every order would halve the tries, which costs a large batch more than it
+// gains. So the search goes on with the current kind, and takes the other once in this many tries.
+const tries_per_switch = 8
+
 // Late acceptance hill climbing: a change is kept if it's no worse than the current order, or than
 // the order of some tries ago. A longer memory wanders further, and so needs more tries to settle.
 fn Search.improve(edit self, tries: Size) {
@@ -248,8 +305,10 @@ fn Search.improve(edit self, tries: Size) {
     if @has_overrun() { break }
     edit past = history[attempt % history.size]
     order = allowed_order(@shop.jobs, shaken(current.order, edit rng))
-    if @try_order(order, max(current.score, past)) is some(found) {
-      current = Candidate { order, score: found }
+    switches = @spent is not none and attempt % tries_per_switch == 0
+    spares_worn = current.spares_worn != switches
+    if @try_loading(order, spares_worn, max(current.score, past)) is some(found) {
+      current = Candidate { order, spares_worn, score: found }
     }
 
     past = current.score

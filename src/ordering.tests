@@ -4,7 +4,7 @@ import ./samples { lettered }
 
 fn best_score(shop: Shop, tries: Size) -> Score {
   capacity = shop.ring.capacity()
-  score(shop, loading.load(shop, capacity, best_order(shop, capacity, tries)))
+  score(shop, best_loading(shop, capacity, best_order(shop, capacity, tries)))
 }
 
 test "a shuffled chain of jobs is put back together, so each tool is loaded once" {
@@ -80,4 +80,22 @@ test "or if it's less late, however the jobs are listed" {
   expect best_order(shop, shop.ring.capacity(), 6) == [2, 0, 1]
   shop.jobs.reverse()
   expect best_order(shop, shop.ring.capacity(), 6) == [0, 1, 2]
+}
+
+test "a large batch is still improved when its only plans leave a worn cutter unused" {
+  // The operator has time for two swaps, and then leaves for good.
+  var file = samples.worn(2, [[1]], List.filled(12, [5]))
+  file.tools[0].cutters[0].pocket = 1
+  var shop = file.shop()
+  shop.operator = Operator(
+    [],
+    [Repeat { from: 2, to: 1000, period: :day }, Repeat { from: 1000, to: 1442, period: :day }],
+  )
+
+  // The shortest job should run first, and the longest last.
+  shop.jobs[0].needs[0].minutes = 9
+  shop.jobs[11].needs[0].minutes = 1
+  for edit job in shop.jobs { job.due = 0 }
+  order = best_order(shop, shop.ring.capacity(), 2000)
+  expect (order[0], order[11], best_score(shop, 2000).jobs_left) == (11, 0, 0)
 }

@@ -1,5 +1,4 @@
 // Makes the plan for a shop.
-import ./loading
 import ./ordering
 import ./plan { Plan }
 import ./rules
@@ -49,7 +48,7 @@ pub fn make_plan(shop: Shop, tries: Size?) -> Plan {
 
   if not misfits.is_empty() { fail JobsDontFit { misfits } }
   order = ordering.best_order(shop, capacity, tries)
-  proposal = loading.load(shop, capacity, order)
+  proposal = ordering.best_loading(shop, capacity, order)
   plan.carry_out(shop, stops.schedule(shop, proposal).gather(proposal)) catch e {
     match e {
       NoTimeToSwap(stuck) => fail stuck

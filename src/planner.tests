@@ -93,7 +93,12 @@ test "repeats give the plan that listing them would, unless that one outlasts th
   if file.jobs.is_empty() { return }
   listed = ShopFile { ..file, operator_away: file.absences_until(500_000) }
   if make_plan(listed.shop(), 0).finish() < 500_000 {
-    expect printed_plan(file, 0) == printed_plan(listed, 0)
+    (repeating, once) = (printed_plan(file, 0), printed_plan(listed, 0))
+    if repeating == once { return }
+
+    // Worn cutters may be used or not, and the way that has to spread swaps may be the better one.
+    expect stock.without_spare_life(file.shop()) is not none and spreads_swaps(repeating)
+    expect audit(file, repeating) <= audit(file, once)
   } else {
     expect spreads_swaps(printed_plan(file, 0))
   }

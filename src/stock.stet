@@ -40,6 +40,20 @@ pub fn footprint(shop: Shop, job: Job) -> Footprint {
   Footprint { wide, narrow }
 }
 
+// The shop with no life left on the cutters of each tool whose duplicates, which it needs anyway,
+// could do all its work. It's none if that changes nothing.
+pub fn without_spare_life(shop: Shop) -> Shop? {
+  stock = Stock(shop)
+  var life = copy shop.life
+  for tool, ids in stock.usable {
+    duplicates = stock.shortfall(tool)
+    if duplicates == 0 or shop.tools[tool].life * duplicates < stock.demand[tool] { continue }
+    for id in ids { life[id] = 0 }
+  }
+
+  if life == shop.life { none } else { Shop { ..shop, life } }
+}
+
 pub type Stock {
   shop: read Shop,
   pub readonly cutters: List<Cutter>,
