@@ -1075,3 +1075,23 @@ test "a worn cutter that saves a duplicate is still used" with scenarios {
     """
   expect_plan("", shop, plan)
 }
+
+test "a refusal only says that no plan was found" with scenarios {
+  shop = `
+    {"ring": {"pockets": 1}, "swap_minutes": 2,
+     "operator_away": [
+       {"from": 60, "to": 780, "every": "day"},
+       {"from": 780, "to": 1500, "every": "day"}],
+     "tools": [
+       {"name": "A", "life": 500, "cutters": [{"remaining": 500, "pocket": 1}]},
+       {"name": "B", "life": 500}],
+     "jobs": [
+       {"name": "j0", "minutes": {"A": 100}},
+       {"name": "j1", "minutes": {"B": 100}}]}
+    `
+  expect_refusal(
+    shop,
+    `found no plan: operator_away leaves no time for a swap from minute 100 on, `
+      + `but job "j1" needs one`,
+  )
+}
