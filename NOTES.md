@@ -41,7 +41,7 @@
   if one stop can't move them all.
 - A plan that spreads swaps ranks like any other.
 - If every order that's tried needs a swap when there will never be time for one, no plan is printed.
-  The message names the job at which the order that gets furthest is stuck.
+  The message says "found no plan", and names the job at which the order that gets furthest is stuck.
 - A job's swaps are brought forward together to an earlier stop where that helps, but no swap is
   added to lengthen a stretch, and none is brought forward if that adds to the minutes late. The
   longest stretch is the printed plan's, and is the first of any that tie.

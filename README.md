@@ -60,7 +60,8 @@ due times, it can take minutes if one stop could load for many hundreds of jobs 
 and all run during one absence.
 
 It exits with 1 if a job can't fit in the ring, 2 for bad input or options, and 3 if output was lost.
-Absences that leave no time for a swap that's needed are bad input.
+Absences that leave no time for a swap that's needed are bad input. It then says "found no plan",
+since there might be one that it didn't try.
 If its reader closes the pipe, it ends quietly with 141.
 
 ## The input
@@ -141,7 +142,7 @@ printing (src/rules.stet):
 - The jobs that it refuses are exactly those whose cutters, even new, are more than the ring's
   capacity. Working out that capacity is only tested, against every layout of up to 8 pockets.
 - It refuses the absences only if, from some minute on, they leave no time for a single swap. It isn't
-  proved that a swap is still needed by then, and some shops that have a plan are refused (REVIEWS.md).
+  proved that a swap is still needed by then, and a shop that's refused might have a plan.
 - If it finds a plan for the starting order, it chooses an order that's no worse: one with fewer
   minutes late, or with as many and no more swaps.
 - The chosen order is also no worse than the order by due time, unless `--tries 0` is given.

@@ -34,7 +34,7 @@ fn explain(shop: Shop, misfit: Misfit) -> Text {
 }
 
 fn explain_no_time(shop: Shop, stuck: NoTimeToSwap) -> Text {
-  "operator_away leaves no time for a swap from minute {show(stuck.since)} on, "
+  "found no plan: operator_away leaves no time for a swap from minute {show(stuck.since)} on, "
     + "but job {json.quote(shop.jobs[stuck.job].name)} needs one"
 }
 

@@ -745,7 +745,8 @@ test "absences that leave no time for a swap are refused, unless an order gets b
     `
   expect_refusal(
     shop.replace("50", "50.001"),
-    `operator_away leaves no time for a swap from minute 55.001 on, but job "base" needs one`,
+    `found no plan: operator_away leaves no time for a swap from minute 55.001 on, `
+      + `but job "base" needs one`,
   )
 
   with_tool(() => {
