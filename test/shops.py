@@ -8,11 +8,12 @@ rng = random.Random(1)
 nights = [(day * 1440 + 600, day * 1440 + 1440) for day in range(365)]
 
 
-def summary(pockets, tools, jobs, away=(), options=(), seconds=120, fields=lambda at: {}):
+def summary(pockets, tools, jobs, away=(), options=(), seconds=120, fields=lambda at: {},
+            swap_minutes=1):
     """Returns the summary's lines, after checking that each job runs once."""
     shop = {
         "ring": {"pockets": pockets},
-        "swap_minutes": 1,
+        "swap_minutes": swap_minutes,
         "operator_away": [dict(zip(["from", "to", "every"], absence)) for absence in away],
         "tools": tools,
         "jobs": [
