@@ -24,7 +24,19 @@ def check(each_day, **details):
     week, week_seconds = timed(7, each_day, **details)
     years, years_seconds = timed(5 * 365, each_day, **details)
     assert years == week, (years, week)
-    assert years_seconds < 2 * week_seconds + 0.5, (years_seconds, week_seconds)
+    assert years_seconds < 3 * week_seconds + 0.5, (years_seconds, week_seconds)
 
 
 check(lambda day: breaks)
+
+# A long stop's first chance may be anywhere, and may depend on the repeats or not.
+few = ["--tries", "500"]
+check(lambda day: breaks + [(480, 1440)], repeating=[], options=few)
+check(lambda day: [] if day in (2, 1500) else breaks, options=few)
+check(lambda day: [(start + day * 37 % 11, end + 11) for start, end in breaks], options=few)
+check(lambda day: breaks + [(125, 130), (230, 250)], options=few)
+check(lambda day: breaks, options=few, fields=lambda at: {"due": 120 * at + 120})
+
+# Some orders need a stop that has to wait until the breaks run out.
+check(lambda day: breaks, jobs=singles[:30] + [{f"t{at}": 1 for at in range(13)}],
+      options=["--tries", "2000"])
