@@ -1,11 +1,22 @@
 // When the operator is there to swap cutters.
+import ./gaps { Gap }
 import ./minutes { Minutes }
 import ./repeats { Repeat, all_spare, by_time_of_day, next_gap }
 
 // The operator has left at `from`, and is back at `to`.
 pub data Absence { from: Minutes, to: Minutes }
 
-pub type Operator { pub readonly away: List<Absence>, pub readonly repeats: List<Repeat> }
+// Even work that takes no time can't be done at the moment of leaving.
+pub spec fn Absence.spares(self, start: Minutes, length: Minutes) -> Bool {
+  start >= @to or (start < @from and start + length <= @from)
+}
+
+pub type Operator {
+  pub readonly away: List<Absence>,
+  pub readonly repeats: List<Repeat>,
+  gaps: List<Gap>,
+}
+  claim gaps.is_index(@gaps, @away, @repeats)
   claim every later in 0..@away.size {
     every earlier in 0..later { @away[earlier].from <= @away[later].from }
   }
@@ -14,15 +25,13 @@ pub type Operator { pub readonly away: List<Absence>, pub readonly repeats: List
 pub fn Operator.new(away: [Absence], repeating: [Repeat] = []) -> Operator {
   claim is_permutation(result.away, away) and is_permutation(result.repeats, repeating)
 
-  Operator { away: away.sorted_by(absence => absence.from), repeats: by_time_of_day(repeating) }
+  (in_order, repeats) = (away.sorted_by(absence => absence.from), by_time_of_day(repeating))
+  Operator { gaps: gaps.index(in_order, repeats), away: in_order, repeats }
 }
 
-// Whether the operator is there from the start of some work to its end. Even work that takes no
-// time can't be done at the moment of leaving.
+// Whether the operator is there from the start of some work to its end.
 pub spec fn Operator.is_present(self, start: Minutes, length: Minutes) -> Bool {
-  all_spare(@repeats, start, length) and every absence in @away {
-    start >= absence.to or (start < absence.from and start + length <= absence.from)
-  }
+  all_spare(@repeats, start, length) and every absence in @away { absence.spares(start, length) }
 }
 
 // Whether this much work couldn't start at any moment from `now` until just before `later`.
@@ -49,9 +58,27 @@ pub fn Operator.next_chance(self, now: Minutes, length: Minutes) -> Minutes? {
   }
 
   var start = try next_gap(@repeats, now, length)
-  for absence in @away {
+  var at = @gaps.partition_point(gap => gap.opens <= start)
+  while at < @away.size {
+    invariant 0 <= at <= @away.size and (at == 0 or @gaps[at - 1].opens <= start)
+    invariant start >= now
+      and all_spare(@repeats, start, length)
+      and @has_no_chance(now, start, length)
+
+    absence = @away[at]
     if start < absence.from and start + length <= absence.from { break }
-    if start < absence.to { start = try next_gap(@repeats, absence.to, length) }
+    if start < absence.to {
+      while at < @gaps.size - 1 and length >= @gaps[at].too_long {
+        invariant 0 <= at < @gaps.size and start < @gaps[at].opens
+        invariant @has_no_chance(now, @gaps[at].opens, length)
+
+        at = @gaps[at].next_longer
+      }
+
+      start = try next_gap(@repeats, @gaps[at].opens, length)
+    }
+
+    at += 1
   }
 
   start

@@ -84,3 +84,16 @@ test "repeats give the same chances as listing each of their times" {
   expect Operator(once, repeating).next_chance(now, length)
     == if expected < whole(8 * 10_080) { expected } else { none }
 }
+
+test "a long stop finds the one gap that holds it, among years of breaks" {
+  var breaks = List.filled_by(2000, day => {
+    Absence { from: whole(1440 * day + 240), to: whole(1440 * day + 270) }
+  })
+
+  breaks[1500].from += 0.001
+  busy = Operator(breaks, [daily(480, 1440)])
+  expect busy.next_chance(1, 240) == 1440
+  expect busy.next_chance(1, 240.001) == whole(1440 * 1500)
+  expect busy.next_chance(1, 240.002) == whole(1440 * 2000)
+  expect busy.next_chance(1, 480.001) is none
+}

@@ -45,7 +45,7 @@ pub spec fn Repeat.covers(self, moment: Minutes) -> Bool {
 }
 
 // When the operator is back, if this absence is in the way of the work.
-fn Repeat.blocks_until(self, start: Minutes, length: Minutes) -> Minutes? {
+pub fn Repeat.blocks_until(self, start: Minutes, length: Minutes) -> Minutes? {
   claim if result is some(back) {
     back > start and every sooner: Minutes {
       if start <= sooner < back { not @spares(sooner, length) }
