@@ -186,11 +186,14 @@ pub fn best_order(shop: Shop, capacity: Capacity, most_tries: Size?) -> List<Siz
 const default_work = 2_000_000_000
 const timed_work_weight = 5
 
+// However many absences are listed, finding a gap takes about as long as looking at this many.
+const most_absences_seen = 20
+
 // A few seconds' worth, going by the work that a typical try takes.
 fn default_tries(shop: Shop, typical: Loading) -> Size {
   schedule = stops.schedule(shop, typical)
   finish = schedule.timing().finish
-  absences = shop.operator.away.count(absence => absence.from < finish)
+  absences = min(shop.operator.away.count(absence => absence.from < finish), most_absences_seen)
   on_hand = most_on_hand(shop, typical)
 
   var work =
