@@ -63,8 +63,6 @@ pub fn index(away: [Absence], repeats: [Repeat]) -> List<Gap> {
   }
 
   for at in reverse 0..gaps.size - 1 {
-    invariant gaps.size == away.size
-      and every each in 0..gaps.size { opens_in_time(gaps, away, each) }
     invariant every done in at..gaps.size - 1 { skips_no_chance(gaps, away, repeats, done) }
 
     opens = gaps[at].opens

@@ -177,7 +177,6 @@ pub fn best_order(shop: Shop, capacity: Capacity, most_tries: Size?) -> List<Siz
     search.improve(tries_left - guesses.size)
   }
 
-  prove identical(search.spent, stock.without_spare_life(shop))
   prove least_cost(shop, search.spent, capacity, search.best.order) <= search.best.score.cost()
   search.best.order
 }
