@@ -35,10 +35,10 @@
   worth even a night's wait, unless that adds to the minutes late.
 - The order by due time is what `--tries 0` would give with the jobs listed by `due`. It's the first
   try, if it isn't the starting order.
-- One job's swaps aren't spread over several stops just to save a night. They're spread only if their
-  order has no plan otherwise, and no gap that's still to come would hold them. Each of those stops
-  does as many swaps as fit, and leaves the ring safe. Cutters that trade pockets take one more swap
-  if one stop can't move them all.
+- One job's swaps aren't spread over several stops just to save a night. They're spread only if no
+  other choice of stops gets the plan's swaps done, and no gap that's still to come would hold them.
+  Each of those stops does as many swaps as fit, and leaves the ring safe. Cutters that trade pockets
+  take one more swap if one stop can't move them all.
 - A plan that spreads swaps ranks like any other.
 - If every order that's tried needs a swap when there will never be time for one, no plan is printed.
   The message says "found no plan", and names the job at which the order that gets furthest is stuck.

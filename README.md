@@ -40,9 +40,13 @@ these plans are unsafe.
 **Unless an absence repeats, the operator counts as present after the last one.** A plan that runs on
 past it gets no warning, so give nights, breaks and weekends an `every`, as in the working week below.
 
+If the starting ring has room for all the cutters that the plan puts in, none is taken out or moved.
+Without wide tools, the summary is the same whichever pockets the cutters start in.
+
 Where the duplicates that a tool needs anyway have the life for all its work, its worn cutters go
-unused if that gives a better plan. With several such tools it's all of them or none. So the plan ranks
-no lower than its order would with 0 left on all those cutters, but using just some might be better.
+unused if that gives a better plan. With several such tools it's all of them or none. So the plan
+ranks no lower than its order would with 0 left on all those cutters, though using just some might be
+better. A worn cutter is still used if the tool's work would take one more duplicate's life without it.
 
 If the next job isn't ready, the machine waits and then starts it by itself, which ends an unattended
 stretch. If any job has a due time, the summary gains a line that names the late ones, or says `none`.
@@ -146,9 +150,11 @@ printing (src/rules.stet):
 - If it finds a plan for the starting order, it chooses an order that's no worse: one with fewer
   minutes late, or with as many and no more swaps.
 - The chosen order is also no worse than the order by due time, unless `--tries 0` is given.
+- Of an order's two plans, which use worn cutters or leave them unused, it takes one that ranks no
+  lower than the other. Working out which cutters may go unused is only tested.
 
-The last two go by the planner's own count of minutes late and swaps. It's only tested that it works
-out the two orders correctly, and that the printed plan has the chosen order and matches that count.
+The last three go by the planner's own figures for a plan. It's only tested that it works out the two
+orders correctly, and that the printed plan is the chosen one and matches those figures.
 
 **Only tested:**
 - Reading the input, adding up the summary's totals, and printing. The proofs start from the shop as
@@ -156,17 +162,21 @@ out the two orders correctly, and that the printed plan has the chosen order and
   line, as an operator would, with whole minutes and with thousandths.
 - That the planner's proposal passes the check, so that the command doesn't panic.
 - That the ring is safe partway through a stop.
-- That a job's swaps are spread over several stops only as a last resort, and that otherwise an order
-  gets the same plan from repeating absences as from listing each of their times.
+- That a job's swaps are spread over several stops only if no gap that's still to come would hold
+  them. An order whose plan spreads none gets the same plan from listing each repeat of an absence.
+- That no cutter is taken out or moved if the starting ring has room for all that go in.
+- That without wide tools, the starting pockets don't change the summary.
 - When a duplicate may be added, that each one is used, and which of a tool's cutters cuts first.
 - That each cutter that's put in is needed, and, without wide cutters, that those with no work left
-  are taken out first.
+  are taken out first, as is the longer idle of two that the same job needs next.
 - How plans are ranked, and that for a small batch no other order ranks higher.
 - That without wide cutters or wear, the swaps are the fewest possible for the chosen order.
 - That when one wide cutter comes in, no other pocket would be better in one way and as good in the
-  others: fewer swaps, fewer soon-needed cutters lost, or more room left.
+  others: fewer swaps, fewer soon-needed cutters lost, or more room left. It displaces no cutter if
+  some pocket would spare them all.
 - That no other choice of stops has fewer minutes late, or as many and an earlier finish, if each
   job's swaps stay together and in their turn, and no worn cutter is passed over by staying in the
   ring. For a small batch, none that ties on both has fewer stops, or as many and a longer stretch.
   This compares stops for the same swaps. Other pockets might give a better plan.
-- That the search takes a few seconds for shops of many shapes (slow/search_time.py, run by hand).
+- That the search takes a few seconds for shops of many shapes (slow/search_time.py, run by hand),
+  and that five years of listed breaks take little longer than a week of them.
