@@ -1,5 +1,9 @@
 // These tests run the real main on a simulated machine.
 import server/scenarios { CommandResult, run_command, start_command }
+import ./cases/inputs {
+  Input, absence, cutter, drill, face_drill_and_tap, gone_after_an_hour, mill, nights, tool,
+  tool_in_ring, weekends, wide_face_and_bore,
+}
 
 const two_jobs = `
   {"ring": {"pockets": 4}, "swap_minutes": 1.5, "operator_away": [{"from": 10, "to": 60}],
@@ -37,12 +41,12 @@ const two_jobs_plan = """
 
   """
 
-fn with_tool(scene: fn()) {
+fn with_command(scene: fn()) {
   scenarios.run(main, autostart: false, files: [("shop.json", two_jobs)], scene)
 }
 
 test "the plan is printed, for a file or standard input" with scenarios {
-  with_tool(() => {
+  with_command(() => {
     expect run_command("shop.json") == CommandResult { stdout: two_jobs_plan }
     expect run_command("", input: two_jobs) == CommandResult { stdout: two_jobs_plan }
     expect run_command("-", input: `{"ring": {"pockets": 1}, "tools": [], "jobs": []}`)
@@ -56,7 +60,7 @@ test "the jobs are reordered, unless --tries is 0" with scenarios {
      "jobs": [{"name": "x", "minutes": {"a": 1}}, {"name": "y", "minutes": {"b": 1}},
               {"name": "z", "minutes": {"a": 1}}]}
     `
-  with_tool(() => {
+  with_command(() => {
     expect run_command("", input: shop).stdout.lines()[..2]
       == ["3 jobs, 2 swaps in 2 stops, finished at minute 3", "Order: x, z, y"]
     expect run_command("--tries 0", input: shop).stdout.lines()[..2]
@@ -66,7 +70,7 @@ test "the jobs are reordered, unless --tries is 0" with scenarios {
 }
 
 test "each job that can't fit is named" with scenarios {
-  with_tool(() => {
+  with_command(() => {
     too_long = two_jobs.replace(`"drill": 3}`, `"drill": 31}`).replace("34", "120.001")
     expect run_command("", input: too_long) == CommandResult {
       exit_code: 1,
@@ -80,7 +84,7 @@ test "each job that can't fit is named" with scenarios {
 }
 
 test "input that's missing or wrong exits with 2" with scenarios {
-  with_tool(() => {
+  with_command(() => {
     expect run_command("x")
       == CommandResult { exit_code: 2, stderr: "magazine: \"x\": no such file or folder\n" }
     expect run_command("", input: two_jobs.replace(`"pocket": 3`, `"pocket": 5`))
@@ -89,7 +93,7 @@ test "input that's missing or wrong exits with 2" with scenarios {
 }
 
 test "a reader that goes away ends the tool with 141" with scenarios {
-  with_tool(() => {
+  with_command(() => {
     process = start_command("shop.json")
     process.close_output()
     expect process.wait_for_exit(1m) == 141
@@ -100,7 +104,7 @@ const pump_parts: [u8] = embed "../examples/pump-parts.json"
 
 test "the README's example" with scenarios {
   set_time_limit(120s)
-  with_tool(() => {
+  with_command(() => {
     expect run_command("", input: pump_parts).stdout.lines()[..3] == [
       "8 jobs, 13 swaps in 3 stops, finished at minute 798.5",
       "Order: housing, flange, cover, bracket, impeller, diffuser, coupling, hub",
@@ -109,30 +113,31 @@ test "the README's example" with scenarios {
   })
 }
 
-fn expect_plan(options: Str, shop: Str, plan: Str) {
-  with_tool(() => {
-    expect run_command(options, input: shop) == CommandResult { stdout: plan }
+fn expect_plan(options: Str, shop: Input, plan: Str) {
+  with_command(() => {
+    expect run_command(options, input: shop.json()) == CommandResult { stdout: plan }
   })
 }
 
-fn expect_refusal(shop: Str, message: Str) {
-  with_tool(() => {
-    expect run_command("", input: shop)
+fn expect_refusal(shop: Input, message: Str) {
+  with_command(() => {
+    expect run_command("", input: shop.json())
       == CommandResult { exit_code: 2, stderr: "magazine: {message}\n" }
   })
 }
 
 test "a part's operations run in turn, though that takes more swaps" with scenarios {
-  shop = `
-    {"ring": {"pockets": 1}, "swap_minutes": 2,
-     "tools": [
-       {"name": "mill", "life": 100, "cutters": [{"remaining": 100, "pocket": 1}]},
-       {"name": "drill", "life": 50}],
-     "jobs": [
-       {"name": "finish", "minutes": {"mill": 8}, "after": ["holes"]},
-       {"name": "holes", "minutes": {"drill": 5}, "after": ["rough"]},
-       {"name": "rough", "minutes": {"mill": 10}}]}
-    `
+  shop = Input {
+    pockets: 1,
+    swap_minutes: 2,
+    tools: [mill, drill],
+    jobs: `
+      {"name": "finish", "minutes": {"mill": 8}, "after": ["holes"]},
+      {"name": "holes", "minutes": {"drill": 5}, "after": ["rough"]},
+      {"name": "rough", "minutes": {"mill": 10}}
+      `,
+  }
+
   plan = """
     3 jobs, 2 swaps in 2 stops, finished at minute 27
     Order: rough, holes, finish
@@ -166,43 +171,46 @@ test "a part's operations run in turn, though that takes more swaps" with scenar
 }
 
 test "a circle is refused, and only its jobs are named" with scenarios {
-  shop = `
-    {"ring": {"pockets": 1},
-     "tools": [
-       {"name": "mill", "life": 100, "cutters": [{"remaining": 100, "pocket": 1}]}],
-     "jobs": [
-       {"name": "cover", "minutes": {"mill": 10}},
-       {"name": "rough", "minutes": {"mill": 10}, "after": ["chamfer"]},
-       {"name": "holes", "minutes": {"mill": 10}, "after": ["rough"]},
-       {"name": "chamfer", "minutes": {"mill": 10}, "after": ["cover", "holes"]}]}
-    `
+  shop = Input {
+    pockets: 1,
+    tools: [mill],
+    jobs: `
+      {"name": "cover", "minutes": {"mill": 10}},
+      {"name": "rough", "minutes": {"mill": 10}, "after": ["chamfer"]},
+      {"name": "holes", "minutes": {"mill": 10}, "after": ["rough"]},
+      {"name": "chamfer", "minutes": {"mill": 10}, "after": ["cover", "holes"]}
+      `,
+  }
+
   expect_refusal(shop, `jobs wait for each other in a circle: "rough", "chamfer", "holes"`)
 }
 
 test "an unknown earlier operation is refused" with scenarios {
-  shop = `
-    {"ring": {"pockets": 1},
-     "tools": [
-       {"name": "mill", "life": 100, "cutters": [{"remaining": 100, "pocket": 1}]}],
-     "jobs": [
-       {"name": "rough", "minutes": {"mill": 10}},
-       {"name": "holes", "minutes": {"mill": 10}, "after": ["sawing"]}]}
-    `
+  shop = Input {
+    pockets: 1,
+    tools: [mill],
+    jobs: `
+      {"name": "rough", "minutes": {"mill": 10}},
+      {"name": "holes", "minutes": {"mill": 10}, "after": ["sawing"]}
+      `,
+  }
+
   expect_refusal(shop, `job "holes" is after "sawing", which isn't in jobs`)
 }
 
 test "--tries 0 keeps the starting order, and the late jobs are named in running order"
     with scenarios {
-  shop = `
-    {"ring": {"pockets": 1},
-     "tools": [
-       {"name": "mill", "life": 100, "cutters": [{"remaining": 100, "pocket": 1}]}],
-     "jobs": [
-       {"name": "hub", "minutes": {"mill": 10}, "after": ["blank"], "due": 17.5},
-       {"name": "cover", "minutes": {"mill": 10}, "due": 7},
-       {"name": "blank", "minutes": {"mill": 10}, "after": [], "ready": 0},
-       {"name": "flange", "minutes": {"mill": 10}, "due": 40}]}
-    `
+  shop = Input {
+    pockets: 1,
+    tools: [mill],
+    jobs: `
+      {"name": "hub", "minutes": {"mill": 10}, "after": ["blank"], "due": 17.5},
+      {"name": "cover", "minutes": {"mill": 10}, "due": 7},
+      {"name": "blank", "minutes": {"mill": 10}, "after": [], "ready": 0},
+      {"name": "flange", "minutes": {"mill": 10}, "due": 40}
+      `,
+  }
+
   plan = """
     4 jobs, 0 swaps in 0 stops, finished at minute 40
     Order: cover, blank, hub, flange
@@ -231,16 +239,17 @@ test "--tries 0 keeps the starting order, and the late jobs are named in running
 }
 
 test "only the time that's left after a stop is a wait for material" with scenarios {
-  shop = `
-    {"ring": {"pockets": 1}, "swap_minutes": 2,
-     "operator_away": [{"from": 20, "to": 50}, {"from": 60, "to": 500}],
-     "tools": [
-       {"name": "mill", "life": 100, "cutters": [{"remaining": 100, "pocket": 1}]},
-       {"name": "drill", "life": 50}],
-     "jobs": [
-       {"name": "casting", "minutes": {"drill": 20}, "ready": 100, "due": 110},
-       {"name": "plate", "minutes": {"mill": 30}}]}
-    `
+  shop = Input {
+    pockets: 1,
+    swap_minutes: 2,
+    away: [absence(20, 50), absence(60, 500)],
+    tools: [mill, drill],
+    jobs: `
+      {"name": "casting", "minutes": {"drill": 20}, "ready": 100, "due": 110},
+      {"name": "plate", "minutes": {"mill": 30}}
+      `,
+  }
+
   plan = """
     2 jobs, 1 swap in 1 stop, finished at minute 120
     Order: plate, casting
@@ -271,15 +280,16 @@ test "only the time that's left after a stop is a wait for material" with scenar
 }
 
 test "a swap isn't brought forward if that would make a job late" with scenarios {
-  shop = `
-    {"ring": {"pockets": 2}, "swap_minutes": 2,
-     "tools": [
-       {"name": "mill", "life": 100},
-       {"name": "drill", "life": 50}],
-     "jobs": [
-       {"name": "rush", "minutes": {"drill": 10}, "due": 12},
-       {"name": "plate", "minutes": {"mill": 60}}]}
-    `
+  shop = Input {
+    pockets: 2,
+    swap_minutes: 2,
+    tools: [tool("mill", 100), drill],
+    jobs: `
+      {"name": "rush", "minutes": {"drill": 10}, "due": 12},
+      {"name": "plate", "minutes": {"mill": 60}}
+      `,
+  }
+
   plan = """
     2 jobs, 2 swaps in 2 stops, finished at minute 74
     Order: rush, plate
@@ -310,15 +320,16 @@ test "a swap isn't brought forward if that would make a job late" with scenarios
 }
 
 test "a rush job goes first, though that takes more swaps" with scenarios {
-  shop = `
-    {"ring": {"pockets": 1}, "swap_minutes": 2,
-     "tools": [
-       {"name": "mill", "life": 100, "cutters": [{"remaining": 100, "pocket": 1}]},
-       {"name": "drill", "life": 50}],
-     "jobs": [
-       {"name": "plate", "minutes": {"mill": 60}},
-       {"name": "rush", "minutes": {"drill": 10}, "due": 12}]}
-    `
+  shop = Input {
+    pockets: 1,
+    swap_minutes: 2,
+    tools: [mill, drill],
+    jobs: `
+      {"name": "plate", "minutes": {"mill": 60}},
+      {"name": "rush", "minutes": {"drill": 10}, "due": 12}
+      `,
+  }
+
   plan = """
     2 jobs, 2 swaps in 2 stops, finished at minute 74
     Order: rush, plate
@@ -349,16 +360,17 @@ test "a rush job goes first, though that takes more swaps" with scenarios {
 }
 
 test "the order with the fewest minutes late needn't be the one by due time" with scenarios {
-  shop = `
-    {"ring": {"pockets": 1},
-     "tools": [
-       {"name": "mill", "life": 200, "cutters": [{"remaining": 200, "pocket": 1}]}],
-     "jobs": [
-       {"name": "casting", "minutes": {"mill": 5}, "ready": 200},
-       {"name": "housing", "minutes": {"mill": 100}, "due": 20},
-       {"name": "hub", "minutes": {"mill": 10}, "due": 25},
-       {"name": "cover", "minutes": {"mill": 10.5}, "due": 10.5}]}
-    `
+  shop = Input {
+    pockets: 1,
+    tools: [tool_in_ring("mill", 200, pocket: 1)],
+    jobs: `
+      {"name": "casting", "minutes": {"mill": 5}, "ready": 200},
+      {"name": "housing", "minutes": {"mill": 100}, "due": 20},
+      {"name": "hub", "minutes": {"mill": 10}, "due": 25},
+      {"name": "cover", "minutes": {"mill": 10.5}, "due": 10.5}
+      `,
+  }
+
   plan = """
     4 jobs, 0 swaps in 0 stops, finished at minute 205
     Order: cover, hub, housing, casting
@@ -389,19 +401,18 @@ test "the order with the fewest minutes late needn't be the one by due time" wit
 }
 
 test "a night that's listed once comes every day" with scenarios {
-  shop = `
-    {"ring": {"pockets": 1}, "swap_minutes": 5,
-     "operator_away": [
-       {"from": 480, "to": 1440, "every": "day"}],
-     "tools": [
-       {"name": "face", "life": 2000, "cutters": [{"remaining": 2000, "pocket": 1}]},
-       {"name": "drill", "life": 2000},
-       {"name": "tap", "life": 2000}],
-     "jobs": [
-       {"name": "base", "minutes": {"face": 600}},
-       {"name": "cover", "minutes": {"drill": 600}},
-       {"name": "hub", "minutes": {"tap": 30}}]}
-    `
+  shop = Input {
+    pockets: 1,
+    swap_minutes: 5,
+    away: [nights],
+    tools: face_drill_and_tap(life: 2000),
+    jobs: `
+      {"name": "base", "minutes": {"face": 600}},
+      {"name": "cover", "minutes": {"drill": 600}},
+      {"name": "hub", "minutes": {"tap": 30}}
+      `,
+  }
+
   plan = """
     3 jobs, 2 swaps in 2 stops, finished at minute 2915
     Order: base, cover, hub
@@ -439,22 +450,19 @@ test "a night that's listed once comes every day" with scenarios {
 }
 
 test "daily, weekly and single absences mix, in any order" with scenarios {
-  shop = `
-    {"ring": {"pockets": 1}, "swap_minutes": 5,
-     "operator_away": [
-       {"from": 20160, "to": 21600},
-       {"from": 7200, "to": 10080, "every": "week"},
-       {"from": 480, "to": 1440, "every": "day"}],
-     "tools": [
-       {"name": "face", "life": 2000, "cutters": [{"remaining": 2000, "pocket": 1}]},
-       {"name": "drill", "life": 2000},
-       {"name": "tap", "life": 2000}],
-     "jobs": [
-       {"name": "base", "minutes": {"face": 100}, "ready": 16240},
-       {"name": "cover", "minutes": {"drill": 60}},
-       {"name": "lid", "minutes": {"drill": 60}, "ready": 30240},
-       {"name": "hub", "minutes": {"tap": 30}}]}
-    `
+  shop = Input {
+    pockets: 1,
+    swap_minutes: 5,
+    away: [absence(20160, 21600), weekends, nights],
+    tools: face_drill_and_tap(life: 2000),
+    jobs: `
+      {"name": "base", "minutes": {"face": 100}, "ready": 16240},
+      {"name": "cover", "minutes": {"drill": 60}},
+      {"name": "lid", "minutes": {"drill": 60}, "ready": 30240},
+      {"name": "hub", "minutes": {"tap": 30}}
+      `,
+  }
+
   plan = """
     4 jobs, 2 swaps in 2 stops, finished at minute 30335
     Order: base, cover, lid, hub
@@ -498,20 +506,19 @@ test "daily, weekly and single absences mix, in any order" with scenarios {
 }
 
 test "at each repeat, the operator has left at its start and is back at its end" with scenarios {
-  shop = `
-    {"ring": {"pockets": 1}, "swap_minutes": 5,
-     "operator_away": [
-       {"from": 240, "to": 270, "every": "day"}],
-     "tools": [
-       {"name": "face", "life": 2000, "cutters": [{"remaining": 2000, "pocket": 1}]},
-       {"name": "drill", "life": 2000},
-       {"name": "tap", "life": 2000}],
-     "jobs": [
-       {"name": "base", "minutes": {"face": 1675}},
-       {"name": "cover", "minutes": {"drill": 1435.001}},
-       {"name": "hub", "minutes": {"tap": 1435}},
-       {"name": "lid", "minutes": {"face": 10}}]}
-    `
+  shop = Input {
+    pockets: 1,
+    swap_minutes: 5,
+    away: [absence(240, 270, "day")],
+    tools: face_drill_and_tap(life: 2000),
+    jobs: `
+      {"name": "base", "minutes": {"face": 1675}},
+      {"name": "cover", "minutes": {"drill": 1435.001}},
+      {"name": "hub", "minutes": {"tap": 1435}},
+      {"name": "lid", "minutes": {"face": 10}}
+      `,
+  }
+
   plan = """
     4 jobs, 3 swaps in 3 stops, finished at minute 4605
     Order: base, cover, hub, lid
@@ -555,20 +562,19 @@ test "at each repeat, the operator has left at its start and is back at its end"
 }
 
 test "a repeating absence doesn't reach back before its first time" with scenarios {
-  shop = `
-    {"ring": {"pockets": 1}, "swap_minutes": 0,
-     "operator_away": [
-       {"from": 3000, "to": 3100, "every": "day"}],
-     "tools": [
-       {"name": "face", "life": 3000, "cutters": [{"remaining": 3000, "pocket": 1}]},
-       {"name": "drill", "life": 3000},
-       {"name": "tap", "life": 3000}],
-     "jobs": [
-       {"name": "base", "minutes": {"face": 130}},
-       {"name": "cover", "minutes": {"drill": 1440}},
-       {"name": "hub", "minutes": {"tap": 2870}},
-       {"name": "lid", "minutes": {"face": 10}}]}
-    `
+  shop = Input {
+    pockets: 1,
+    swap_minutes: 0,
+    away: [absence(3000, 3100, "day")],
+    tools: face_drill_and_tap(life: 3000),
+    jobs: `
+      {"name": "base", "minutes": {"face": 130}},
+      {"name": "cover", "minutes": {"drill": 1440}},
+      {"name": "hub", "minutes": {"tap": 2870}},
+      {"name": "lid", "minutes": {"face": 10}}
+      `,
+  }
+
   plan = """
     4 jobs, 3 swaps in 3 stops, finished at minute 4550
     Order: base, cover, hub, lid
@@ -612,19 +618,18 @@ test "a repeating absence doesn't reach back before its first time" with scenari
 }
 
 test "the search plans around the nights to come" with scenarios {
-  shop = `
-    {"ring": {"pockets": 1}, "swap_minutes": 5,
-     "operator_away": [
-       {"from": 480, "to": 1440, "every": "day"}],
-     "tools": [
-       {"name": "face", "life": 2000, "cutters": [{"remaining": 2000, "pocket": 1}]},
-       {"name": "drill", "life": 2000},
-       {"name": "tap", "life": 2000}],
-     "jobs": [
-       {"name": "base", "minutes": {"face": 1500}},
-       {"name": "cover", "minutes": {"drill": 600}, "after": ["base"], "due": 2300},
-       {"name": "hub", "minutes": {"tap": 60}, "after": ["base"], "due": 2400}]}
-    `
+  shop = Input {
+    pockets: 1,
+    swap_minutes: 5,
+    away: [nights],
+    tools: face_drill_and_tap(life: 2000),
+    jobs: `
+      {"name": "base", "minutes": {"face": 1500}},
+      {"name": "cover", "minutes": {"drill": 600}, "after": ["base"], "due": 2300},
+      {"name": "hub", "minutes": {"tap": 60}, "after": ["base"], "due": 2400}
+      `,
+  }
+
   plan = """
     3 jobs, 2 swaps in 2 stops, finished at minute 2170
     Order: base, hub, cover
@@ -659,19 +664,18 @@ test "the search plans around the nights to come" with scenarios {
 }
 
 test "a night across the day's end still counts after ten million minutes" with scenarios {
-  shop = `
-    {"ring": {"pockets": 1}, "swap_minutes": 5,
-     "operator_away": [
-       {"from": 1200, "to": 1800.5, "every": "day"}],
-     "tools": [
-       {"name": "face", "life": 2000, "cutters": [{"remaining": 2000, "pocket": 1}]},
-       {"name": "drill", "life": 2000},
-       {"name": "tap", "life": 2000}],
-     "jobs": [
-       {"name": "base", "minutes": {"face": 30}, "ready": 10000000},
-       {"name": "cover", "minutes": {"drill": 800}},
-       {"name": "hub", "minutes": {"tap": 30}}]}
-    `
+  shop = Input {
+    pockets: 1,
+    swap_minutes: 5,
+    away: [absence(1200, 1800.5, "day")],
+    tools: face_drill_and_tap(life: 2000),
+    jobs: `
+      {"name": "base", "minutes": {"face": 30}, "ready": 10000000},
+      {"name": "cover", "minutes": {"drill": 800}},
+      {"name": "hub", "minutes": {"tap": 30}}
+      `,
+  }
+
   plan = """
     3 jobs, 2 swaps in 2 stops, finished at minute 10001195.5
     Order: base, cover, hub
@@ -709,60 +713,63 @@ test "a night across the day's end still counts after ten million minutes" with 
 }
 
 test "an absence can't repeat every month" with scenarios {
-  shop = `
-    {"ring": {"pockets": 1}, "swap_minutes": 5,
-     "operator_away": [
-       {"from": 480, "to": 1440, "every": "month"}],
-     "tools": [
-       {"name": "face", "life": 2000, "cutters": [{"remaining": 2000, "pocket": 1}]}],
-     "jobs": [
-       {"name": "base", "minutes": {"face": 30}}]}
-    `
+  shop = Input {
+    pockets: 1,
+    swap_minutes: 5,
+    away: [absence(480, 1440, "month")],
+    tools: [tool_in_ring("face", 2000, pocket: 1)],
+    jobs: `{"name": "base", "minutes": {"face": 30}}`,
+  }
+
   expect_refusal(shop, "operator_away[0].every: must be day or week")
 }
 
 test "a daily absence can't last a whole day" with scenarios {
-  shop = `
-    {"ring": {"pockets": 1}, "swap_minutes": 5,
-     "operator_away": [
-       {"from": 7200, "to": 10080, "every": "week"},
-       {"from": 480, "to": 1920, "every": "day"}],
-     "tools": [
-       {"name": "face", "life": 2000, "cutters": [{"remaining": 2000, "pocket": 1}]}],
-     "jobs": [
-       {"name": "base", "minutes": {"face": 30}}]}
-    `
+  shop = Input {
+    pockets: 1,
+    swap_minutes: 5,
+    away: [weekends, absence(480, 1920, "day")],
+    tools: [tool_in_ring("face", 2000, pocket: 1)],
+    jobs: `{"name": "base", "minutes": {"face": 30}}`,
+  }
+
   expect_refusal(shop, "operator_away[1]: must be shorter than its day or week")
 }
 
 test "absences that leave no time for a swap are refused, unless an order gets by" with scenarios {
-  shop = `
-    {"ring": {"pockets": 1}, "swap_minutes": 5,
-     "operator_away": [{"from": 60, "to": 1496, "every": "day"}],
-     "tools": [{"name": "face", "life": 200}, {"name": "drill", "life": 200}],
-     "jobs": [{"name": "base", "minutes": {"face": 100}, "due": 105},
-              {"name": "cover", "minutes": {"drill": 50}}]}
-    `
+  shop = Input {
+    pockets: 1,
+    swap_minutes: 5,
+    away: [absence(60, 1496, "day")],
+    tools: [tool("face", 200), tool("drill", 200)],
+    jobs: `
+      {"name": "base", "minutes": {"face": 100}, "due": 105},
+      {"name": "cover", "minutes": {"drill": 50}}
+      `,
+  }
+
   expect_refusal(
-    shop.replace("50", "50.001"),
+    Input { ..shop, jobs: shop.jobs.replace("50", "50.001") },
     `found no plan: operator_away leaves no time for a swap from minute 55.001 on, `
       + `but job "base" needs one`,
   )
 
-  with_tool(() => {
-    expect run_command("--tries 0", input: shop).exit_code == 2
-    expect run_command("", input: shop).stdout.lines()[..2]
+  with_command(() => {
+    expect run_command("--tries 0", input: shop.json()).exit_code == 2
+    expect run_command("", input: shop.json()).stdout.lines()[..2]
       == ["2 jobs, 2 swaps in 2 stops, finished at minute 160", "Order: cover, base"]
   })
 }
 
 test "a job isn't refused because its swaps are too many for any gap" with scenarios {
-  shop = `
-    {"ring": {"pockets": 2}, "swap_minutes": 5,
-     "operator_away": [{"from": 9, "to": 1440, "every": "day"}],
-     "tools": [{"name": "face", "life": 200}, {"name": "drill", "life": 200}],
-     "jobs": [{"name": "base", "minutes": {"face": 10, "drill": 20}}]}
-    `
+  shop = Input {
+    pockets: 2,
+    swap_minutes: 5,
+    away: [absence(9, 1440, "day")],
+    tools: [tool("face", 200), tool("drill", 200)],
+    jobs: `{"name": "base", "minutes": {"face": 10, "drill": 20}}`,
+  }
+
   plan = """
     1 job, 2 swaps in 2 stops, finished at minute 1475
     Order: base
@@ -792,17 +799,17 @@ test "a job isn't refused because its swaps are too many for any gap" with scena
 
 test "a wide cutter goes in beside another, and doesn't wait overnight to replace it"
     with scenarios {
-  shop = `
-    {"ring": {"pockets": 4}, "swap_minutes": 2,
-     "operator_away": [
-       {"from": 480, "to": 1440, "every": "day"}],
-     "tools": [
-       {"name": "face", "wide": true, "life": 900, "cutters": [{"remaining": 900, "pocket": 1}]},
-       {"name": "bore", "wide": true, "life": 900}],
-     "jobs": [
-       {"name": "base", "minutes": {"face": 500}, "due": 1200},
-       {"name": "hub", "minutes": {"bore": 500}, "due": 1200}]}
-    `
+  shop = Input {
+    pockets: 4,
+    swap_minutes: 2,
+    away: [nights],
+    tools: wide_face_and_bore,
+    jobs: `
+      {"name": "base", "minutes": {"face": 500}, "due": 1200},
+      {"name": "hub", "minutes": {"bore": 500}, "due": 1200}
+      `,
+  }
+
   plan = """
     2 jobs, 1 swap in 1 stop, finished at minute 1002
     Order: base, hub
@@ -843,14 +850,13 @@ test "a wide cutter stays in while there's room, however far off its next job is
     runs.add("  Pocket  {heading}  Cuts  Life left\n       {row}\n")
   }
 
-  shop = `
-    {"ring": {"pockets": 6}, "swap_minutes": 2,
-     "tools": [
-       {"name": "face", "wide": true, "life": 900, "cutters": [{"remaining": 900, "pocket": 1}]},
-       {"name": "bore", "wide": true, "life": 900},
-       {"name": "drill", "life": 900, "cutters": [{"remaining": 900, "pocket": 5}]}],
-     "jobs": [JOBS]}
-    `
+  shop = Input {
+    pockets: 6,
+    swap_minutes: 2,
+    tools: wide_face_and_bore + [tool_in_ring("drill", 900, pocket: 5)],
+    jobs: jobs.join(", "),
+  }
+
   names = List.filled_by(28, at => "j{at}").join(", ")
   plan = """
     28 jobs, 1 swap in 1 stop, finished at minute 282
@@ -865,24 +871,23 @@ test "a wide cutter stays in while there's room, however far off its next job is
            3  -         bore #1 (wide)
     {runs}
     """
-  expect_plan("--tries 0", shop.replace("JOBS", jobs.join(", ")), plan)
+  expect_plan("--tries 0", shop, plan)
 }
 
 test "of two cutters that the same job needs next, the idle one makes way before the night"
     with scenarios {
-  shop = `
-    {"ring": {"pockets": 2}, "swap_minutes": 2,
-     "operator_away": [
-       {"from": 480, "to": 1440, "every": "day"}],
-     "tools": [
-       {"name": "A", "life": 900, "cutters": [{"remaining": 900, "pocket": 1}]},
-       {"name": "B", "life": 900, "cutters": [{"remaining": 900, "pocket": 2}]},
-       {"name": "C", "life": 900}],
-     "jobs": [
-       {"name": "j0", "minutes": {"A": 500}},
-       {"name": "j1", "minutes": {"C": 500}, "after": ["j0"], "due": 1200},
-       {"name": "j2", "minutes": {"A": 10, "B": 10}, "after": ["j1"]}]}
-    `
+  shop = Input {
+    pockets: 2,
+    swap_minutes: 2,
+    away: [nights],
+    tools: [tool_in_ring("A", 900, pocket: 1), tool_in_ring("B", 900, pocket: 2), tool("C", 900)],
+    jobs: `
+      {"name": "j0", "minutes": {"A": 500}},
+      {"name": "j1", "minutes": {"C": 500}, "after": ["j0"], "due": 1200},
+      {"name": "j2", "minutes": {"A": 10, "B": 10}, "after": ["j1"]}
+      `,
+  }
+
   plan = """
     3 jobs, 2 swaps in 2 stops, finished at minute 1462
     Order: j0, j1, j2
@@ -920,17 +925,17 @@ test "of two cutters that the same job needs next, the idle one makes way before
 }
 
 test "a rush job goes first, though its swaps then have to be spread" with scenarios {
-  shop = `
-    {"ring": {"pockets": 2}, "swap_minutes": 5,
-     "operator_away": [
-       {"from": 9, "to": 1440, "every": "day"}],
-     "tools": [
-       {"name": "face", "life": 9000},
-       {"name": "drill", "life": 9000}],
-     "jobs": [
-       {"name": "base", "minutes": {"face": 3000}},
-       {"name": "cover", "minutes": {"face": 10, "drill": 20}, "due": 1500}]}
-    `
+  shop = Input {
+    pockets: 2,
+    swap_minutes: 5,
+    away: [absence(9, 1440, "day")],
+    tools: [tool("face", 9000), tool("drill", 9000)],
+    jobs: `
+      {"name": "base", "minutes": {"face": 3000}},
+      {"name": "cover", "minutes": {"face": 10, "drill": 20}, "due": 1500}
+      `,
+  }
+
   plan = """
     2 jobs, 2 swaps in 2 stops, finished at minute 4475
     Order: cover, base
@@ -964,16 +969,17 @@ test "a rush job goes first, though its swaps then have to be spread" with scena
 }
 
 test "a cutter's last minutes go unused if they'd cost a night" with scenarios {
-  shop = `
-    {"ring": {"pockets": 2}, "swap_minutes": 2,
-     "operator_away": [
-       {"from": 480, "to": 1440, "every": "day"}],
-     "tools": [
-       {"name": "A", "life": 600, "cutters": [{"remaining": 30, "pocket": 1}]}],
-     "jobs": [
-       {"name": "j0", "minutes": {"A": 500}, "due": 1200},
-       {"name": "j1", "minutes": {"A": 500}, "due": 1200}]}
-    `
+  shop = Input {
+    pockets: 2,
+    swap_minutes: 2,
+    away: [nights],
+    tools: [tool("A", 600, [cutter(30, pocket: 1)])],
+    jobs: `
+      {"name": "j0", "minutes": {"A": 500}, "due": 1200},
+      {"name": "j1", "minutes": {"A": 500}, "due": 1200}
+      `,
+  }
+
   plan = """
     2 jobs, 2 swaps in 1 stop, finished at minute 1004
     Order: j0, j1
@@ -1002,18 +1008,17 @@ test "a cutter's last minutes go unused if they'd cost a night" with scenarios {
 }
 
 test "and if they'd put off a swap until the operator has left for good" with scenarios {
-  shop = `
-    {"ring": {"pockets": 2}, "swap_minutes": 2,
-     "operator_away": [
-       {"from": 60, "to": 780, "every": "day"},
-       {"from": 780, "to": 1500, "every": "day"}],
-     "tools": [
-       {"name": "A", "life": 500, "cutters": [{"remaining": 150, "pocket": 1}]},
-       {"name": "B", "life": 500, "cutters": [{"remaining": 500, "pocket": 2}]}],
-     "jobs": [
-       {"name": "j0", "minutes": {"A": 100, "B": 100}},
-       {"name": "j1", "minutes": {"A": 100, "B": 100}}]}
-    `
+  shop = Input {
+    pockets: 2,
+    swap_minutes: 2,
+    away: gone_after_an_hour,
+    tools: [tool("A", 500, [cutter(150, pocket: 1)]), tool_in_ring("B", 500, pocket: 2)],
+    jobs: `
+      {"name": "j0", "minutes": {"A": 100, "B": 100}},
+      {"name": "j1", "minutes": {"A": 100, "B": 100}}
+      `,
+  }
+
   plan = """
     2 jobs, 1 swap in 1 stop, finished at minute 402
     Order: j0, j1
@@ -1041,16 +1046,17 @@ test "and if they'd put off a swap until the operator has left for good" with sc
 }
 
 test "a worn cutter that saves a duplicate is still used" with scenarios {
-  shop = `
-    {"ring": {"pockets": 2}, "swap_minutes": 2,
-     "operator_away": [
-       {"from": 480, "to": 1440, "every": "day"}],
-     "tools": [
-       {"name": "A", "life": 600, "cutters": [{"remaining": 400, "pocket": 1}]}],
-     "jobs": [
-       {"name": "j0", "minutes": {"A": 500}, "due": 1200},
-       {"name": "j1", "minutes": {"A": 500}, "due": 1200}]}
-    `
+  shop = Input {
+    pockets: 2,
+    swap_minutes: 2,
+    away: [nights],
+    tools: [tool("A", 600, [cutter(400, pocket: 1)])],
+    jobs: `
+      {"name": "j0", "minutes": {"A": 500}, "due": 1200},
+      {"name": "j1", "minutes": {"A": 500}, "due": 1200}
+      `,
+  }
+
   plan = """
     2 jobs, 1 swap in 1 stop, finished at minute 1002
     Order: j0, j1
@@ -1078,18 +1084,17 @@ test "a worn cutter that saves a duplicate is still used" with scenarios {
 }
 
 test "a refusal only says that no plan was found" with scenarios {
-  shop = `
-    {"ring": {"pockets": 1}, "swap_minutes": 2,
-     "operator_away": [
-       {"from": 60, "to": 780, "every": "day"},
-       {"from": 780, "to": 1500, "every": "day"}],
-     "tools": [
-       {"name": "A", "life": 500, "cutters": [{"remaining": 500, "pocket": 1}]},
-       {"name": "B", "life": 500}],
-     "jobs": [
-       {"name": "j0", "minutes": {"A": 100}},
-       {"name": "j1", "minutes": {"B": 100}}]}
-    `
+  shop = Input {
+    pockets: 1,
+    swap_minutes: 2,
+    away: gone_after_an_hour,
+    tools: [tool_in_ring("A", 500, pocket: 1), tool("B", 500)],
+    jobs: `
+      {"name": "j0", "minutes": {"A": 100}},
+      {"name": "j1", "minutes": {"B": 100}}
+      `,
+  }
+
   expect_refusal(
     shop,
     `found no plan: operator_away leaves no time for a swap from minute 100 on, `
