@@ -248,3 +248,9 @@ test "only the time that's left after a stop is a wait for material" with scenar
     """
   expect_plan("", shop, plan)
 }
+
+test "a shop with no jobs gets no plan, and no error" with scenarios {
+  shop = Input { pockets: 12, tools: [tool("drill", 30)], jobs: "" }
+
+  expect_plan("", shop, "There are no jobs.\n")
+}

@@ -1,7 +1,7 @@
 // The command's choice of pockets, and of the cutters that make way.
-import server/scenarios
-import /src/main { expect_plan }
-import ./inputs { Input, nights, tool, tool_in_ring, wide_face_and_bore }
+import server/scenarios { CommandResult, run_command }
+import /src/main { expect_plan, with_command }
+import ./inputs { Input, cutter, nights, tool, tool_in_ring, wide_face_and_bore }
 
 test "a wide cutter goes in beside another, and doesn't wait overnight to replace it"
     with scenarios {
@@ -128,4 +128,77 @@ test "of two cutters that the same job needs next, the idle one makes way before
 
     """
   expect_plan("", shop, plan)
+}
+
+test "a wide cutter hangs over pockets that are out of service" with scenarios {
+  shop = Input {
+    pockets: 4,
+    out_of_service: [2, 4],
+    swap_minutes: 1.5,
+    tools: [tool("drill", 60, [cutter(20, pocket: 1)]), tool("face", 100, wide: true)],
+    jobs: `{"name": "plate", "minutes": {"face": 12, "drill": 8}}`,
+  }
+
+  plan = """
+    1 job, 1 swap in 1 stop, finished at minute 21.5
+    Order: plate
+    Duplicates to prepare: none
+    Longest unattended stretch: 20 min, minute 1.5 to 21.5 (plate)
+
+    At each stop, take out all the cutters listed before you put any in.
+
+    Stop 1, minute 0 to 1.5: 1 swap
+      Pocket  Take out  Put in
+           3  -         face #1 (wide)
+
+    Job plate, minute 1.5 to 21.5
+      Pocket  Cutter    Cuts  Life left
+           3  face #1     12         88
+           1  drill #1     8         12
+
+    """
+  with_command(() => {
+    scenarios.write_file("shop.json", shop.json())
+    expect run_command("shop.json") == CommandResult { stdout: plan }
+  })
+}
+
+test "a wide cutter clears its neighbors across the join, to leave the job's others in place"
+    with scenarios {
+  shop = Input {
+    pockets: 5,
+    swap_minutes: 2,
+    tools: [
+      tool_in_ring("A", 50, pocket: 1),
+      tool_in_ring("B", 50, pocket: 2),
+      tool_in_ring("C", 50, pocket: 3),
+      tool_in_ring("D", 50, pocket: 4),
+      tool_in_ring("E", 50, pocket: 5),
+      tool("W", 50, wide: true),
+    ],
+    jobs: `{"name": "hub", "minutes": {"W": 10, "C": 5, "D": 5}}`,
+  }
+
+  plan = """
+    1 job, 3 swaps in 1 stop, finished at minute 26
+    Order: hub
+    Duplicates to prepare: none
+    Longest unattended stretch: 20 min, minute 6 to 26 (hub)
+
+    At each stop, take out all the cutters listed before you put any in.
+
+    Stop 1, minute 0 to 6: 3 swaps
+      Pocket  Take out  Put in
+           1  A #1      W #1 (wide)
+           2  B #1      -
+           5  E #1      -
+
+    Job hub, minute 6 to 26
+      Pocket  Cutter  Cuts  Life left
+           1  W #1      10         40
+           3  C #1       5         45
+           4  D #1       5         45
+
+    """
+  expect_plan("-", shop, plan)
 }

@@ -3,10 +3,10 @@ import server/scenarios { CommandResult, run_command }
 import /src/main { two_jobs, with_command }
 import ./inputs { Input, absence, gone_after_an_hour, mill, tool, tool_in_ring, weekends }
 
-fn expect_refusal(shop: Input, message: Str) {
+fn expect_refusal(shop: Input, message: Str, exit_code: Int = 2) {
   with_command(() => {
     expect run_command("", input: shop.json())
-      == CommandResult { exit_code: 2, stderr: "magazine: {message}\n" }
+      == CommandResult { exit_code, stderr: "magazine: {message}\n" }
   })
 }
 
@@ -24,6 +24,20 @@ test "each job that can't fit is named" with scenarios {
   })
 }
 
+test "a job is refused if its last thousandth of a minute takes a cutter too many" with scenarios {
+  shop = Input {
+    pockets: 4,
+    tools: [tool("face", 100, wide: true), tool("drill", 30)],
+    jobs: `
+      {"name": "lid", "minutes": {"face": 10, "drill": 30}},
+      {"name": "housing", "minutes": {"face": 10, "drill": 30.001}}
+      `,
+  }
+
+  message = `job "housing" doesn't fit in the ring: even new, its cutters are 1 wide and 2 narrow`
+  expect_refusal(shop, message, exit_code: 1)
+}
+
 test "input that's missing or wrong exits with 2" with scenarios {
   with_command(() => {
     expect run_command("x")
@@ -31,6 +45,16 @@ test "input that's missing or wrong exits with 2" with scenarios {
     expect run_command("", input: two_jobs.replace(`"pocket": 3`, `"pocket": 5`))
       == CommandResult { exit_code: 2, stderr: "magazine: the ring has no pocket 5\n" }
   })
+}
+
+test "a starting ring is refused if a wide cutter blocks another across the join" with scenarios {
+  shop = Input {
+    pockets: 6,
+    tools: [tool_in_ring("face", 100, pocket: 1, wide: true), tool_in_ring("drill", 30, pocket: 6)],
+    jobs: `{"name": "lid", "minutes": {"drill": 5}}`,
+  }
+
+  expect_refusal(shop, "pocket 6 holds a cutter, but the wide one in pocket 1 blocks it")
 }
 
 test "an unknown earlier operation is refused" with scenarios {

@@ -117,3 +117,31 @@ test "a worn cutter that saves a duplicate is still used" with scenarios {
     """
   expect_plan("", shop, plan)
 }
+
+test "a duplicate stands in for worn cutters that have the life, but not the room" with scenarios {
+  shop = Input {
+    pockets: 2,
+    tools: [tool("drill", 30, [cutter(8), cutter(7)]), tool_in_ring("tap", 30, pocket: 1)],
+    jobs: `{"name": "lid", "minutes": {"drill": 15, "tap": 4}}`,
+  }
+
+  plan = """
+    1 job, 1 swap in 1 stop, finished at minute 19
+    Order: lid
+    Duplicates to prepare: drill #3
+    Longest unattended stretch: 19 min, minute 0 to 19 (lid)
+
+    At each stop, take out all the cutters listed before you put any in.
+
+    Stop 1, minute 0 to 0: 1 swap
+      Pocket  Take out  Put in
+           2  -         drill #3
+
+    Job lid, minute 0 to 19
+      Pocket  Cutter    Cuts  Life left
+           2  drill #3    15         15
+           1  tap #1       4         26
+
+    """
+  expect_plan("", shop, plan)
+}
