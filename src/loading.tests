@@ -1,9 +1,7 @@
 import ./minutes { Minutes }
 import ./ring { Contents }
-import ./samples { Grain, ShopFile, lettered, worn }
+import ./samples { Grain, ShopFile, lettered, loaded, worn }
 import ./shop { Job }
-
-fn loaded(shop: Shop) -> Loading { load(shop, shop.ring.capacity(), shop.listed_order()) }
 
 fn swap_counts(pockets: Int, jobs: [Str]) -> List<Int> {
   loaded(lettered(pockets, jobs)).steps.map(step => step.swaps.size)

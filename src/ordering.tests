@@ -1,6 +1,6 @@
 import ./operator { Absence, Operator }
 import ./repeats { Repeat }
-import ./samples { lettered, whole }
+import ./samples { lettered, loaded, whole }
 
 fn best_score(shop: Shop, tries: Size) -> Score {
   capacity = shop.ring.capacity()
@@ -102,7 +102,7 @@ test "a large batch is still improved when its only plans leave a worn cutter un
 
 test "more breaks cost the search no tries, even if a typical order waits until they run out" {
   var shop = lettered(3, ["abc", "a", "ab"])
-  typical = loading.load(shop, shop.ring.capacity(), shop.listed_order())
+  typical = loaded(shop)
   tries = [21, 5000].map(count => {
     shop.operator = Operator(List.filled_by(count, at => {
       Absence { from: whole(10 * at + 2), to: whole(10 * at + 10) }

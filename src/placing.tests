@@ -1,4 +1,5 @@
 import random
+import ./samples { safe_contents }
 
 // Cutters 0 to 5 are wide, and 6 to 15 are narrow.
 type Id = Int where 0 <= it < 16
@@ -99,13 +100,7 @@ test "no other seat for a wide cutter does less of one harm and no more of the o
   var rng = random.new(u32(each(0..1000)))
   size = rng.between(2, 10)
   ring = Ring(List.filled_by(size, at => at == 0 or rng.chance(0.9)))
-  var before: Contents = List.filled(size, none)
-  for _ in 0..rng.below(3 * size) {
-    var more = copy before
-    more[rng.below(size)] = rng.between(1, 15)
-    if ring.find_clash(more, cutters) is none { before = more }
-  }
-
+  before = safe_contents(edit rng, ring, cutters, tries: rng.below(3 * size), first_id: 1)
   chosen = harms(ring, before, place(ring, cutters, before, [0], by_number))
   for seat, in_service in ring.in_service {
     if not in_service { continue }

@@ -1,10 +1,6 @@
 import ./operator { Operator }
 import ./repeats { Repeat }
-import ./samples { lettered }
-
-fn loaded(shop: Shop) -> Loading {
-  loading.load(shop, shop.ring.capacity(), shop.listed_order())
-}
+import ./samples { lettered, loaded }
 
 test "a stretch lasts until the next swap, which waits for the operator" {
   shop = lettered(2, ["a", "bc", "c", "b", "a"], away: [(5, 50)])

@@ -1,8 +1,10 @@
-// Small shops for other modules' tests.
+// Small shops and rings for other modules' tests.
 import json { Json }
 import random
 import ./input
+import ./loading { Loading }
 import ./minutes { Minutes }
+import ./ring { Contents, Cutter, Ring }
 import ./shop { Shop }
 
 pub data ShopFile is Json {
@@ -77,6 +79,29 @@ pub fn worn(
 pub fn ShopFile.shop(self) -> Shop { input.read_shop(json.encode(self)) }
 
 pub fn whole(minutes: Int) -> Minutes { Minutes.units(1000 * minutes) }
+
+// The swaps and cuts for the jobs as they're listed.
+pub fn loaded(shop: Shop) -> Loading {
+  loading.load(shop, shop.ring.capacity(), shop.listed_order())
+}
+
+// Tries so many times to put a random cutter, from `first_id` on, in a random pocket.
+pub fn safe_contents(
+  edit rng: random.Rng,
+  ring: Ring,
+  cutters: [Cutter],
+  tries: Int,
+  first_id: Size = 0,
+) -> Contents {
+  var contents: Contents = List.filled(ring.pockets(), none)
+  for _ in 0..tries {
+    var other = copy contents
+    other[rng.below(other.size)] = rng.between(first_id, cutters.size - 1)
+    if ring.find_clash(other, cutters) is none { contents = other }
+  }
+
+  contents
+}
 
 // How a random shop's times and lives are drawn.
 pub type Grain =

@@ -1,8 +1,8 @@
 import random
 import ./operator { Operator }
 import ./repeats { Repeat }
-import ./ring { Contents, Cutter, Ring }
-import ./samples { lettered }
+import ./ring { Cutter, Ring }
+import ./samples { lettered, safe_contents }
 
 fn away_daily(from: Minutes, to: Minutes) -> Shop {
   Shop { ..lettered(5, ["abcde"]), operator: Operator([], [Repeat { from, to, period: :day }]) }
@@ -37,23 +37,12 @@ test "only cutters that trade pockets take one more swap, if one stop can't move
   expect sizes == [[1, 2], [1, 2, 1], [1, 2]]
 }
 
-fn safe_contents(edit rng: random.Rng, ring: Ring, cutters: [Cutter]) -> Contents {
-  var contents: Contents = List.filled(ring.pockets(), none)
-  for _ in 0..20 {
-    var other = copy contents
-    other[rng.below(other.size)] = rng.below(cutters.size)
-    if ring.find_clash(other, cutters) is none { contents = other }
-  }
-
-  contents
-}
-
 test "between any two safe rings, the ring is safe after each swap" {
   var rng = random.new(u32(each(0..2000)))
   ring = Ring(List.filled(rng.between(1, 7), true))
   cutters = List.filled_by(6, tool => Cutter { tool, is_wide: rng.chance(0.3) })
-  var contents = safe_contents(edit rng, ring, cutters)
-  wanted = safe_contents(edit rng, ring, cutters)
+  var contents = safe_contents(edit rng, ring, cutters, tries: 20)
+  wanted = safe_contents(edit rng, ring, cutters, tries: 20)
   for swap in one_by_one(machine.swaps_between(contents, wanted)) {
     expect contents[swap.pocket] == swap.take_out
     contents[swap.pocket] = swap.put_in

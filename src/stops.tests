@@ -1,11 +1,7 @@
 import random
 import ./machine
 import ./plan { Plan }
-import ./samples { Grain, lettered, whole, worn }
-
-fn loaded(shop: Shop) -> Loading {
-  loading.load(shop, shop.ring.capacity(), shop.listed_order())
-}
+import ./samples { Grain, lettered, loaded, whole, worn }
 
 fn gathered(shop: Shop) -> Plan {
   plan.carry_out(shop, schedule(shop, loaded(shop)).gather(loaded(shop)))

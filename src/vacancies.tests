@@ -1,8 +1,8 @@
-import ./samples { lettered, worn }
+import ./samples { lettered, loaded, worn }
 
 // For each job, the pockets that it fills, from 1. It's none if any cutter is taken out.
 fn filled(shop: Shop) -> List<List<Int>>? {
-  steps = loading.load(shop, shop.ring.capacity(), shop.listed_order()).steps
+  steps = loaded(shop).steps
   if steps.any(step => step.swaps.any(swap => swap.take_out is not none)) { return none }
   steps.map(step => step.swaps.map(swap => swap.pocket + 1))
 }
