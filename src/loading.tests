@@ -166,7 +166,7 @@ fn Scene.next_job(self, id: Size) -> Int? {
   @jobs.find_where(job => job.needs.any(need => need.tool == @tool[id]))
 }
 
-test "and so is the longer idle of two that the same job needs next" {
+test "of two cutters that the same job needs next, the longer idle is taken out" {
   for scene in narrow_scenes(u32(each(0..500)), each(Grain.all)) {
     for id in scene.leaving().filter(each => not scene.is_finished(each)) {
       rivals = scene.staying().filter(other => scene.next_job(other) == scene.next_job(id))
@@ -176,7 +176,7 @@ test "and so is the longer idle of two that the same job needs next" {
   }
 }
 
-test "and so are those that a wide cutter displaces" {
+test "a wide cutter displaces the cutters that have been idle longest" {
   turn = each(0..6)
   shop = lettered(6, ["abcdef", "abcdefabcdef"[turn..turn + 3], "W", "abcdef"])
   pockets = loaded(shop).steps[2].swaps.map(swap => (swap.pocket + 6 - turn) % 6)

@@ -73,7 +73,7 @@ test "an order that has to spread swaps wins if it saves a night" {
   expect (best_score(shop, 0).finish, best_score(shop, 6).finish) == (2_921_000, 1_522_000)
 }
 
-test "or if it's less late, however the jobs are listed" {
+test "an order that has to spread swaps wins if it's less late, however the jobs are listed" {
   var shop = with_short_visits(lettered(4, ["a", "abc", "abcd"]))
   shop.jobs[2].due = 1500
   expect best_score(shop, 0).late > 0 and best_score(shop, 6).late == 0

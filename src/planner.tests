@@ -45,20 +45,23 @@ test "an operator who follows the printed plan breaks no rule" (seed: u32, grain
   check_shop(samples.scrappy_shop(seed, grain))
 }
 
-test "the same holds for a fixed set of shops" {
+test "the printed plan breaks no rule, for a fixed set of shops" {
   check_shop(samples.random_shop(u32(each(0..500)), each(Grain.all), most_jobs: 12))
 }
 
-test "and for a fixed set whose worn cutters crowd the ring" {
+test "the printed plan breaks no rule when worn cutters crowd the ring" {
   check_shop(samples.scrappy_shop(u32(each(0..500)), each(Grain.all)))
 }
 
-test "and for shops whose jobs can't run at just any time" (seed: u32, grain: Grain) {
+test "the printed plan breaks no rule when jobs can't run at just any time" (
+  seed: u32,
+  grain: Grain,
+) {
   check_plans(samples.fitting_shop(seed, grain, most_jobs: 12).constrained(seed, grain))
 }
 
 // The ring grows from too small for all the cutters, through just enough, to plenty.
-test "and for rings with pockets to spare" {
+test "the printed plan breaks no rule as the ring gains pockets" {
   seed = u32(each(0..300))
   var file =
     each(samples.fitting_shop(seed, :whole, most_jobs: 6), samples.scrappy_shop(seed, :whole))
@@ -80,11 +83,11 @@ fn spreads_swaps(printed: Str) -> Bool {
   events.map(line => line[..1]).join("").contains("SS")
 }
 
-test "and for shops whose absences repeat" (seed: u32) {
+test "the printed plan breaks no rule when absences repeat" (seed: u32) {
   check_plans(shop_on_shifts(seed, :nudged, most_jobs: 12))
 }
 
-test "and for a fixed set of those" {
+test "the printed plan breaks no rule when absences repeat, for a fixed set of shops" {
   check_plans(shop_on_shifts(u32(each(0..500)), each(Grain.whole, :nudged), most_jobs: 12))
 }
 
@@ -182,14 +185,14 @@ test "no order of a small batch ranks above the chosen one" {
   expect audit(file, printed_plan(file, 24)) == best_rank(file, 0)
 }
 
-test "nor does any order that's allowed, when jobs can't run at just any time" {
+test "no allowed order ranks above the chosen one when jobs can't run at just any time" {
   (seed, grain) = (u32(each(0..150)), each(Grain.whole, :nudged))
   file = samples.fitting_shop(seed, grain, most_jobs: 4).constrained(seed, grain)
   if file.jobs.is_empty() { return }
   expect audit(file, printed_plan(file, 24)) == best_rank(file, 0)
 }
 
-test "nor when absences repeat, whether or not either order spreads swaps" {
+test "no order ranks above the chosen one when absences repeat, even if either spreads swaps" {
   file = shop_on_shifts(u32(each(0..300)), :whole, most_jobs: 4)
   if file.jobs.is_empty() { return }
   expect audit(file, printed_plan(file, 24)) == best_rank(file, 0)
@@ -224,7 +227,7 @@ test "one stop fewer outranks a longer stretch" {
   expect listed_and_chosen(file) == ["4 28 0 3 20", "4 28 0 2 12"]
 }
 
-test "a longer stretch settles what's left" {
+test "a longer stretch wins between plans that tie on all else" {
   file = worn(1, [[5]], [[5], [15], [20]])
   expect listed_and_chosen(file) == ["2 42 2 2 20", "2 42 2 2 25"]
 }

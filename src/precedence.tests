@@ -9,7 +9,9 @@ test "a job that has to wait keeps its turn, and doesn't pull its earlier operat
   expect allowed_order(jobs_after([[1], [3], [3], []]), [0, 1, 2, 3]) == [3, 1, 0, 2]
 }
 
-test "the allowed order is the one that the ticket's words give" (seed: u32) {
+test "the allowed order keeps taking the first listed job whose `after` jobs are taken" (
+  seed: u32,
+) {
   var rng = random.new(seed), lists = List<List<Size>>(), listing = List<Size>()
   for job in 0..rng.below(12) {
     lists.push(rng.sample(listing, rng.below(3)))

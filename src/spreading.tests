@@ -18,12 +18,12 @@ test "swaps stay together if any gap will hold them" {
   expect times(5, 1440, now: 1) == [(1440, 1445)]
 }
 
-test "otherwise each stop does as many as fit" {
+test "if no gap will hold all the swaps, each stop does as many as fit" {
   expect times(4.999, 1440, now: 0) == [(0, 4), (1440, 1441)]
   expect times(2, 1440, now: 1) == [(1, 2), (1440, 1442), (2880, 2882)]
 }
 
-test "the time may run out partway" {
+test "the time for swaps may run out partway through a job's stops" {
   expect times(3, 1442.001, now: 0) fails NoTimeToSwap { job: 0, since: 3 }
 }
 

@@ -132,7 +132,7 @@ test "no other choice of stops ranks higher" (pairs: Jobs, away: List<(u8, u8)>)
   check_stops(shop, rival_plans(shop))
 }
 
-test "nor does one with wide cutters, wear and fractions of a minute" {
+test "no other stops rank higher with wide cutters, wear and fractions of a minute" {
   shop = samples.fitting_shop(u32(each(0..300)), each(Grain.all), most_jobs: 7).shop()
 
   // Two swaps in one pocket can merge into one, but that's no longer a choice of stops.
@@ -140,7 +140,7 @@ test "nor does one with wide cutters, wear and fractions of a minute" {
   check_stops(shop, rival_plans(shop).filter(rival => rival.swap_count() == swaps))
 }
 
-test "nor when a cutter leaves for one job, and returns to another pocket for the next" {
+test "no other stops rank higher when a cutter leaves for one job, and returns to another pocket" {
   var file = worn(5, [[30], [30], [30]], [[10], [0, 10, 10], [10]])
   file.tools[0].cutters[0].pocket = 1
   file.tools[1].cutters[0].pocket = 3
@@ -149,7 +149,7 @@ test "nor when a cutter leaves for one job, and returns to another pocket for th
   check_stops(file.shop(), rival_plans(file.shop()))
 }
 
-test "nor does one when jobs are tied to the clock" {
+test "no other stops rank higher when jobs are tied to the clock" {
   (seed, grain) = (u32(each(0..300)), each(Grain.all))
   file = samples.fitting_shop(seed, grain, most_jobs: 7).constrained(seed, grain)
   shop = file.in_starting_order().shop()
@@ -157,7 +157,7 @@ test "nor does one when jobs are tied to the clock" {
   check_stops(shop, rival_plans(shop).filter(rival => rival.swap_count() == swaps))
 }
 
-test "nor when absences repeat, and swaps are only spread if every choice has to" {
+test "no other stops rank higher when absences repeat, and swaps are only spread if they must be" {
   (seed, grain) = (u32(each(0..300)), each(Grain.whole, :nudged))
   file = samples.fitting_shop(seed, grain, most_jobs: 7).constrained(seed, grain)
   shop = file.on_shifts(seed, grain).in_starting_order().shop()
@@ -197,7 +197,7 @@ fn roomy_shop(seed: u32, job_count: Size) -> Shop {
   shop
 }
 
-test "nor when a stop could also come anywhere" {
+test "no other stops rank higher when a stop could come before any job" {
   shop = roomy_shop(u32(each(0..500)), 8)
   check_stops(shop, rival_plans(shop))
 }

@@ -109,7 +109,7 @@ test "a daily absence can't last a whole day" with scenarios {
   expect_refusal(shop, "operator_away[1]: must be shorter than its day or week")
 }
 
-test "a refusal only says that no plan was found" with scenarios {
+test "a refusal for lack of time only says that no plan was found" with scenarios {
   shop = Input {
     pockets: 1,
     swap_minutes: 2,

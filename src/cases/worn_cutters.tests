@@ -42,7 +42,8 @@ test "a cutter's last minutes go unused if they'd cost a night" with scenarios {
   expect_plan("", shop, plan)
 }
 
-test "and if they'd put off a swap until the operator has left for good" with scenarios {
+test "a cutter's last minutes go unused if they'd put off a swap until the operator is gone"
+    with scenarios {
   shop = Input {
     pockets: 2,
     swap_minutes: 2,
