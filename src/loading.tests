@@ -166,14 +166,45 @@ fn Scene.next_job(self, id: Size) -> Int? {
   @jobs.find_where(job => job.needs.any(need => need.tool == @tool[id]))
 }
 
-test "of two cutters that the same job needs next, the longer idle is taken out" {
-  for scene in narrow_scenes(u32(each(0..500)), each(Grain.all)) {
-    for id in scene.leaving().filter(each => not scene.is_finished(each)) {
-      rivals = scene.staying().filter(other => scene.next_job(other) == scene.next_job(id))
-      expect scene.next_job(id) == 0
-        or rivals.all(other => scene.last_cut[id] <= scene.last_cut[other])
+// The cutters that are taken out while a longer idle one stays, whose tool has the same next job.
+fn Scene.leaving_out_of_turn(self) -> List<Size> {
+  @leaving().filter(id => {
+    rivals = @staying().filter(other => @next_job(other) == @next_job(id))
+    @next_job(id) != 0 and rivals.any(other => @last_cut[other] < @last_cut[id])
+  })
+}
+
+// A cutter only leaves out of turn if no job needs it. That's so if it's dead, or if its tool's
+// fresher cutters in the ring have the life for all the work, even if those then leave in turn.
+fn check_longer_idle_leaves(seed: u32, grain: Grain) {
+  for scene in narrow_scenes(seed, grain) {
+    out_of_turn = scene.leaving_out_of_turn()
+    for id in out_of_turn {
+      fresher = held(scene.before).filter(other => {
+        scene.tool[other] == scene.tool[id]
+          and scene.life[other] >= scene.life[id]
+          and not out_of_turn.has(other)
+      })
+
+      expect scene.life[id] == 0
+        or fresher.sum(other => scene.life[other]) >= scene.work(id, scene.jobs)
     }
   }
+}
+
+test "of two cutters that the same job needs next, the longer idle is taken out" (
+  seed: u32,
+  grain: Grain,
+) {
+  check_longer_idle_leaves(seed, grain)
+}
+
+test "the longer idle of two cutters is taken out, for a fixed set of shops" {
+  check_longer_idle_leaves(u32(each(0..500)), each(Grain.all))
+}
+
+test "a cutter that no job needs may leave together with the fresher one that covers its work" {
+  check_longer_idle_leaves(7695, :nudged)
 }
 
 test "a wide cutter displaces the cutters that have been idle longest" {
