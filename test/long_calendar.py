@@ -2,15 +2,14 @@
 """Checks that absences long after the plan's end don't slow down the built program, $PROGRAM."""
 import os
 
-from shops import summary
+from shops import nights_and_weekends, summary
 
 tools = [{"name": f"t{at}", "life": 500} for at in range(60)]
 singles = [{f"t{at}": 100} for at in range(60)]
-shifts = [(480, 1440, "day"), (7200, 10080, "week")]
 breaks = [(120, 135), (240, 270), (360, 375)]
 
 
-def timed(days, each_day, repeating=shifts, jobs=singles, **details):
+def timed(days, each_day, repeating=nights_and_weekends, jobs=singles, **details):
     """Returns the summary and the processor's seconds, which other work hardly affects."""
     listed = [(1440 * day + start, 1440 * day + end)
               for day in range(days) for start, end in each_day(day)]
