@@ -78,9 +78,9 @@ pub fn audit(file: ShopFile, printed: Str) -> Rank {
   var floor = Floor { file }
   for tool in file.tools {
     // If duplicates can do all the work, the cutters on hand may all go unused, as dead ones do.
-    is_spared = file.can_spare_cutters(tool) and not uses_cutter_on_hand(tool, blocks)
+    is_written_off = file.duplicates_suffice(tool) and not uses_cutter_on_hand(tool, blocks)
     for at, cutter in tool.cutters {
-      floor.life["{tool.name}#{at + 1}"] = if is_spared { 0 } else { cutter.remaining }
+      floor.life["{tool.name}#{at + 1}"] = if is_written_off { 0 } else { cutter.remaining }
       if cutter.pocket is some(pocket) { floor.pockets[pocket] = "{tool.name}#{at + 1}" }
     }
   }
@@ -260,8 +260,8 @@ fn Floor.is_needed_anyway(self, duplicate: Str) -> Bool {
 fn Floor.fewest_cutters(self, tool: ToolFile, minutes: Minutes, others: [Str]) -> Int {
   var lives = @life
     .filter_map((cutter, life) => {
-      is_spare = @unused.has(cutter) and not @is_needed_anyway(cutter) and not others.has(cutter)
-      if @tool(cutter).name == tool.name and not is_spare { life } else { none }
+      is_extra = @unused.has(cutter) and not @is_needed_anyway(cutter) and not others.has(cutter)
+      if @tool(cutter).name == tool.name and not is_extra { life } else { none }
     })
     .sorted()
 

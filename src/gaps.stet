@@ -2,7 +2,7 @@
 // and years of breaks may lie between a long one and the first gap that holds it.
 import ./minutes { Minutes }
 import ./operator { Absence }
-import ./repeats { Repeat, all_spare, next_gap }
+import ./repeats { Repeat, misses_all, next_gap }
 
 // The time after an absence, until the next one in the list begins. There may be none.
 pub data Gap {
@@ -22,8 +22,8 @@ spec fn is_shut(
   every start: Minutes {
     every length: Minutes {
       if from <= start < to and length >= too_long {
-        not all_spare(repeats, start, length)
-          or any absence in away { not absence.spares(start, length) }
+        not misses_all(repeats, start, length)
+          or any absence in away { not absence.misses(start, length) }
       }
     }
   }
@@ -105,7 +105,7 @@ spec fn never_fits(repeats: [Repeat], opens: Minutes, closes: Minutes, too_long:
   every start: Minutes {
     every length: Minutes {
       if opens <= start and length >= too_long and start + length <= closes {
-        not all_spare(repeats, start, length)
+        not misses_all(repeats, start, length)
       }
     }
   }

@@ -104,7 +104,7 @@ fn needed_swaps(
   var swaps = swaps_between(before, after)
   stock.note_swaps(swaps)
   loop {
-    swap = swaps.first_where(each => each.put_in is some(id) and stock.can_spare(job, id))
+    swap = swaps.first_where(each => each.put_in is some(id) and stock.can_do_without(job, id))
       else return swaps
 
     // The pocket keeps what it had, if that can stay.

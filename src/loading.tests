@@ -136,12 +136,12 @@ fn Scene.work(self, id: Size, jobs: [Job]) -> Minutes {
 }
 
 // Whether the other cutters in the ring have the life for all of this one's work in these jobs.
-fn Scene.is_spare(self, id: Size, jobs: [Job]) -> Bool {
+fn Scene.is_redundant(self, id: Size, jobs: [Job]) -> Bool {
   others = held(@after).filter(other => other != id and @tool[other] == @tool[id])
   others.sum(other => @life[other]) >= @work(id, jobs)
 }
 
-fn Scene.is_finished(self, id: Size) -> Bool { @life[id] == 0 or @is_spare(id, @jobs) }
+fn Scene.is_finished(self, id: Size) -> Bool { @life[id] == 0 or @is_redundant(id, @jobs) }
 
 test "no cutter with work left is taken out while one with none stays" {
   for scene in narrow_scenes(u32(each(0..500)), each(Grain.all)) {
@@ -218,7 +218,7 @@ fn check_what_goes_in(file: ShopFile) {
   for scene in scenes(file) {
     for pocket, content in scene.after {
       if content is some(id) and content != scene.before[pocket] {
-        expect not scene.is_spare(id, scene.jobs[..1])
+        expect not scene.is_redundant(id, scene.jobs[..1])
       }
     }
   }

@@ -1,13 +1,13 @@
 // When the operator is there to swap cutters.
 import ./gaps { Gap }
 import ./minutes { Minutes }
-import ./repeats { Repeat, all_spare, by_time_of_day, next_gap }
+import ./repeats { Repeat, misses_all, by_time_of_day, next_gap }
 
 // The operator has left at `from`, and is back at `to`.
 pub data Absence { from: Minutes, to: Minutes }
 
 // Even work that takes no time can't be done at the moment of leaving.
-pub spec fn Absence.spares(self, start: Minutes, length: Minutes) -> Bool {
+pub spec fn Absence.misses(self, start: Minutes, length: Minutes) -> Bool {
   start >= @to or (start < @from and start + length <= @from)
 }
 
@@ -31,7 +31,7 @@ pub fn Operator.new(away: [Absence], repeating: [Repeat] = []) -> Operator {
 
 // Whether the operator is there from the start of some work to its end.
 pub spec fn Operator.is_present(self, start: Minutes, length: Minutes) -> Bool {
-  all_spare(@repeats, start, length) and every absence in @away { absence.spares(start, length) }
+  misses_all(@repeats, start, length) and every absence in @away { absence.misses(start, length) }
 }
 
 // Whether this much work couldn't start at any moment from `now` until just before `later`.
@@ -62,7 +62,7 @@ pub fn Operator.next_chance(self, now: Minutes, length: Minutes) -> Minutes? {
   while at < @away.size {
     invariant 0 <= at <= @away.size and (at == 0 or @gaps[at - 1].opens <= start)
     invariant start >= now
-      and all_spare(@repeats, start, length)
+      and misses_all(@repeats, start, length)
       and @has_no_chance(now, start, length)
 
     absence = @away[at]

@@ -78,14 +78,14 @@ fn score(shop: Shop, proposal: Loading) -> Score {
 
 // An order's loading. Worn cutters that save no duplicate go unused if that gives a better plan.
 pub fn best_loading(shop: Shop, capacity: Capacity, order: [Size]) -> Loading {
-  claim cost(shop, result) == least_cost(shop, stock.without_spare_life(shop), capacity, order)
+  claim cost(shop, result) == least_cost(shop, stock.without_worn_cutters(shop), capacity, order)
   claim score(shop, result) <= score(shop, loading.load(shop, capacity, order))
-  claim if stock.without_spare_life(shop) is some(spent) {
+  claim if stock.without_worn_cutters(shop) is some(spent) {
     score(shop, result) <= score(shop, loading.load(spent, capacity, order))
   }
 
   using = loading.load(shop, capacity, order)
-  sparing = loading.load(stock.without_spare_life(shop) else return using, capacity, order)
+  sparing = loading.load(stock.without_worn_cutters(shop) else return using, capacity, order)
   if score(shop, sparing) < score(shop, using) { sparing } else { using }
 }
 
@@ -135,7 +135,7 @@ fn Search.try_each(edit self, orders: [List<Size>]) {
 
 // Tries the starting order and up to `most_tries` others, and returns the best.
 pub fn best_order(shop: Shop, capacity: Capacity, most_tries: Size?) -> List<Size> {
-  spec spent = stock.without_spare_life(shop)
+  spec spent = stock.without_worn_cutters(shop)
   claim least_cost(shop, spent, capacity, result)
     <= least_cost(shop, spent, capacity, starting_order(shop))
   claim if most_tries != 0 {
@@ -150,7 +150,7 @@ pub fn best_order(shop: Shop, capacity: Capacity, most_tries: Size?) -> List<Siz
   first_score = score(shop, loading.load(shop, capacity, starting))
   var search = Search {
     shop,
-    spent: stock.without_spare_life(shop),
+    spent: stock.without_worn_cutters(shop),
     capacity,
     best: Candidate { order: starting, spares_worn: false, score: first_score },
     is_default: most_tries is none,

@@ -111,7 +111,7 @@ test "no other seat for a wide cutter does less of one harm and no more of the o
     other = harms(ring, before, after)
     expect other == chosen or [0, 1, 2].any(harm => other[harm] > chosen[harm])
 
-    // No cutter leaves if another seat would spare them all.
+    // No cutter leaves if another seat would let them all stay.
     if other[1] == 0 { expect chosen[1] == 0 }
   }
 }

@@ -100,7 +100,7 @@ test "repeats give the plan that listing them would, unless that one outlasts th
     if repeating == once { return }
 
     // Worn cutters may be used or not, and the way that has to spread swaps may be the better one.
-    expect stock.without_spare_life(file.shop()) is not none and spreads_swaps(repeating)
+    expect stock.without_worn_cutters(file.shop()) is not none and spreads_swaps(repeating)
     expect audit(file, repeating) <= audit(file, once)
   } else {
     expect spreads_swaps(printed_plan(file, 0))
@@ -159,7 +159,7 @@ test "life that saves no duplicate never makes the plan worse, or gets the shop 
 
   var spent = copy file
   for edit tool in spent.tools {
-    if not file.can_spare_cutters(tool) { continue }
+    if not file.duplicates_suffice(tool) { continue }
     for edit cutter in tool.cutters { cutter.remaining = 0 }
   }
 

@@ -13,24 +13,24 @@ pub table Period | minutes: Minutes {
 pub data Repeat { from: Minutes, to: Minutes, period: Period }
 
 // Whether some work misses this absence, every time that it comes.
-pub spec fn Repeat.spares(self, start: Minutes, length: Minutes) -> Bool {
-  every count: Int { count < 0 or @spares_once(count, start, length) }
+pub spec fn Repeat.misses(self, start: Minutes, length: Minutes) -> Bool {
+  every count: Int { count < 0 or @misses_once(count, start, length) }
 }
 
 // Whether it misses the time that comes `count` days or weeks after the first.
-spec fn Repeat.spares_once(self, count: Int, start: Minutes, length: Minutes) -> Bool {
+spec fn Repeat.misses_once(self, count: Int, start: Minutes, length: Minutes) -> Bool {
   (from, to) = (@from + @period.minutes * count, @to + @period.minutes * count)
   start >= to or (start < from and start + length <= from)
 }
 
-pub spec fn all_spare(repeats: [Repeat], start: Minutes, length: Minutes) -> Bool {
-  every repeat in repeats { repeat.spares(start, length) }
+pub spec fn misses_all(repeats: [Repeat], start: Minutes, length: Minutes) -> Bool {
+  every repeat in repeats { repeat.misses(start, length) }
 }
 
 // Whether the work would meet an absence, if it started from `now` until just before `later`.
 spec fn are_in_the_way(repeats: [Repeat], now: Minutes, later: Minutes, length: Minutes) -> Bool {
   every start: Minutes {
-    if now <= start < later { not all_spare(repeats, start, length) }
+    if now <= start < later { not misses_all(repeats, start, length) }
   }
 }
 
@@ -48,17 +48,17 @@ pub spec fn Repeat.covers(self, moment: Minutes) -> Bool {
 pub fn Repeat.blocks_until(self, start: Minutes, length: Minutes) -> Minutes? {
   claim if result is some(back) {
     back > start and every sooner: Minutes {
-      if start <= sooner < back { not @spares(sooner, length) }
+      if start <= sooner < back { not @misses(sooner, length) }
     }
   } else {
-    @spares(start, length)
+    @misses(start, length)
   }
 
   times_ended = if start < @to { 0 } else { (start - @to).units / @period.minutes.units + 1 }
   shift = @period.minutes * times_ended
   if start < @from + shift and start + length <= @from + shift { return none }
   prove every sooner: Minutes {
-    if start <= sooner < @to + shift { not @spares_once(times_ended, sooner, length) }
+    if start <= sooner < @to + shift { not @misses_once(times_ended, sooner, length) }
   }
 
   @to + shift
@@ -73,10 +73,10 @@ pub fn by_time_of_day(repeats: [Repeat]) -> List<Repeat> {
 pub fn next_gap(repeats: [Repeat], now: Minutes, length: Minutes) -> Minutes? {
   claim terminates
   claim result is not none or not repeats.is_empty()
-  claim if result is some(gap) { gap >= now and all_spare(repeats, gap, length) }
+  claim if result is some(gap) { gap >= now and misses_all(repeats, gap, length) }
   claim every sooner: Minutes {
     if now <= sooner and (result is not some(gap) or sooner < gap) {
-      not all_spare(repeats, sooner, length)
+      not misses_all(repeats, sooner, length)
     }
   }
 
@@ -91,7 +91,7 @@ pub fn next_gap(repeats: [Repeat], now: Minutes, length: Minutes) -> Minutes? {
     tried = start
     for at, repeat in repeats {
       invariant start >= tried and are_in_the_way(repeats, now, start, length)
-      invariant if start == tried { all_spare(repeats[..at], start, length) } else { at > 0 }
+      invariant if start == tried { misses_all(repeats[..at], start, length) } else { at > 0 }
 
       if repeat.blocks_until(start, length) is some(back) { start = back }
     }
@@ -100,7 +100,7 @@ pub fn next_gap(repeats: [Repeat], now: Minutes, length: Minutes) -> Minutes? {
   }
 
   prove every later: Minutes {
-    if later >= now { not all_spare(repeats, later, length) }
+    if later >= now { not misses_all(repeats, later, length) }
   } by {
     one_week_settles_it(repeats, now, start, later, length)
   }

@@ -238,7 +238,7 @@ pub fn ShopFile.has_room_to_add(self, wide: Int, narrow: Int) -> Bool {
 }
 
 // Whether the duplicates that the tool needs anyway could do all its work.
-pub fn ShopFile.can_spare_cutters(self, tool: ToolFile) -> Bool {
+pub fn ShopFile.duplicates_suffice(self, tool: ToolFile) -> Bool {
   work = @jobs.sum(job => job.minutes.get(tool.name) else 0)
   var new: Minutes = 0
   while new + tool.cutters.sum(cutter => cutter.remaining) < work { new += tool.life }

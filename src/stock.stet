@@ -42,7 +42,7 @@ pub fn footprint(shop: Shop, job: Job) -> Footprint {
 
 // The shop with no life left on the cutters of each tool whose duplicates, which it needs anyway,
 // could do all its work. It's none if that changes nothing.
-pub fn without_spare_life(shop: Shop) -> Shop? {
+pub fn without_worn_cutters(shop: Shop) -> Shop? {
   stock = Stock(shop)
   var life = copy shop.life
   for tool, ids in stock.usable {
@@ -114,7 +114,7 @@ pub fn Stock.is_ready(self, job: Job) -> Bool {
 }
 
 // Whether the job could still start if this cutter, which is in the ring, weren't.
-pub fn Stock.can_spare(self, job: Job, id: Size) -> Bool {
+pub fn Stock.can_do_without(self, job: Job, id: Size) -> Bool {
   tool = @cutters[id].tool
   job.needs.all(need => need.tool != tool or @loaded_life(tool) - @life[id] >= need.minutes)
 }
@@ -200,18 +200,18 @@ fn Stock.choose_for(edit self, need: Need, others: Footprint, capacity: Capacity
       return chosen
     }
 
-    spare = @next_spare(need.tool)
-    @is_loaded[spare] = true
+    freshest = @next_from_shelf(need.tool)
+    @is_loaded[freshest] = true
   }
 }
 
 // The tool's freshest cutter on the shelf. A duplicate that's needed sooner or later goes before a
 // worn cutter, since it lasts longer between swaps.
-fn Stock.next_spare(edit self, tool: Size) -> Size {
-  spare = @usable[tool].first_where(id => not @is_loaded[id])
-  if spare is some(id) and @life[id] == @shop.tools[tool].life { return id }
+fn Stock.next_from_shelf(edit self, tool: Size) -> Size {
+  freshest = @usable[tool].first_where(id => not @is_loaded[id])
+  if freshest is some(id) and @life[id] == @shop.tools[tool].life { return id }
   if @shortfall(tool) > 0 { return @add_duplicate(tool) }
-  spare else panic("room was made for the cutters on hand")
+  freshest else panic("room was made for the cutters on hand")
 }
 
 pub fn Stock.note_swaps(edit self, swaps: [Swap]) {

@@ -18,7 +18,7 @@ data Progress {
 }
 
 // In a large ring hundreds of ways may turn out best. Only this many are kept, the best so far
-// first, apart from those that `thin_out` spares.
+// first, with the exceptions that `thin_out` makes.
 const most_ways = 8
 
 // For each number of steps that have run, the ways to get there that may turn out best. The soonest

@@ -3,11 +3,11 @@ part of repeats
 
 proof fn is_in_the_way_again(repeat: Repeat, start: Minutes, later: Minutes, length: Minutes) {
   require later >= start, (later.units - start.units) % Period.week.minutes.units == 0
-  require repeat.spares(later, length)
-  claim repeat.spares(start, length)
+  require repeat.misses(later, length)
+  claim repeat.misses(start, length)
 
   ended = times_ended(repeat, start)
-  prove repeat.spares_once(
+  prove repeat.misses_once(
     ended + (later.units - start.units) / repeat.period.minutes.units,
     later,
     length,
@@ -31,24 +31,24 @@ proof fn one_week_settles_it(
   length: Minutes,
 ) {
   require end - now >= Period.week.minutes, are_in_the_way(repeats, now, end, length), later >= now
-  claim not all_spare(repeats, later, length)
+  claim not misses_all(repeats, later, length)
 
   start = Minutes.units(now.units + (later.units - now.units) % Period.week.minutes.units)
-  prove not all_spare(repeats, start, length)
+  prove not misses_all(repeats, start, length)
   prove every repeat in repeats {
-    if repeat.spares(later, length) { repeat.spares(start, length) }
+    if repeat.misses(later, length) { repeat.misses(start, length) }
   } by {
     is_in_the_way_again(repeat, start, later, length)
   }
 }
 
 proof fn covers_no_moment(repeat: Repeat, start: Minutes, length: Minutes) {
-  require repeat.spares(start, length)
+  require repeat.misses(start, length)
   claim every moment: Minutes {
     if moment == start or start < moment < start + length { not repeat.covers(moment) }
   } by {
     prove moment < repeat.from
-      or repeat.spares_once(
+      or repeat.misses_once(
         (moment.units - repeat.from.units) / repeat.period.minutes.units,
         start,
         length,
@@ -57,7 +57,7 @@ proof fn covers_no_moment(repeat: Repeat, start: Minutes, length: Minutes) {
 }
 
 pub proof fn none_covers_a_moment(repeats: [Repeat], start: Minutes, length: Minutes) {
-  require all_spare(repeats, start, length)
+  require misses_all(repeats, start, length)
   claim every repeat in repeats {
     every moment: Minutes {
       if moment == start or start < moment < start + length { not repeat.covers(moment) }
