@@ -72,19 +72,19 @@ fn read_ring(entry: RingEntry) -> Ring {
 }
 
 fn read_operator(entries: [AbsenceEntry]) -> Operator {
-  var away = List<Absence>(), repeating = List<Repeat>()
+  var one_offs = List<Absence>(), repeating = List<Repeat>()
   for entry in entries {
     if entry.period is some(period) {
       repeating.push(Repeat { from: entry.from, to: entry.to, period })
     } else {
-      away.push(Absence { from: entry.from, to: entry.to })
+      one_offs.push(Absence { from: entry.from, to: entry.to })
     }
   }
 
-  Operator(away, repeating)
+  Operator(one_offs, repeating)
 }
 
-fn refuse_repeats(kind: Str, names: [Text]) {
+fn refuse_shared_names(kind: Str, names: [Text]) {
   var seen = Set<Text>()
   for name in names {
     if seen.has(name) { fail bad("two {kind} are named {json.quote(name)}") }
@@ -146,8 +146,8 @@ pub fn read_shop(source: [u8]) -> Shop {
   claim if succeeds { result.ring.is_safe(result.contents, result.cutters) }
 
   entry = decode(source.utf8() else fail bad("the input isn't UTF-8"))
-  refuse_repeats("tools", entry.tools.map(tool => Text(tool.name)))
-  refuse_repeats("jobs", entry.jobs.map(job => Text(job.name)))
+  refuse_shared_names("tools", entry.tools.map(tool => Text(tool.name)))
+  refuse_shared_names("jobs", entry.jobs.map(job => Text(job.name)))
   ring = read_ring(entry.ring)
 
   var tool_by_name = Map<Text, Size>(), cutters = List<Cutter>(), life = List<Minutes>()

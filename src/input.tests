@@ -27,7 +27,7 @@ test "every part of the file is read" {
     == [(0, true), (1, false), (1, false)]
   expect shop.life == [40, 5, 0]
   expect shop.jobs[0].needs == [Need { tool: 1, minutes: 0.125 }, Need { tool: 0, minutes: 12 }]
-  expect shop.operator.away == [Absence { from: 60, to: 90 }]
+  expect shop.operator.one_offs == [Absence { from: 60, to: 90 }]
   expect shop.swap_minutes == 1.5
 }
 
@@ -74,7 +74,7 @@ test "a job's times have the limits of an absence's" {
 test "an absence may repeat every day or week, if it's shorter than that" {
   shop = read_shop(sample.replace(`"to": 90`, `"to": 10139.999, "every": "week"`))
   expect shop.operator.repeats == [Repeat { from: 60, to: 10_139.999, period: :week }]
-  expect shop.operator.away.is_empty()
+  expect shop.operator.one_offs.is_empty()
   expect refusal("90", `1499.999, "every": "day"`) == "accepted"
   expect refusal("90", each(`1500, "every": "day"`, `10140, "every": "week"`))
     == "operator_away[0]: must be shorter than its day or week"

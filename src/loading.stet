@@ -74,7 +74,7 @@ fn load_job_by_job(shop: Shop, capacity: Capacity, order: [Size]) -> Loading {
     for need in job.needs { outlook.note_use(need.tool) }
 
     var swaps = List<Swap>()
-    if not stock.is_ready(job) {
+    if not stock.is_loaded_for(job) {
       wanted = stock.choose(job, capacity)
       var next = placing.place(shop.ring, stock.cutters, contents, wanted, content => {
         if content is some(id) { outlook.worth(stock, id, position) } else { 0 }

@@ -101,7 +101,7 @@ pub fn Machine.reload(
   claim if succeeds and result is some(stop) {
     every moment: Minutes {
       if moment == stop.start or stop.start < moment < stop.end {
-        (every absence in operator.away { not (absence.from <= moment < absence.to) })
+        (every absence in operator.one_offs { not (absence.from <= moment < absence.to) })
           and every repeat in operator.repeats { not repeat.covers(moment) }
       }
     }

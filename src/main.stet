@@ -20,7 +20,7 @@ data Options {
 
 Options is cli.Cli { file as "FILE" }
 
-const exit_no_plan = 1
+const exit_jobs_dont_fit = 1
 const exit_bad_input = 2
 const exit_output_lost = 3
 
@@ -48,8 +48,8 @@ fn main() -> u8 {
   plan = planner.make_plan(shop, options.tries) catch e {
     match e {
       JobsDontFit(refusal) => {
-        for misfit in refusal.misfits { _ = complain(exit_no_plan, explain(shop, misfit)) }
-        return exit_no_plan
+        for misfit in refusal.misfits { _ = complain(exit_jobs_dont_fit, explain(shop, misfit)) }
+        return exit_jobs_dont_fit
       }
       NoTimeToSwap(stuck) => return complain(exit_bad_input, explain_no_time(shop, stuck))
     }

@@ -3,7 +3,7 @@ import ./gaps { Gap }
 import ./minutes { Minutes }
 import ./repeats { Repeat, misses_all, by_time_of_day, next_gap }
 
-// The operator has left at `from`, and is back at `to`.
+// An absence that comes just once. The operator has left at `from`, and is back at `to`.
 pub data Absence { from: Minutes, to: Minutes }
 
 // Even work that takes no time can't be done at the moment of leaving.
@@ -12,26 +12,27 @@ pub spec fn Absence.misses(self, start: Minutes, length: Minutes) -> Bool {
 }
 
 pub type Operator {
-  pub readonly away: List<Absence>,
+  pub readonly one_offs: List<Absence>,
   pub readonly repeats: List<Repeat>,
   gaps: List<Gap>,
 }
-  claim gaps.is_index(@gaps, @away, @repeats)
-  claim every later in 0..@away.size {
-    every earlier in 0..later { @away[earlier].from <= @away[later].from }
+  claim gaps.is_index(@gaps, @one_offs, @repeats)
+  claim every later in 0..@one_offs.size {
+    every earlier in 0..later { @one_offs[earlier].from <= @one_offs[later].from }
   }
 
 // The absences may overlap, and come in any order.
-pub fn Operator.new(away: [Absence], repeating: [Repeat] = []) -> Operator {
-  claim is_permutation(result.away, away) and is_permutation(result.repeats, repeating)
+pub fn Operator.new(one_offs: [Absence], repeating: [Repeat] = []) -> Operator {
+  claim is_permutation(result.one_offs, one_offs) and is_permutation(result.repeats, repeating)
 
-  (in_order, repeats) = (away.sorted_by(absence => absence.from), by_time_of_day(repeating))
-  Operator { gaps: gaps.index(in_order, repeats), away: in_order, repeats }
+  (in_order, repeats) = (one_offs.sorted_by(absence => absence.from), by_time_of_day(repeating))
+  Operator { gaps: gaps.index(in_order, repeats), one_offs: in_order, repeats }
 }
 
 // Whether the operator is there from the start of some work to its end.
 pub spec fn Operator.is_present(self, start: Minutes, length: Minutes) -> Bool {
-  misses_all(@repeats, start, length) and every absence in @away { absence.misses(start, length) }
+  misses_all(@repeats, start, length)
+    and every absence in @one_offs { absence.misses(start, length) }
 }
 
 // Whether this much work couldn't start at any moment from `now` until just before `later`.
@@ -59,13 +60,13 @@ pub fn Operator.next_chance(self, now: Minutes, length: Minutes) -> Minutes? {
 
   var start = try next_gap(@repeats, now, length)
   var at = @gaps.partition_point(gap => gap.opens <= start)
-  while at < @away.size {
-    invariant 0 <= at <= @away.size and (at == 0 or @gaps[at - 1].opens <= start)
+  while at < @one_offs.size {
+    invariant 0 <= at <= @one_offs.size and (at == 0 or @gaps[at - 1].opens <= start)
     invariant start >= now
       and misses_all(@repeats, start, length)
       and @has_no_chance(now, start, length)
 
-    absence = @away[at]
+    absence = @one_offs[at]
     if start < absence.from and start + length <= absence.from { break }
     if start < absence.to {
       while at < @gaps.size - 1 and length >= @gaps[at].too_long {

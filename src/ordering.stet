@@ -192,7 +192,7 @@ const most_absences_seen = 20
 fn default_tries(shop: Shop, typical: Loading) -> Size {
   schedule = stops.schedule(shop, typical)
   finish = schedule.timing().finish
-  absences = min(shop.operator.away.count(absence => absence.from < finish), most_absences_seen)
+  absences = min(shop.operator.one_offs.count(absence => absence.from < finish), most_absences_seen)
   on_hand = most_on_hand(shop, typical)
 
   var work =

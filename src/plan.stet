@@ -53,7 +53,7 @@ pub fn carry_out(shop: Shop, loading: Loading) -> Plan {
     invariant rules.all_runs(stretches).map(run => run.job)
       == loading.steps[..at].map(each => each.job)
 
-    make_early_stops(edit machine, edit stretches, shop, step)
+    spread_swaps(edit machine, edit stretches, shop, step)
     contents = swapped(machine.contents, step.swaps)
     stop = machine.reload(contents, shop.operator, shop.swap_minutes)
     has_waited = machine.wait_for_material(shop.jobs[step.job])
@@ -91,7 +91,7 @@ fn swapped(take contents: Contents, swaps: [Swap]) -> Contents {
 }
 
 // If no gap will ever hold the step's swaps, makes all but the last of the stops that they take.
-fn make_early_stops(edit machine: Machine, edit stretches: List<Stretch>, shop: Shop, step: Step) {
+fn spread_swaps(edit machine: Machine, edit stretches: List<Stretch>, shop: Shop, step: Step) {
   proved require machine.ring == shop.ring and leads_to(shop, stretches, machine)
   proved require rules.is_unbroken(shop, stretches)
   proved require every stretch in stretches { rules.is_sound(shop, machine.cutters, stretch) }

@@ -109,7 +109,7 @@ pub fn Stock.loaded_life(self, tool: Size) -> Minutes {
 }
 
 // Whether the job could start with the ring as it is.
-pub fn Stock.is_ready(self, job: Job) -> Bool {
+pub fn Stock.is_loaded_for(self, job: Job) -> Bool {
   job.needs.all(need => @loaded_life(need.tool) >= need.minutes)
 }
 

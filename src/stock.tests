@@ -44,7 +44,7 @@ test "a duplicate replaces worn cutters that wouldn't fit together" {
 test "the most worn cutter is used up first" {
   shop = drill_shop(4, `{"remaining": 20, "pocket": 1}, {"remaining": 4, "pocket": 2}`, [10, 3])
   var stock = Stock(shop)
-  expect stock.is_ready(shop.jobs[0]) and stock.is_useful(0) and not stock.is_useful(1)
+  expect stock.is_loaded_for(shop.jobs[0]) and stock.is_useful(0) and not stock.is_useful(1)
   expect stock.cut(shop.jobs[0]) == [Cut { cutter: 1, minutes: 4 }, Cut { cutter: 0, minutes: 6 }]
   expect stock.cut(shop.jobs[1]) == [Cut { cutter: 0, minutes: 3 }]
   expect not stock.is_useful(0)
