@@ -1,5 +1,5 @@
 // Makes room in the ring for the cutters that one job wants.
-import ./ring { Contents, Cutter, Ring }
+import ./ring { Contents, Cutter, Ring, pockets_covered }
 import ./seating { Price }
 
 // Costs are in fractions of a swap, since a cutter that's taken out may or may not have to return.
@@ -44,10 +44,18 @@ pub fn place(
 
 fn Layout.has(self, id: Size) -> Bool { @pockets.any(pocket => pocket.cutter == id) }
 
+fn Layout.pockets_where(self, matches: fn(Pocket) -> Bool) -> List<Size> {
+  var found = List<Size>()
+  for at, pocket in @pockets {
+    if matches(pocket) { found.push(at) }
+  }
+
+  found
+}
+
 fn Layout.put(edit self, at: Size, id: Size, is_wide: Bool) {
   if is_wide {
-    @pockets[@ring.previous(at)] = emptied
-    @pockets[@ring.next(at)] = emptied
+    for covered in @ring.covered_from(at) { @pockets[covered] = emptied }
   }
 
   @pockets[at] = Pocket { cutter: id, is_wide, is_wanted: true, worth: swap_cost }
@@ -74,11 +82,7 @@ fn Layout.cheapest_for_narrow(self) -> Size {
 }
 
 fn Layout.place_wide(edit self, wide: [Size], narrow_count: Size) {
-  var current = List<Size>()
-  for at, pocket in @pockets {
-    if pocket.is_wide and pocket.is_wanted { current.push(at) }
-  }
-
+  current = @pockets_where(pocket => pocket.is_wide and pocket.is_wanted)
   if current.size == wide.size and @room_beside(current) >= narrow_count { return }
 
   seats = @choose_seats(wide.size, narrow_count)
@@ -95,33 +99,20 @@ fn Layout.place_wide(edit self, wide: [Size], narrow_count: Size) {
 
 // How many narrow cutters fit if the only wide ones are in these pockets.
 fn Layout.room_beside(self, seats: [Size]) -> Size {
-  var is_free = copy @ring.in_service
-  for at in seats {
-    for covered in [@ring.previous(at), at, @ring.next(at)] { is_free[covered] = false }
-  }
-
-  is_free.count(free => free)
+  @ring.clear_of(seats).count(is_clear => is_clear)
 }
 
 // Whether a wide cutter could go somewhere without displacing any other.
 fn Layout.has_open_seat(self) -> Bool {
-  for at, pocket in @pockets {
-    if pocket.cutter is none
-        and @ring.in_service[at]
-        and @pockets[@ring.previous(at)].cutter is none
-        and @pockets[@ring.next(at)].cutter is none {
-      return true
-    }
-  }
-
-  false
+  @ring.clear_of(@pockets_where(pocket => pocket.cutter is not none)).has(true)
 }
 
 // Charges more and more for each blocked pocket, until the narrow cutters fit. The last charge
 // outweighs all other costs together, so it finds the tightest seating that there is.
 fn Layout.choose_seats(self, count: Size, narrow_count: Size) -> List<Size> {
-  // An open seat can be filled ahead of time, which is worth all the room that it takes.
-  displacing = if @has_open_seat() { 3 * room_cost } else { 0 }
+  // An open seat can be filled ahead of time, so it should beat any seat that displaces a cutter.
+  // It may cost `room_cost` for each pocket that it covers, so displacing is charged as much.
+  displacing = if @has_open_seat() { pockets_covered * room_cost } else { 0 }
   for crowding in [0, swap_cost, 4 * swap_cost * @pockets.size] {
     prices = List.filled_by(@pockets.size, at => @price(at, displacing, crowding))
     seats = seating.cheapest_seats(@ring, prices, count) else break

@@ -31,6 +31,24 @@ pub fn Ring.previous(self, pocket: Size) -> Size {
   if pocket == 0 { @pockets() - 1 } else { pocket - 1 }
 }
 
+// A wide cutter covers its own pocket, which is its seat, and both neighbors.
+pub const pockets_covered = 3
+
+pub fn Ring.covered_from(self, seat: Size) -> [Size; pockets_covered] {
+  [@previous(seat), seat, @next(seat)]
+}
+
+// Whether each pocket is in service, and is neither one of these nor next to one. A narrow cutter
+// has to be clear of the wide ones' seats, and a wide cutter clear of all the pockets in use.
+pub fn Ring.clear_of(self, pockets: [Size]) -> List<Bool> {
+  var is_clear = copy @in_service
+  for pocket in pockets {
+    for covered in @covered_from(pocket) { is_clear[covered] = false }
+  }
+
+  is_clear
+}
+
 spec fn are_neighbors(a: Int, b: Int, pockets: Int) -> Bool {
   a != b and ((a - b).abs() == 1 or (a - b).abs() == pockets - 1)
 }

@@ -67,20 +67,22 @@ fn arrivals(shop: Shop, loading: Loading) -> List<Arrival>? {
 
 // A pocket for each of these cutters, if they all fit around those in the starting ring.
 fn pockets_for(shop: Shop, arriving: [Arrival]) -> List<Size>? {
-  ring = shop.ring
-  var is_free = copy ring.in_service, suits_wide = copy ring.in_service
+  var in_use = List<Size>(), wide = List<Size>()
   for at, content in shop.contents {
     id = content else continue
-    is_free[at] = false
-    cover(ring, edit suits_wide, at)
-    if shop.cutters[id].is_wide { cover(ring, edit is_free, at) }
+    in_use.push(at)
+    if shop.cutters[id].is_wide { wide.push(at) }
   }
 
-  // The seats that block the fewest free pockets leave the most for narrow cutters.
-  prices = is_free.map(free => Price { seat: 0, clear: Int(free) })
+  var suits_narrow = shop.ring.clear_of(wide)
+  for at in in_use { suits_narrow[at] = false }
+  suits_wide = shop.ring.clear_of(in_use)
+
+  // The seats that cover the fewest pockets for narrow cutters leave the most room.
+  prices = suits_narrow.map(suits => Price { seat: 0, clear: Int(suits) })
   wide_count = arriving.count(each => each.cutter.is_wide)
   var seats = (try seating.cheapest_seats(Ring(suits_wide), prices, wide_count)).reversed()
-  for at in seats { cover(ring, edit is_free, at) }
+  var is_free = Ring(suits_narrow).clear_of(seats)
 
   var pockets = List<Size>()
   for each in arriving {
@@ -90,9 +92,4 @@ fn pockets_for(shop: Shop, arriving: [Arrival]) -> List<Size>? {
   }
 
   pockets
-}
-
-// Rules out a pocket and both its neighbors.
-fn cover(ring: Ring, edit is_open: List<Bool>, at: Size) {
-  for covered in [ring.previous(at), at, ring.next(at)] { is_open[covered] = false }
 }
