@@ -1,5 +1,6 @@
 // Plans the swaps for jobs in a given order. A cutter goes in just before it's needed, in place of
 // what's needed latest. Without wide cutters or wear, no plan for that order has fewer swaps.
+import ./inventory { Inventory }
 import ./machine { Cut, Swap, swaps_between }
 import ./placing { Worth, swap_cost }
 import ./ring { Capacity, Contents, Ring }
@@ -10,8 +11,7 @@ import ./vacancies
 // A job, and the swaps just before it.
 pub data Step { job: Size, swaps: List<Swap>, cuts: List<Cut> }
 
-// Duplicates are given by their tools, and numbered after the cutters on hand.
-pub data Loading { steps: List<Step>, duplicates: List<Size> }
+pub data Loading { steps: List<Step>, inventory: Inventory }
 
 pub fn Loading.swap_count(self) -> Int { @steps.sum(step => step.swaps.size) }
 
@@ -35,7 +35,7 @@ fn Outlook.note_use(edit self, tool: Size) {
 }
 
 fn Outlook.note_cuts(edit self, stock: Stock, cuts: [Cut], position: Size) {
-  @idle_since.grow_to(stock.cutters.size, 0)
+  @idle_since.grow_to(stock.inventory.cutters.size, 0)
   for cut in cuts { @idle_since[cut.cutter] = position + 1 }
 }
 
@@ -48,7 +48,7 @@ const horizon = 8
 // Of the cutters that the same job needs next, or that have no more work, the longest idle goes
 // first, as that swap can be done earliest.
 fn Outlook.worth(self, stock: Stock, id: Size, position: Size) -> Worth {
-  tool = stock.cutters[id].tool
+  tool = stock.inventory.tool(id)
   if @upcoming[tool].last() is some(next_use) and stock.is_useful(id) {
     least_useful
       + (swap_cost - least_useful) * horizon / (horizon + next_use - position)
@@ -61,6 +61,10 @@ fn Outlook.worth(self, stock: Stock, id: Size, position: Size) -> Worth {
 // `order` has each job once, and each job's footprint fits in the ring.
 pub fn load(shop: Shop, capacity: Capacity, order: [Size]) -> Loading {
   loading = load_job_by_job(shop, capacity, order)
+
+  // Going job by job can take a cutter out though the ring has room for all that go in, since a
+  // cutter may get the pocket that a later wide one needs. That would break rule 9 in NOTES.md, so
+  // a loading that only fills empty pockets replaces it, if there is one.
   takes_out = loading.steps.any(step => step.swaps.any(swap => swap.take_out is not none))
   if takes_out { vacancies.fill(shop, loading) else loading } else { loading }
 }
@@ -76,7 +80,7 @@ fn load_job_by_job(shop: Shop, capacity: Capacity, order: [Size]) -> Loading {
     var swaps = List<Swap>()
     if not stock.is_loaded_for(job) {
       wanted = stock.choose(job, capacity)
-      var next = placing.place(shop.ring, stock.cutters, contents, wanted, content => {
+      var next = placing.place(shop.ring, stock.inventory.cutters, contents, wanted, content => {
         if content is some(id) { outlook.worth(stock, id, position) } else { 0 }
       })
 
@@ -89,7 +93,7 @@ fn load_job_by_job(shop: Shop, capacity: Capacity, order: [Size]) -> Loading {
     steps.push(Step { job: index, swaps, cuts })
   }
 
-  Loading { steps, duplicates: stock.duplicates() }
+  Loading { steps, inventory: stock.inventory }
 }
 
 // Makes the swaps from `before` to `after`, but puts in no cutter that the job can do without. That
@@ -109,7 +113,7 @@ fn needed_swaps(
 
     // The pocket keeps what it had, if that can stay.
     after[swap.pocket] = swap.take_out
-    if ring.find_clash(after, stock.cutters) is not none { after[swap.pocket] = none }
+    if ring.find_clash(after, stock.inventory.cutters) is not none { after[swap.pocket] = none }
     stock.note_swaps([Swap { ..swap, take_out: swap.put_in, put_in: after[swap.pocket] }])
     swaps = swaps_between(before, after)
   }

@@ -92,13 +92,14 @@ data Scene {
 fn scenes(file: ShopFile) -> List<Scene> {
   shop = file.shop()
   loading = loaded(shop)
-  tool = shop.cutters.map(cutter => cutter.tool) + loading.duplicates
+  duplicates = loading.inventory.duplicates().map(cutter => cutter.tool)
+  tool = shop.cutters.map(cutter => cutter.tool) + duplicates
   var scene = Scene {
     jobs: shop.jobs,
     before: shop.contents,
     after: shop.contents,
     tool,
-    life: shop.life + loading.duplicates.map(each => shop.tools[each].life),
+    life: shop.life + duplicates.map(each => shop.tools[each].life),
     last_cut: List.filled(tool.size, -1),
   }
 

@@ -66,7 +66,7 @@ fn Score.of(proposal: Loading, schedule: Schedule) -> Score {
     late: timing.late,
     swaps: proposal.swap_count() + schedule.added_swaps(),
     finish: timing.finish.units,
-    duplicates: proposal.duplicates.size,
+    duplicates: proposal.inventory.duplicates().size,
     stops: timing.stops,
     minus_longest_stretch: -timing.longest_stretch.units,
   }
@@ -215,15 +215,14 @@ fn Search.has_overrun(self) -> Bool {
 
 // How many cutters of each tool there are to choose from, once its part-worn duplicates pile up.
 fn most_on_hand(shop: Shop, proposal: Loading) -> List<Int> {
-  var life = shop.life + proposal.duplicates.map(tool => shop.tools[tool].life)
+  var life = copy proposal.inventory.life
   for step in proposal.steps {
     for cut in step.cuts { life[cut.cutter] -= cut.minutes }
   }
 
   var counts = List.filled(shop.tools.size, 0)
-  for cutter in shop.cutters { counts[cutter.tool] += 1 }
-  for at, tool in proposal.duplicates {
-    if life[shop.cutters.size + at] > 0 { counts[tool] += 1 }
+  for id, cutter in proposal.inventory.cutters {
+    if life[id] > 0 or not proposal.inventory.is_duplicate(id) { counts[cutter.tool] += 1 }
   }
 
   counts

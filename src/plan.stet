@@ -36,7 +36,9 @@ pub fn carry_out(shop: Shop, loading: Loading) -> Plan {
   if order.sorted() != shop.listed_order() { fail NotEachJobOnce {} }
   if not precedence.allows(shop.jobs, order) { fail OutOfOrder {} }
 
-  var machine = Machine(shop, loading.duplicates), stretches = List<Stretch>()
+  // The machine is only told the duplicates' tools, and works out the cutters for itself.
+  duplicates = loading.inventory.duplicates().map(cutter => cutter.tool)
+  var machine = Machine(shop, duplicates), stretches = List<Stretch>()
   for at, step in loading.steps {
     invariant machine.ring == shop.ring and rules.has_the_shops_cutters(shop, machine.cutters)
     invariant every stretch in stretches { rules.is_sound(shop, machine.cutters, stretch) }

@@ -19,12 +19,12 @@ test "of two equal stretches, the first is the longest" {
 test "a loading that skips or repeats a job, or leaves out a swap, is refused" {
   shop = lettered(2, ["a", "b"])
   [first, second] = loaded(shop).steps else panic("there are two jobs")
-  duplicates = loaded(shop).duplicates
-  expect carry_out(shop, Loading { steps: [first], duplicates }) fails NotEachJobOnce {}
-  expect carry_out(shop, Loading { steps: [first, first], duplicates }) fails NotEachJobOnce {}
+  inventory = loaded(shop).inventory
+  expect carry_out(shop, Loading { steps: [first], inventory }) fails NotEachJobOnce {}
+  expect carry_out(shop, Loading { steps: [first, first], inventory }) fails NotEachJobOnce {}
   expect carry_out(shop, Loading {
     steps: [first, Step { ..second, swaps: [] }],
-    duplicates,
+    inventory,
   }) fails machine.Fault.not_loaded
 }
 

@@ -1,7 +1,8 @@
 // Decides which cutters do each job's work, and when a duplicate is added.
+import ./inventory { Inventory }
 import ./machine { Cut, Swap }
 import ./minutes { Minutes }
-import ./ring { Capacity, Cutter }
+import ./ring { Capacity }
 import ./shop { Job, Need, Shop, Tool }
 
 // What a job takes at the least, which is with new cutters.
@@ -56,8 +57,8 @@ pub fn without_worn_cutters(shop: Shop) -> Shop? {
 
 pub type Stock {
   shop: read Shop,
-  pub readonly cutters: List<Cutter>,
-  life: List<Minutes>,
+  pub readonly inventory: Inventory,
+  life: List<Minutes>,  // What each cutter has left.
   is_loaded: List<Bool>,
   usable: List<List<Size>>,  // Each tool's cutters that have life left, freshest first.
   demand: List<Minutes>,     // Each tool's minutes in the jobs that haven't run yet.
@@ -66,7 +67,7 @@ pub type Stock {
 pub fn Stock.new(shop: Shop) -> Stock {
   var stock = Stock {
     shop,
-    cutters: shop.cutters,
+    inventory: Inventory(shop),
     life: shop.life,
     is_loaded: List.filled(shop.cutters.size, false),
     usable: List.filled(shop.tools.size, []),
@@ -87,15 +88,9 @@ fn Stock.tidy(edit self, tool: Size) {
   @usable[tool].sort_by(id => -@life[id].units)
 }
 
-// The tool of each duplicate that has been added.
-pub fn Stock.duplicates(self) -> List<Size> {
-  @cutters[@shop.cutters.size..].map(cutter => cutter.tool)
-}
-
 pub fn Stock.add_duplicate(edit self, tool: Size) -> Size {
-  id = @cutters.size
-  @cutters.push(@shop.new_cutter(tool))
-  @life.push(@shop.tools[tool].life)
+  id = @inventory.add_duplicate(@shop, tool)
+  @life.push(@inventory.life[id])
   @is_loaded.push(false)
   @usable[tool].push(id)
   @tidy(tool)
@@ -115,7 +110,7 @@ pub fn Stock.is_loaded_for(self, job: Job) -> Bool {
 
 // Whether the job could still start if this cutter, which is in the ring, weren't.
 pub fn Stock.can_do_without(self, job: Job, id: Size) -> Bool {
-  tool = @cutters[id].tool
+  tool = @inventory.tool(id)
   job.needs.all(need => need.tool != tool or @loaded_life(tool) - @life[id] >= need.minutes)
 }
 
@@ -227,7 +222,7 @@ pub fn Stock.note_swaps(edit self, swaps: [Swap]) {
 
 // Whether the remaining jobs have a use for this cutter, beyond the fresher ones in the ring.
 pub fn Stock.is_useful(self, id: Size) -> Bool {
-  tool = @cutters[id].tool
+  tool = @inventory.tool(id)
   var uncovered = @demand[tool]
   for other in @usable[tool] {
     if other == id { return uncovered > 0 }

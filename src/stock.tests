@@ -13,7 +13,7 @@ fn drill_shop(pockets: Int, cutters: Str, minutes: [Int]) -> Shop {
 fn first_choice(shop: Shop) -> (List<Size>, Size) {
   var stock = Stock(shop)
   chosen = stock.choose(shop.jobs[0], shop.ring.capacity())
-  (chosen, stock.duplicates().size)
+  (chosen, stock.inventory.duplicates().size)
 }
 
 test "a job that outlasts a new cutter takes several" {

@@ -51,10 +51,11 @@ data Outing { idle_since: Size, back: Size? }
 data Leeway { earliest: Size, outings: List<Outing> }
 
 fn leeway_by_step(shop: Shop, loading: Loading) -> List<Leeway> {
-  tools = shop.cutters.map(cutter => cutter.tool) + loading.duplicates
+  inventory = loading.inventory
   var changed = List.filled(shop.ring.pockets(), Size(0))
-  var used = List.filled(tools.size, Size(0)), tool_used = List.filled(shop.tools.size, Size(0))
-  var latest_outing: List<(Size, Size)?> = List.filled(tools.size, none)
+  var used = List.filled(inventory.cutters.size, Size(0))
+  var tool_used = List.filled(shop.tools.size, Size(0))
+  var latest_outing: List<(Size, Size)?> = List.filled(inventory.cutters.size, none)
   var leeway = List.filled(loading.steps.size, Leeway { earliest: 0, outings: [] })
   for at, step in loading.steps {
     for swap in step.swaps {
@@ -68,12 +69,12 @@ fn leeway_by_step(shop: Shop, loading: Loading) -> List<Leeway> {
     for swap in step.swaps {
       id = swap.put_in else continue
       (left, outing) = latest_outing[id] else continue
-      if tool_used[tools[id]] <= left { leeway[left].outings[outing].back = at }
+      if tool_used[inventory.tool(id)] <= left { leeway[left].outings[outing].back = at }
     }
 
     for cut in step.cuts {
       used[cut.cutter] = at + 1
-      tool_used[tools[cut.cutter]] = at + 1
+      tool_used[inventory.tool(cut.cutter)] = at + 1
     }
   }
 

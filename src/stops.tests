@@ -1,4 +1,5 @@
 import random
+import ./inventory { Inventory }
 import ./machine
 import ./plan { Plan }
 import ./samples { Grain, lettered, loaded, whole, worn }
@@ -233,7 +234,7 @@ test "the minutes late may add up to more than 64 bits hold" {
   shop.jobs[0].needs[0].minutes = 10_000_000
   shop.jobs[0].due = 0
   steps = List.filled(50_000, loading.Step { job: 0, swaps: [], cuts: [] })
-  expect schedule(shop, Loading { steps, duplicates: [] }).timing().late
+  expect schedule(shop, Loading { steps, inventory: Inventory(shop) }).timing().late
     == i128(10_000_000_000) * (50_000 * 50_001 / 2)
 }
 

@@ -1,30 +1,28 @@
 // Does without taking any cutter out, if the starting ring has the room. That can't be seen one job
 // at a time, since the first cutters have to leave seats for the wide ones that come later.
+import ./inventory { Inventory }
 import ./loading { Loading, Step }
 import ./machine { Swap }
-import ./ring { Cutter, Ring }
+import ./ring { Ring }
 import ./seating { Price }
 import ./shop { Shop }
 import ./stock { Stock }
-
-// A cutter that doesn't start in the ring, and has to go in.
-data Arrival { id: Size, cutter: Cutter }
 
 // The same jobs with no cutter taken out or moved, or none if there isn't the room. It puts in no
 // cutter that `loading` doesn't.
 pub fn fill(shop: Shop, loading: Loading) -> Loading? {
   var waiting = try arrivals(shop, loading)
-  var pockets = try pockets_for(shop, waiting)
+  var pockets = try pockets_for(shop, loading.inventory, waiting)
   var stock = Stock(shop), steps = List<Step>()
-  for tool in loading.duplicates { _ = stock.add_duplicate(tool) }
+  for cutter in loading.inventory.duplicates() { _ = stock.add_duplicate(cutter.tool) }
   for step in loading.steps {
     job = shop.jobs[step.job]
     var swaps = List<Swap>()
     for need in job.needs {
       while stock.loaded_life(need.tool) < need.minutes {
-        at = waiting.find_where(each => each.cutter.tool == need.tool)
+        at = waiting.find_where(id => loading.inventory.tool(id) == need.tool)
           else panic("the arrivals last through all the jobs")
-        swap = Swap { pocket: pockets.remove(at), take_out: none, put_in: waiting.remove(at).id }
+        swap = Swap { pocket: pockets.remove(at), take_out: none, put_in: waiting.remove(at) }
         stock.note_swaps([swap])
         swaps.push(swap)
       }
@@ -33,32 +31,32 @@ pub fn fill(shop: Shop, loading: Loading) -> Loading? {
     steps.push(Step { job: step.job, swaps, cuts: stock.cut(job) })
   }
 
-  Loading { steps, duplicates: loading.duplicates }
+  Loading { steps, inventory: loading.inventory }
 }
 
 // The cutters that `loading` brings in, in their turn, until each tool's would last through all the
 // jobs. It's none if they outnumber the empty pockets, which soon settles it for a crowded ring.
-fn arrivals(shop: Shop, loading: Loading) -> List<Arrival>? {
+fn arrivals(shop: Shop, loading: Loading) -> List<Size>? {
+  inventory = loading.inventory
   var lacking = shop.demand()
-  var is_loaded = List.filled(shop.cutters.size + loading.duplicates.size, false)
+  var is_loaded = List.filled(inventory.cutters.size, false)
   for content in shop.contents {
     id = content else continue
     is_loaded[id] = true
-    lacking[shop.cutters[id].tool] -= shop.life[id]
+    lacking[inventory.tool(id)] -= inventory.life[id]
   }
 
   empty = shop.contents.count(content => content is none)
-  var found = List<Arrival>()
+  var found = List<Size>()
   for step in loading.steps {
     // The freshest cutter is the first to go in, and the last to cut.
     for cut in reverse step.cuts {
       id = cut.cutter
-      cutter = shop.cutters.get(id) else shop.new_cutter(loading.duplicates[id - shop.cutters.size])
-      if is_loaded[id] or lacking[cutter.tool] <= 0 { continue }
+      if is_loaded[id] or lacking[inventory.tool(id)] <= 0 { continue }
       if found.size == empty { return none }
       is_loaded[id] = true
-      lacking[cutter.tool] -= shop.life.get(id) else shop.tools[cutter.tool].life
-      found.push(Arrival { id, cutter })
+      lacking[inventory.tool(id)] -= inventory.life[id]
+      found.push(id)
     }
   }
 
@@ -66,12 +64,12 @@ fn arrivals(shop: Shop, loading: Loading) -> List<Arrival>? {
 }
 
 // A pocket for each of these cutters, if they all fit around those in the starting ring.
-fn pockets_for(shop: Shop, arriving: [Arrival]) -> List<Size>? {
+fn pockets_for(shop: Shop, inventory: Inventory, arriving: [Size]) -> List<Size>? {
   var in_use = List<Size>(), wide = List<Size>()
   for at, content in shop.contents {
     id = content else continue
     in_use.push(at)
-    if shop.cutters[id].is_wide { wide.push(at) }
+    if inventory.cutters[id].is_wide { wide.push(at) }
   }
 
   var suits_narrow = shop.ring.clear_of(wide)
@@ -80,13 +78,13 @@ fn pockets_for(shop: Shop, arriving: [Arrival]) -> List<Size>? {
 
   // The seats that cover the fewest pockets for narrow cutters leave the most room.
   prices = suits_narrow.map(suits => Price { seat: 0, clear: Int(suits) })
-  wide_count = arriving.count(each => each.cutter.is_wide)
+  wide_count = arriving.count(id => inventory.cutters[id].is_wide)
   var seats = (try seating.cheapest_seats(Ring(suits_wide), prices, wide_count)).reversed()
   var is_free = Ring(suits_narrow).clear_of(seats)
 
   var pockets = List<Size>()
-  for each in arriving {
-    at = try if each.cutter.is_wide { seats.pop() } else { is_free.find(true) }
+  for id in arriving {
+    at = try if inventory.cutters[id].is_wide { seats.pop() } else { is_free.find(true) }
     is_free[at] = false
     pockets.push(at)
   }
