@@ -1,5 +1,6 @@
 // Brings swaps forward into earlier stops, so that the machine runs longer by itself and waits less
 // for the operator. The swaps themselves stay the same.
+import ./leeway { PossibleStops }
 import ./loading { Loading, Step }
 import ./minutes { Lateness, Minutes }
 import ./shop { Job, Shop }
@@ -43,59 +44,6 @@ fn Progress.covers(self, other: Progress, clear_from: Minutes) -> Bool {
   @timing.longest_stretch >= other.timing.longest_stretch and @stretch >= other.stretch
 }
 
-// A cutter's time out of the ring: the step after its last cut, and the step that puts it back, if
-// that's in time for its tool's next job.
-data Outing { idle_since: Size, back: Size? }
-
-// How far a step's swaps can be brought forward. They have to follow their pockets' last changes.
-data Leeway { earliest: Size, outings: List<Outing> }
-
-fn leeway_by_step(shop: Shop, loading: Loading) -> List<Leeway> {
-  inventory = loading.inventory
-  var changed = List.filled(shop.ring.pockets(), Size(0))
-  var used = List.filled(inventory.cutters.size, Size(0))
-  var tool_used = List.filled(shop.tools.size, Size(0))
-  var latest_outing: List<(Size, Size)?> = List.filled(inventory.cutters.size, none)
-  var leeway = List.filled(loading.steps.size, Leeway { earliest: 0, outings: [] })
-  for at, step in loading.steps {
-    for swap in step.swaps {
-      leeway[at].earliest = max(leeway[at].earliest, changed[swap.pocket])
-      changed[swap.pocket] = at + 1
-      id = swap.take_out else continue
-      latest_outing[id] = (at, leeway[at].outings.size)
-      leeway[at].outings.push(Outing { idle_since: used[id], back: none })
-    }
-
-    for swap in step.swaps {
-      id = swap.put_in else continue
-      (left, outing) = latest_outing[id] else continue
-      if tool_used[inventory.tool(id)] <= left { leeway[left].outings[outing].back = at }
-    }
-
-    for cut in step.cuts {
-      used[cut.cutter] = at + 1
-      tool_used[inventory.tool(cut.cutter)] = at + 1
-    }
-  }
-
-  leeway
-}
-
-// A stop before step `from` may only take out a cutter that has yet to cut if it also puts it back.
-// Returns the last step whose swaps it has to include for that, or none if it can't do these swaps.
-fn Leeway.must_reach(self, from: Size) -> Size? {
-  if @earliest > from { return none }
-  var last: Size = 0
-  for outing in @outings {
-    if outing.idle_since > from { last = max(last, try outing.back) }
-  }
-
-  last
-}
-
-// A stop that could be made, which does the swaps of all the steps before `end`.
-data Choice { length: Minutes, end: Size }
-
 // Chooses the stops with the fewest minutes late, and of those the ones that finish soonest. On a
 // tie it prefers fewer stops, and then a longer stretch. It only spreads a job's swaps over several
 // stops if the jobs can't all run otherwise, and if they still can't, it gets as far as it can.
@@ -105,30 +53,16 @@ pub fn schedule(shop: Shop, loading: Loading) -> Schedule {
 }
 
 fn choose_stops(shop: Shop, loading: Loading, may_spread: Bool) -> Schedule {
-  leeway = leeway_by_step(shop, loading)
   timeline = Timeline(shop, loading)
-  var with_swaps = List<Size>()
-  for at, step in loading.steps {
-    if not step.swaps.is_empty() { with_swaps.push(at) }
-  }
-
   var found = Schedule { ways: List.filled(loading.steps.size + 1, []) }
   at_first = Timing { late: 0, finish: 0, stops: 0, longest_stretch: 0 }
   found.ways[0].push(Progress { timing: at_first, stretch: 0, from: 0, way: 0 })
-  var upcoming = with_swaps[..], choices = List<Choice>()
+  var possible = PossibleStops(shop, loading)
   for from, step in loading.steps {
     // A stop can pay even if the next job lacks nothing, as it does just before the operator
     // leaves.
-    choices.clear()
-    var swap_count = 0, reach = 0
-    for last in upcoming {
-      reach = max(reach, leeway[last].must_reach(from) else break)
-      swap_count += loading.steps[last].swaps.size
-      if last >= reach {
-        choices.push(Choice { length: shop.swap_minutes * swap_count, end: last + 1 })
-      }
-    }
-
+    possible.advance_to(from)
+    choices = possible.choices
     for way in 0..found.ways[from].size {
       now = Progress { ..found.ways[from][way], from, way }
       if step.swaps.is_empty() {
@@ -158,8 +92,6 @@ fn choose_stops(shop: Shop, loading: Loading, may_spread: Bool) -> Schedule {
 
       found.timed_work += leg.timed_steps + shop.operator.repeats.size
     }
-
-    if not step.swaps.is_empty() { upcoming = upcoming[1..] }
   }
 
   found
