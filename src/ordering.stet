@@ -7,7 +7,7 @@ import ./precedence { Backlog, allowed_order, due_order, starting_order }
 import ./ring { Capacity }
 import ./shop { Shop }
 import ./stock
-import ./stops { Schedule }
+import ./stops { Effort, Schedule }
 
 // Lower is better, and an earlier field outweighs all later ones. Times are in thousandths.
 data Score {
@@ -30,7 +30,7 @@ type Search {
   capacity: read Capacity,
   best: Candidate,
   is_default: Bool,
-  timed_work: Int = 0,
+  calendar_items: Int = 0,
 }
   claim @best.score.cost() == cost(@shop, @load(@best.order, @best.spares_worn))
 
@@ -108,7 +108,7 @@ fn Search.try_loading(edit self, order: [Size], spares_worn: Bool, limit: Score?
   }
 
   schedule = stops.schedule(@shop, proposal)
-  @timed_work += schedule.timed_work
+  @calendar_items += calendar_items(@shop, schedule.effort)
   found = Score.of(proposal, schedule)
   if found < @best.score {
     @best = Candidate { order: copy order, spares_worn, score: found }
@@ -183,10 +183,15 @@ pub fn best_order(shop: Shop, capacity: Capacity, most_tries: Size?) -> List<Siz
 
 // That much takes a few seconds.
 const default_work = 2_000_000_000
-const timed_work_weight = 5
+const work_per_calendar_item = 5
 
 // However many absences are listed, finding a gap takes about as long as looking at this many.
 const most_absences_seen = 20
+
+// The jobs, ways and absences that were looked at because of ready times, due times and repeats.
+fn calendar_items(shop: Shop, effort: Effort) -> Int {
+  effort.timed_steps + effort.ways_sifted + effort.repeat_passes * shop.operator.repeats.size
+}
 
 // A few seconds' worth, going by the work that a typical try takes.
 fn default_tries(shop: Shop, typical: Loading) -> Size {
@@ -196,8 +201,8 @@ fn default_tries(shop: Shop, typical: Loading) -> Size {
   on_hand = most_on_hand(shop, typical)
 
   var work =
-    100 + 20 * (shop.tools.size + shop.cutters.size) + schedule.offers * (10 + absences / 4)
-  work += timed_work_weight * schedule.timed_work
+    100 + 20 * (shop.tools.size + shop.cutters.size) + schedule.effort.offers * (10 + absences / 4)
+  work += work_per_calendar_item * calendar_items(shop, schedule.effort)
   for job in shop.jobs {
     work += 10 * job.needs.sum(need => on_hand[need.tool]) + 10 * job.after.size
     footprint = stock.footprint(shop, job)
@@ -210,7 +215,7 @@ fn default_tries(shop: Shop, typical: Loading) -> Size {
 // Ready and due times can make one order take a thousand times the work of another, so no order is
 // sure to be typical. A default search therefore also counts that work as it goes.
 fn Search.has_overrun(self) -> Bool {
-  @is_default and timed_work_weight * @timed_work > default_work
+  @is_default and work_per_calendar_item * @calendar_items > default_work
 }
 
 // How many cutters of each tool there are to choose from, once its part-worn duplicates pile up.

@@ -1,8 +1,9 @@
 // Brings swaps forward into earlier stops, so that the machine runs longer by itself and waits less
 // for the operator. The swaps themselves stay the same.
-import ./leeway { PossibleStops }
+import ./leeway { Choice, PossibleStops }
 import ./loading { Loading, Step }
 import ./minutes { Lateness, Minutes }
+import ./operator { Operator }
 import ./shop { Job, Shop }
 import ./spreading
 import ./timeline { Leg, Timeline }
@@ -24,10 +25,15 @@ const most_ways = 8
 
 // For each number of steps that have run, the ways to get there that may turn out best. The soonest
 // isn't enough, since a later one catches up with it if both then wait for the operator.
-pub type Schedule {
-  ways: List<List<Progress>>,
-  pub readonly offers: Int = 0,      // How many ways were weighed, as a measure of the work.
-  pub readonly timed_work: Int = 0,  // What ready and due times and repeats added, in items seen.
+pub type Schedule { ways: List<List<Progress>>, pub readonly effort: Effort }
+
+// What it took to choose the stops. The default search's length, and so its plan, depends on these
+// counts.
+pub data Effort {
+  offers: Int = 0,         // The ways that were weighed.
+  ways_sifted: Int = 0,    // Those that were gone through again, since there were too many.
+  timed_steps: Int = 0,    // The times that a job's ready or due time was looked at.
+  repeat_passes: Int = 0,  // About how often the repeating absences were gone through.
 }
 
 fn Timing.rank(self) -> (Lateness, Int, Int, Int) {
@@ -52,49 +58,99 @@ pub fn schedule(shop: Shop, loading: Loading) -> Schedule {
   if together.jobs_left() == 0 { together } else { choose_stops(shop, loading, may_spread: true) }
 }
 
+// Takes the steps in order. For each way of reaching one, it offers all the ways to go on.
 fn choose_stops(shop: Shop, loading: Loading, may_spread: Bool) -> Schedule {
   timeline = Timeline(shop, loading)
-  var found = Schedule { ways: List.filled(loading.steps.size + 1, []) }
-  at_first = Timing { late: 0, finish: 0, stops: 0, longest_stretch: 0 }
-  found.ways[0].push(Progress { timing: at_first, stretch: 0, from: 0, way: 0 })
-  var possible = PossibleStops(shop, loading)
+  var scheduler = Scheduler(shop, loading.steps, timeline), possible = PossibleStops(shop, loading)
   for from, step in loading.steps {
-    // A stop can pay even if the next job lacks nothing, as it does just before the operator
-    // leaves.
     possible.advance_to(from)
-    choices = possible.choices
-    for way in 0..found.ways[from].size {
-      now = Progress { ..found.ways[from][way], from, way }
+    for way in 0..scheduler.ways[from].size {
+      now = Progress { ..scheduler.ways[from][way], from, way }
       if step.swaps.is_empty() {
-        minutes = timeline.elapsed[from + 1] - timeline.elapsed[from]
-        found.offer(loading, timeline, from + 1, now.running(shop.jobs[step.job], minutes))
+        scheduler.offer_no_stop(now)
       } else if may_spread {
-        // Each swap takes a look at the repeats, and a vain search for a gap takes a week of looks.
-        found.timed_work += shop.operator.repeats.size * (step.swaps.size + 7)
-        found.offer(loading, timeline, from + 1, now.spreading(shop, step) else continue)
+        has_time = scheduler.offer_spreading(now)
+        if not has_time { continue }
       }
 
-      // A longer stop starts no sooner, so most of them need no look at the absences.
-      longest = choices.last() else continue
-      latest_start = shop.operator.next_chance(now.timing.finish, longest.length)
-      var start = now.timing.finish, leg = timeline.leg(from)
-      for choice in choices {
-        if choice == longest { start = latest_start else break }
-        if start != latest_start {
-          start = shop.operator.next_chance(start, choice.length) else break
-          found.timed_work += shop.operator.repeats.size
-        }
-
-        leg.start_at(start + choice.length)
-        leg.extend_to(choice.end)
-        found.offer(loading, timeline, choice.end, now.stopping_for(leg))
-      }
-
-      found.timed_work += leg.timed_steps + shop.operator.repeats.size
+      // A stop can pay even if the job lacks nothing, as it does just before the operator leaves.
+      scheduler.offer_stops(now, possible.choices)
     }
   }
 
-  found
+  Schedule { ways: scheduler.ways, effort: scheduler.effort }
+}
+
+// A schedule that's being worked out.
+type Scheduler {
+  shop: read Shop,
+  steps: [Step],
+  timeline: read Timeline,
+  ways: List<List<Progress>>,
+  effort: Effort = Effort {},
+}
+
+fn Scheduler.new(shop: Shop, steps: [Step], timeline: Timeline) -> Scheduler {
+  var ways = List.filled(steps.size + 1, List<Progress>())
+  at_first = Timing { late: 0, finish: 0, stops: 0, longest_stretch: 0 }
+  ways[0].push(Progress { timing: at_first, stretch: 0, from: 0, way: 0 })
+  Scheduler { shop, steps, timeline, ways }
+}
+
+fn Scheduler.offer_no_stop(edit self, now: Progress) {
+  minutes = @timeline.elapsed[now.from + 1] - @timeline.elapsed[now.from]
+  @offer(now.from + 1, now.running(@shop.jobs[@steps[now.from].job], minutes))
+}
+
+// A search for a gap that never comes gives up after a week, and takes a pass for each day.
+const passes_in_vain = 7
+
+// Returns false if the time runs out, even with the swaps done one by one.
+fn Scheduler.offer_spreading(edit self, now: Progress) -> Bool {
+  step = @steps[now.from]
+  @effort.repeat_passes += passes_in_vain + step.swaps.size
+  @offer(now.from + 1, now.spreading(@shop, step) else return false)
+  true
+}
+
+// Offers each of these stops that the operator will ever have time for.
+fn Scheduler.offer_stops(edit self, now: Progress, choices: [Choice]) {
+  longest = choices.last() else return
+  var chances = Chances(@shop.operator, now.timing.finish, longest), leg = @timeline.leg(now.from)
+  for choice in choices {
+    start = chances.first_for(choice) else break
+    leg.start_at(start + choice.length)
+    leg.extend_to(choice.end)
+    @offer(choice.end, now.stopping_for(leg))
+  }
+
+  @effort.timed_steps += leg.timed_steps
+  @effort.repeat_passes += chances.searches
+}
+
+// The operator's first chances for longer and longer stops. A longer one starts no sooner, so once
+// a stop starts when the longest would, the rest need no search.
+type Chances {
+  operator: read Operator,
+  start: Minutes,  // That of the last stop that was searched for.
+  longest: Choice,
+  longest_start: Minutes?,
+  searches: Int,
+}
+
+fn Chances.new(operator: Operator, now: Minutes, longest: Choice) -> Chances {
+  longest_start = operator.next_chance(now, longest.length)
+  Chances { operator, start: now, longest, longest_start, searches: 1 }
+}
+
+fn Chances.first_for(edit self, choice: Choice) -> Minutes? {
+  if choice == @longest { return @longest_start }
+  if @start != @longest_start {
+    @start = try @operator.next_chance(@start, choice.length)
+    @searches += 1
+  }
+
+  @start
 }
 
 fn Progress.stopping_for(self, leg: Leg) -> Progress {
@@ -126,27 +182,20 @@ fn Progress.running(self, job: Job, minutes: Minutes) -> Progress {
   Progress { ..self, timing: Timing { ..@timing, late, finish, longest_stretch }, stretch }
 }
 
-fn Schedule.offer(
-  edit self,
-  loading: Loading,
-  timeline: Timeline,
-  step_count: Size,
-  take progress: Progress,
-) {
+// Keeps this way to get through so many steps, unless a known one does at least as well.
+fn Scheduler.offer(edit self, step_count: Size, take progress: Progress) {
   // Forgetting a stretch that has to end here lets more ways cover each other.
-  if loading.steps.get(step_count) is not some(next) or not next.swaps.is_empty() {
-    progress.stretch = 0
-  }
+  if @steps.get(step_count) is not some(next) or not next.swaps.is_empty() { progress.stretch = 0 }
 
-  @offers += 1
-  clear_from = timeline.clear_from(step_count)
+  @effort.offers += 1
+  clear_from = @timeline.clear_from(step_count)
   edit ways = @ways[step_count]
   var rivals = ways[..]
   if ways.size > most_ways {
     // They've been sorted, so of those that are no more late, the soonest come last.
     no_more_late = ways.partition_point(known => known.timing.late <= progress.timing.late)
     rivals = ways[..no_more_late].last_items(most_ways)
-    @timed_work += most_ways
+    @effort.ways_sifted += most_ways
   }
 
   if rivals.any(known => known.covers(progress, clear_from)) { return }
@@ -154,7 +203,7 @@ fn Schedule.offer(
   ways.push(progress)
   if ways.size > most_ways {
     thin_out(edit ways, clear_from)
-    @timed_work += ways.size - most_ways
+    @effort.ways_sifted += ways.size - most_ways
   }
 }
 
