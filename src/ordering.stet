@@ -1,9 +1,10 @@
 // Searches for a good order of the jobs. It counts tries and not time, and has a fixed seed, so the
 // same input always gives the same plan.
 import random
+import ./guesses
 import ./loading { Loading }
-import ./minutes { Lateness, Minutes }
-import ./precedence { Backlog, allowed_order, due_order, starting_order }
+import ./minutes { Lateness }
+import ./precedence { allowed_order, due_order, starting_order }
 import ./ring { Capacity }
 import ./shop { Shop }
 import ./stock
@@ -145,7 +146,7 @@ pub fn best_order(shop: Shop, capacity: Capacity, most_tries: Size?) -> List<Siz
   starting = starting_order(shop)
   if most_tries == 0 { return starting }
 
-  grouped = similar_jobs_together(shop)
+  grouped = guesses.similar_jobs_together(shop)
   tries = most_tries else default_tries(shop, loading.load(shop, capacity, grouped))
   first_score = score(shop, loading.load(shop, capacity, starting))
   var search = Search {
@@ -170,11 +171,11 @@ pub fn best_order(shop: Shop, capacity: Capacity, most_tries: Size?) -> List<Siz
     var order = copy starting
     search.try_all(edit order, 0)
   } else {
-    var guesses: List<List<Size>> = [grouped]
-    if shop.has_due_times() { guesses.push(urgent_jobs_first(shop)) }
-    guesses.truncate(tries_left)
-    search.try_each(guesses)
-    search.improve(tries_left - guesses.size)
+    var first_tries: List<List<Size>> = [grouped]
+    if shop.has_due_times() { first_tries.push(guesses.urgent_jobs_first(shop)) }
+    first_tries.truncate(tries_left)
+    search.try_each(first_tries)
+    search.improve(tries_left - first_tries.size)
   }
 
   prove least_cost(shop, search.spent, capacity, search.best.order) <= search.best.score.cost()
@@ -248,43 +249,6 @@ fn Search.try_all(edit self, edit order: List<Size>, settled: Size) {
     order.swap(settled, at)
     @try_all(edit order, settled + 1)
     order.swap(settled, at)
-  }
-}
-
-fn similar_jobs_together(shop: Shop) -> List<Size> { greedy_order(shop, (_, _) => (0, 0)) }
-
-// A large batch gets too few tries to move its urgent jobs forward, or to group the others again
-// after the order by due time. This does both, and puts off a job whose material hasn't come.
-fn urgent_jobs_first(shop: Shop) -> List<Size> {
-  deadlines = precedence.deadlines(shop)
-  greedy_order(shop, (job, elapsed) => {
-    (max(shop.jobs[job].ready, elapsed).units, deadlines[job]?.units else Int.max_value())
-  })
-}
-
-// Of the jobs that may run next, always takes one with the lowest `priority`, given the cutting
-// time so far. Of those it takes the one that lacks the fewest tools, supposing that the ring holds
-// the tools that were used most recently.
-fn greedy_order(shop: Shop, priority: fn(Size, Minutes) -> (Int, Int)) -> List<Size> {
-  var recent = shop.contents.filter_map(content => content.map(id => shop.cutters[id].tool))
-  recent.sort()  // Their pockets mustn't matter.
-  var backlog = Backlog(shop.jobs), order = List<Size>(), elapsed: Minutes = 0
-  var waiting = shop.listed_order().filter(job => backlog.is_free(job))
-  loop {
-    var is_held = List.filled(shop.tools.size, false)
-    for tool in recent { is_held[tool] = true }
-    closest = waiting.find_min_by(job => {
-      needs = shop.jobs[job].needs
-      (priority(job, elapsed), needs.count(need => not is_held[need.tool]), -needs.size)
-    }) else return order
-
-    job = waiting.remove(closest)
-    order.push(job)
-    elapsed += shop.jobs[job].minutes()
-    backlog.note_taken(job, freed => waiting.push(freed))
-    tools = shop.jobs[job].needs.map(need => need.tool)
-    recent = tools + recent.filter(tool => not tools.has(tool))
-    recent.truncate(shop.ring.pockets())
   }
 }
 
