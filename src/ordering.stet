@@ -1,6 +1,7 @@
 // Searches for a good order of the jobs. It counts tries and not time, and has a fixed seed, so the
 // same input always gives the same plan.
 import random
+import ./budget { Budget }
 import ./guesses
 import ./loading { Loading }
 import ./minutes { Lateness }
@@ -8,7 +9,7 @@ import ./precedence { allowed_order, due_order, starting_order }
 import ./ring { Capacity }
 import ./shop { Shop }
 import ./stock
-import ./stops { Effort, Schedule }
+import ./stops { Schedule }
 
 // Lower is better, and an earlier field outweighs all later ones. Times are in thousandths.
 data Score {
@@ -30,8 +31,7 @@ type Search {
   spent: Shop?,  // The shop without its spare life, if it has any.
   capacity: read Capacity,
   best: Candidate,
-  is_default: Bool,
-  calendar_items: Int = 0,
+  budget: Budget,
 }
   claim @best.score.cost() == cost(@shop, @load(@best.order, @best.spares_worn))
 
@@ -109,7 +109,7 @@ fn Search.try_loading(edit self, order: [Size], spares_worn: Bool, limit: Score?
   }
 
   schedule = stops.schedule(@shop, proposal)
-  @calendar_items += calendar_items(@shop, schedule.effort)
+  @budget.note(@shop, schedule.effort)
   found = Score.of(proposal, schedule)
   if found < @best.score {
     @best = Candidate { order: copy order, spares_worn, score: found }
@@ -147,14 +147,20 @@ pub fn best_order(shop: Shop, capacity: Capacity, most_tries: Size?) -> List<Siz
   if most_tries == 0 { return starting }
 
   grouped = guesses.similar_jobs_together(shop)
-  tries = most_tries else default_tries(shop, loading.load(shop, capacity, grouped))
+  budget = if most_tries is some(given) {
+    Budget.of(given)
+  } else {
+    Budget.by_default(shop, loading.load(shop, capacity, grouped))
+  }
+
+  tries = budget.tries
   first_score = score(shop, loading.load(shop, capacity, starting))
   var search = Search {
     shop,
     spent: stock.without_worn_cutters(shop),
     capacity,
     best: Candidate { order: starting, spares_worn: false, score: first_score },
-    is_default: most_tries is none,
+    budget,
   }
 
   if search.spent is not none { _ = search.try_loading(starting, spares_worn: true) }
@@ -180,58 +186,6 @@ pub fn best_order(shop: Shop, capacity: Capacity, most_tries: Size?) -> List<Siz
 
   prove least_cost(shop, search.spent, capacity, search.best.order) <= search.best.score.cost()
   search.best.order
-}
-
-// That much takes a few seconds.
-const default_work = 2_000_000_000
-const work_per_calendar_item = 5
-
-// However many absences are listed, finding a gap takes about as long as looking at this many.
-const most_absences_seen = 20
-
-// The jobs, ways and absences that were looked at because of ready times, due times and repeats.
-fn calendar_items(shop: Shop, effort: Effort) -> Int {
-  effort.timed_steps + effort.ways_sifted + effort.repeat_passes * shop.operator.repeats.size
-}
-
-// A few seconds' worth, going by the work that a typical try takes.
-fn default_tries(shop: Shop, typical: Loading) -> Size {
-  schedule = stops.schedule(shop, typical)
-  finish = schedule.timing().finish
-  absences = min(shop.operator.one_offs.count(absence => absence.from < finish), most_absences_seen)
-  on_hand = most_on_hand(shop, typical)
-
-  var work =
-    100 + 20 * (shop.tools.size + shop.cutters.size) + schedule.effort.offers * (10 + absences / 4)
-  work += work_per_calendar_item * calendar_items(shop, schedule.effort)
-  for job in shop.jobs {
-    work += 10 * job.needs.sum(need => on_hand[need.tool]) + 10 * job.after.size
-    footprint = stock.footprint(shop, job)
-    work += (footprint.narrow + 4 * footprint.wide) * (shop.ring.pockets() + 30)
-  }
-
-  max(default_work / work, 1)
-}
-
-// Ready and due times can make one order take a thousand times the work of another, so no order is
-// sure to be typical. A default search therefore also counts that work as it goes.
-fn Search.has_overrun(self) -> Bool {
-  @is_default and work_per_calendar_item * @calendar_items > default_work
-}
-
-// How many cutters of each tool there are to choose from, once its part-worn duplicates pile up.
-fn most_on_hand(shop: Shop, proposal: Loading) -> List<Int> {
-  var life = copy proposal.inventory.life
-  for step in proposal.steps {
-    for cut in step.cuts { life[cut.cutter] -= cut.minutes }
-  }
-
-  var counts = List.filled(shop.tools.size, 0)
-  for id, cutter in proposal.inventory.cutters {
-    if life[id] > 0 or not proposal.inventory.is_duplicate(id) { counts[cutter.tool] += 1 }
-  }
-
-  counts
 }
 
 fn can_try_all(job_count: Size, tries: Size) -> Bool {
@@ -272,7 +226,7 @@ fn Search.improve(edit self, tries: Size) {
   slots: Slots = min(1 + tries / (tries_per_slot * current.order.size), most_slots)
   var history = List.filled(slots, current.score)
   for attempt in 0..tries {
-    if @has_overrun() { break }
+    if @budget.is_overrun() { break }
     edit past = history[attempt % history.size]
     order = allowed_order(@shop.jobs, shaken(current.order, edit rng))
     switches = @spent is not none and attempt % tries_per_switch == 0

@@ -1,6 +1,6 @@
-import ./operator { Absence, Operator }
+import ./operator { Operator }
 import ./repeats { Repeat }
-import ./samples { lettered, loaded, whole }
+import ./samples { lettered }
 
 fn best_score(shop: Shop, tries: Size) -> Score {
   capacity = shop.ring.capacity()
@@ -98,18 +98,4 @@ test "a large batch is still improved when its only plans leave a worn cutter un
   for edit job in shop.jobs { job.due = 0 }
   order = best_order(shop, shop.ring.capacity(), 2000)
   expect (order[0], order[11], best_score(shop, 2000).jobs_left) == (11, 0, 0)
-}
-
-test "more breaks cost the search no tries, even if a typical order waits until they run out" {
-  var shop = lettered(3, ["abc", "a", "ab"])
-  typical = loaded(shop)
-  tries = [21, 5000].map(count => {
-    shop.operator = Operator(List.filled_by(count, at => {
-      Absence { from: whole(10 * at + 2), to: whole(10 * at + 10) }
-    }))
-
-    default_tries(shop, typical)
-  })
-
-  expect tries[0] == tries[1]
 }
