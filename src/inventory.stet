@@ -19,6 +19,9 @@ pub fn Inventory.add_duplicate(edit self, shop: Shop, tool: Size) -> Size {
   @cutters.size - 1
 }
 
+// From now on the cutter counts as dead, so no loading uses it.
+pub fn Inventory.write_off(edit self, id: Size) { @life[id] = 0 }
+
 pub fn Inventory.tool(self, id: Size) -> Size { @cutters[id].tool }
 
 pub fn Inventory.is_duplicate(self, id: Size) -> Bool { id >= @on_hand }

@@ -59,18 +59,19 @@ fn Outlook.worth(self, stock: Stock, id: Size, position: Size) -> Worth {
 }
 
 // `order` has each job once, and each job's footprint fits in the ring.
-pub fn load(shop: Shop, capacity: Capacity, order: [Size]) -> Loading {
-  loading = load_job_by_job(shop, capacity, order)
+pub fn load(start: Stock, capacity: Capacity, order: [Size]) -> Loading {
+  loading = load_job_by_job(start, capacity, order)
 
   // Going job by job can take a cutter out though the ring has room for all that go in, since a
   // cutter may get the pocket that a later wide one needs. That would break rule 9 in NOTES.md, so
   // a loading that only fills empty pockets replaces it, if there is one.
   takes_out = loading.steps.any(step => step.swaps.any(swap => swap.take_out is not none))
-  if takes_out { vacancies.fill(shop, loading) else loading } else { loading }
+  if takes_out { vacancies.fill(start.shop, loading) else loading } else { loading }
 }
 
-fn load_job_by_job(shop: Shop, capacity: Capacity, order: [Size]) -> Loading {
-  var stock = Stock(shop), outlook = Outlook(shop, order), steps = List<Step>()
+fn load_job_by_job(take stock: Stock, capacity: Capacity, order: [Size]) -> Loading {
+  shop = stock.shop
+  var outlook = Outlook(shop, order), steps = List<Step>()
   var contents = shop.contents
   steps.reserve(order.size)
   for position, index in order {

@@ -2,178 +2,53 @@
 // same input always gives the same plan.
 import random
 import ./budget { Budget }
+import ./drafts { Draft, Drafter, Score }
 import ./guesses
 import ./loading { Loading }
-import ./minutes { Lateness }
 import ./precedence { allowed_order, due_order, starting_order }
-import ./ring { Capacity }
-import ./shop { Shop }
-import ./stock
-import ./stops { Schedule }
 
-// Lower is better, and an earlier field outweighs all later ones. Times are in thousandths.
-data Score {
-  jobs_left: Size,
-  late: Lateness,
-  swaps: Int,
-  finish: Int,
-  duplicates: Int,
-  stops: Int,
-  minus_longest_stretch: Int,
-}
+data Candidate { order: List<Size>, stock: Size, score: Score }
 
-Score is Ordered
-
-data Candidate { order: List<Size>, spares_worn: Bool, score: Score }
-
-type Search {
-  shop: read Shop,
-  spent: Shop?,  // The shop without its spare life, if it has any.
-  capacity: read Capacity,
-  best: Candidate,
-  budget: Budget,
-}
-  claim @best.score.cost() == cost(@shop, @load(@best.order, @best.spares_worn))
-
-// What rule 7 compares: the jobs that can't run, then the minutes late, and then the swaps.
-type Cost = (Size, Lateness, Int)
-
-fn Score.cost(self) -> Cost { (@jobs_left, @late, @swaps) }
-
-spec fn cost(shop: Shop, proposal: Loading) -> (Int, Int, Int) {
-  schedule = stops.schedule(shop, proposal)
-  (schedule.jobs_left(), schedule.timing().late, proposal.swap_count() + schedule.added_swaps())
-}
-
-// That of an order's better loading.
-spec fn least_cost(shop: Shop, spent: Shop?, capacity: Capacity, order: [Size]) -> (Int, Int, Int) {
-  using = cost(shop, loading.load(shop, capacity, order))
-  other = spent else return using
-  sparing = cost(shop, loading.load(other, capacity, order))
-  if sparing < using { sparing } else { using }
-}
+type Search { drafter: read Drafter, budget: Budget, best: Candidate }
+  claim @best.stock < @drafter.stocks.size
+    and @best.score.cost() == @drafter.draft(@best.order, @best.stock).cost()
 
 spec fn Search.is_no_worse_than(self, earlier: Search) -> Bool {
-  identical(@shop, earlier.shop)
-    and identical(@spent, earlier.spent)
-    and identical(@capacity, earlier.capacity)
-    and @best.score.cost() <= earlier.best.score.cost()
+  identical(@drafter, earlier.drafter) and @best.score.cost() <= earlier.best.score.cost()
 }
 
-fn Score.of(proposal: Loading, schedule: Schedule) -> Score {
-  timing = schedule.timing()
-  Score {
-    jobs_left: schedule.jobs_left(),
-    late: timing.late,
-    swaps: proposal.swap_count() + schedule.added_swaps(),
-    finish: timing.finish.units,
-    duplicates: proposal.inventory.duplicates().size,
-    stops: timing.stops,
-    minus_longest_stretch: -timing.longest_stretch.units,
+// Whether, for each draft of the other order, this one has a draft that costs no more.
+spec fn does_as_well(drafter: Drafter, order: [Size], other: [Size]) -> Bool {
+  every other_stock in 0..drafter.stocks.size {
+    any stock in 0..drafter.stocks.size {
+      drafter.draft(order, stock).cost() <= drafter.draft(other, other_stock).cost()
+    }
   }
-}
-
-fn score(shop: Shop, proposal: Loading) -> Score {
-  Score.of(proposal, stops.schedule(shop, proposal))
-}
-
-// An order's loading. Worn cutters that save no duplicate go unused if that gives a better plan.
-pub fn best_loading(shop: Shop, capacity: Capacity, order: [Size]) -> Loading {
-  claim cost(shop, result) == least_cost(shop, stock.without_worn_cutters(shop), capacity, order)
-  claim score(shop, result) <= score(shop, loading.load(shop, capacity, order))
-  claim if stock.without_worn_cutters(shop) is some(spent) {
-    score(shop, result) <= score(shop, loading.load(spent, capacity, order))
-  }
-
-  using = loading.load(shop, capacity, order)
-  sparing = loading.load(stock.without_worn_cutters(shop) else return using, capacity, order)
-  if score(shop, sparing) < score(shop, using) { sparing } else { using }
-}
-
-fn Search.load(self, order: [Size], spares_worn: Bool) -> Loading {
-  if spares_worn and @spent is some(spent) { return loading.load(spent, @capacity, order) }
-  loading.load(@shop, @capacity, order)
-}
-
-// Scores one loading and keeps it if it's the best yet. Returns none if it's worse than `limit`.
-fn Search.try_loading(edit self, order: [Size], spares_worn: Bool, limit: Score? = none) -> Score? {
-  claim @is_no_worse_than(old self)
-  claim if limit is none { @best.score.cost() <= cost(@shop, @load(order, spares_worn)) }
-
-  proposal = @load(order, spares_worn)
-  if limit is some(worst)
-      and worst.jobs_left == 0
-      and worst.late == 0
-      and proposal.swap_count() > worst.swaps {
-    return none
-  }
-
-  schedule = stops.schedule(@shop, proposal)
-  @budget.note(@shop, schedule.effort)
-  found = Score.of(proposal, schedule)
-  if found < @best.score {
-    @best = Candidate { order: copy order, spares_worn, score: found }
-  }
-
-  if limit is some(worst) and found > worst { none } else { found }
-}
-
-fn Search.try_order(edit self, order: [Size], limit: Score? = none) {
-  claim @is_no_worse_than(old self)
-  claim if limit is none {
-    @best.score.cost() <= least_cost(@shop, @spent, @capacity, order)
-  }
-
-  _ = @try_loading(order, spares_worn: false, limit)
-  if @spent is not none { _ = @try_loading(order, spares_worn: true, limit) }
-}
-
-fn Search.try_each(edit self, orders: [List<Size>]) {
-  claim @is_no_worse_than(old self)
-
-  for order in orders { @try_order(order, @best.score) }
 }
 
 // Tries the starting order and up to `most_tries` others, and returns the best.
-pub fn best_order(shop: Shop, capacity: Capacity, most_tries: Size?) -> List<Size> {
-  spec spent = stock.without_worn_cutters(shop)
-  claim least_cost(shop, spent, capacity, result)
-    <= least_cost(shop, spent, capacity, starting_order(shop))
-  claim if most_tries != 0 {
-    least_cost(shop, spent, capacity, result) <= least_cost(shop, spent, capacity, due_order(shop))
-  }
+pub fn best_order(drafter: Drafter, most_tries: Size?) -> List<Size> {
+  claim does_as_well(drafter, result, starting_order(drafter.shop))
+  claim if most_tries != 0 { does_as_well(drafter, result, due_order(drafter.shop)) }
 
+  shop = drafter.shop
   starting = starting_order(shop)
   if most_tries == 0 { return starting }
 
   grouped = guesses.similar_jobs_together(shop)
-  budget = if most_tries is some(given) {
-    Budget.of(given)
-  } else {
-    Budget.by_default(shop, loading.load(shop, capacity, grouped))
+  budget = match most_tries {
+    some(tries) => Budget.of(tries)
+    none => Budget.by_default(shop, typical: drafter.load(grouped, stock: 0))
   }
 
-  tries = budget.tries
-  first_score = score(shop, loading.load(shop, capacity, starting))
-  var search = Search {
-    shop,
-    spent: stock.without_worn_cutters(shop),
-    capacity,
-    best: Candidate { order: starting, spares_worn: false, score: first_score },
-    budget,
-  }
-
-  if search.spent is not none { _ = search.try_loading(starting, spares_worn: true) }
-  prove search.best.score.cost() <= least_cost(shop, search.spent, capacity, starting)
-
-  var tries_left = tries
+  var search = Search(drafter, budget, starting), tries_left = budget.tries
   by_due = due_order(shop)
   if by_due != starting {
     search.try_order(by_due)
     tries_left -= 1
   }
 
-  if can_try_all(shop.jobs.size, tries) {
+  if can_try_all(shop.jobs.size, budget.tries) {
     var order = copy starting
     search.try_all(edit order, 0)
   } else {
@@ -184,8 +59,59 @@ pub fn best_order(shop: Shop, capacity: Capacity, most_tries: Size?) -> List<Siz
     search.improve(tries_left - first_tries.size)
   }
 
-  prove least_cost(shop, search.spent, capacity, search.best.order) <= search.best.score.cost()
+  prove search.best.score.cost() == drafter.draft(search.best.order, search.best.stock).cost()
   search.best.order
+}
+
+// A search that has tried just this order. Its first draft isn't counted against the budget.
+fn Search.new(drafter: Drafter, budget: Budget, order: [Size]) -> Search {
+  claim identical(result.drafter, drafter)
+  claim every stock in 0..drafter.stocks.size {
+    result.best.score.cost() <= drafter.draft(order, stock).cost()
+  }
+
+  first = Candidate { order, stock: 0, score: drafter.draft(order, stock: 0).score() }
+  var search = Search { drafter, budget, best: first }
+  search.try_order(order, from_stock: 1)
+  search
+}
+
+// Scores one draft, and keeps it if it's the best yet. Returns none if it's worse than `limit`.
+fn Search.try_draft(edit self, order: [Size], stock: Size, limit: Score?) -> Score? {
+  claim @is_no_worse_than(old self)
+  claim if limit is none { @best.score.cost() <= @drafter.draft(order, stock).cost() }
+
+  loading = @drafter.load(order, stock)
+  if limit is some(worst) and loses_on_swaps(loading, worst) { return none }
+
+  draft = Draft(@drafter.shop, loading)
+  @budget.note(@drafter.shop, draft.schedule.effort)
+  score = draft.score()
+  if score < @best.score { @best = Candidate { order, stock, score } }
+  if limit is some(worst) and score > worst { none } else { score }
+}
+
+// If the rival runs every job with none late, a loading with more swaps loses whatever its stops
+// are, since they can only add swaps. That saves choosing them, which may be most of a try's work.
+fn loses_on_swaps(loading: Loading, rival: Score) -> Bool {
+  rival.jobs_left == 0 and rival.late == 0 and loading.swap_count() > rival.swaps
+}
+
+fn Search.try_order(edit self, order: [Size], limit: Score? = none, from_stock: Size = 0) {
+  claim @is_no_worse_than(old self)
+  claim if limit is none {
+    every stock in from_stock..@drafter.stocks.size {
+      @best.score.cost() <= @drafter.draft(order, stock).cost()
+    }
+  }
+
+  for stock in from_stock..@drafter.stocks.size { _ = @try_draft(order, stock, limit) }
+}
+
+fn Search.try_each(edit self, orders: [List<Size>]) {
+  claim @is_no_worse_than(old self)
+
+  for order in orders { @try_order(order, @best.score) }
 }
 
 fn can_try_all(job_count: Size, tries: Size) -> Bool {
@@ -199,7 +125,8 @@ fn Search.try_all(edit self, edit order: List<Size>, settled: Size) {
 
   if settled == order.size { @try_order(order, @best.score) }
   for at in settled..order.size {
-    if not @shop.jobs[order[at]].after.all(earlier => order[..settled].has(earlier)) { continue }
+    job = @drafter.shop.jobs[order[at]]
+    if not job.after.all(earlier => order[..settled].has(earlier)) { continue }
     order.swap(settled, at)
     @try_all(edit order, settled + 1)
     order.swap(settled, at)
@@ -213,8 +140,8 @@ const tries_per_slot = 12
 const most_slots = 1_000_000
 type Slots = Int where 1 <= it <= most_slots
 
-// Trying both loadings of every order would halve the tries, which costs a large batch more than it
-// gains. So the search goes on with the current kind, and takes the other once in this many tries.
+// Trying every order with two stocks would halve the tries, which costs a large batch more than it
+// gains. So the search goes on with the current stock, and takes the next once in this many tries.
 const tries_per_switch = 8
 
 // Late acceptance hill climbing: a change is kept if it's no worse than the current order, or than
@@ -228,11 +155,10 @@ fn Search.improve(edit self, tries: Size) {
   for attempt in 0..tries {
     if @budget.is_overrun() { break }
     edit past = history[attempt % history.size]
-    order = allowed_order(@shop.jobs, shaken(current.order, edit rng))
-    switches = @spent is not none and attempt % tries_per_switch == 0
-    spares_worn = current.spares_worn != switches
-    if @try_loading(order, spares_worn, max(current.score, past)) is some(found) {
-      current = Candidate { order, spares_worn, score: found }
+    order = allowed_order(@drafter.shop.jobs, shaken(current.order, edit rng))
+    stock = (current.stock + Int(attempt % tries_per_switch == 0)) % @drafter.stocks.size
+    if @try_draft(order, stock, max(current.score, past)) is some(found) {
+      current = Candidate { order, stock, score: found }
     }
 
     past = current.score

@@ -1,10 +1,14 @@
 import ./operator { Operator }
 import ./repeats { Repeat }
 import ./samples { lettered }
+import ./shop { Shop }
+
+fn chosen_order(shop: Shop, tries: Size) -> List<Size> {
+  best_order(Drafter(shop, shop.ring.capacity()), tries)
+}
 
 fn best_score(shop: Shop, tries: Size) -> Score {
-  capacity = shop.ring.capacity()
-  score(shop, best_loading(shop, capacity, best_order(shop, capacity, tries)))
+  Drafter(shop, shop.ring.capacity()).best_draft(chosen_order(shop, tries)).score()
 }
 
 test "a shuffled chain of jobs is put back together, so each tool is loaded once" {
@@ -20,12 +24,12 @@ test "a small batch is tried in every order" {
 
 test "of orders with equal swaps, the one that runs its long job during an absence wins" {
   shop = lettered(4, ["a", "bcde"], away: [(5, 44)])
-  expect best_order(shop, shop.ring.capacity(), 2) == [1, 0]
+  expect chosen_order(shop, 2) == [1, 0]
 }
 
 test "the listed order is kept if no other is better" {
   shop = lettered(2, ["a", "b", "ab", "a"])
-  expect best_order(shop, shop.ring.capacity(), each(5, 100)) == [0, 1, 2, 3]
+  expect chosen_order(shop, each(5, 100)) == [0, 1, 2, 3]
 }
 
 test "a shake changes the order, and loses no job" (seed: u32, extra: u8) {
@@ -77,9 +81,9 @@ test "an order that has to spread swaps wins if it's less late, however the jobs
   var shop = with_short_visits(lettered(4, ["a", "abc", "abcd"]))
   shop.jobs[2].due = 1500
   expect best_score(shop, 0).late > 0 and best_score(shop, 6).late == 0
-  expect best_order(shop, shop.ring.capacity(), 6) == [2, 0, 1]
+  expect chosen_order(shop, 6) == [2, 0, 1]
   shop.jobs.reverse()
-  expect best_order(shop, shop.ring.capacity(), 6) == [0, 1, 2]
+  expect chosen_order(shop, 6) == [0, 1, 2]
 }
 
 test "a large batch is still improved when its only plans leave a worn cutter unused" {
@@ -96,6 +100,6 @@ test "a large batch is still improved when its only plans leave a worn cutter un
   shop.jobs[0].needs[0].minutes = 9
   shop.jobs[11].needs[0].minutes = 1
   for edit job in shop.jobs { job.due = 0 }
-  order = best_order(shop, shop.ring.capacity(), 2000)
+  order = chosen_order(shop, 2000)
   expect (order[0], order[11], best_score(shop, 2000).jobs_left) == (11, 0, 0)
 }

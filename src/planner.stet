@@ -1,11 +1,11 @@
 // Makes the plan for a shop.
+import ./drafts { Drafter }
 import ./ordering
 import ./plan { Plan }
 import ./rules
 import ./shop { Shop }
 import ./spreading { NoTimeToSwap }
 import ./stock { Footprint }
-import ./stops
 
 // A job that the ring can't hold, even with new cutters and nothing else in it.
 pub data Misfit { job: Size, footprint: Footprint }
@@ -47,9 +47,9 @@ pub fn make_plan(shop: Shop, tries: Size?) -> Plan {
   }
 
   if not misfits.is_empty() { fail JobsDontFit { misfits } }
-  order = ordering.best_order(shop, capacity, tries)
-  proposal = ordering.best_loading(shop, capacity, order)
-  plan.carry_out(shop, stops.schedule(shop, proposal).gather(proposal)) catch e {
+  drafter = Drafter(shop, capacity)
+  draft = drafter.best_draft(ordering.best_order(drafter, tries))
+  plan.carry_out(shop, draft.schedule.gather(draft.loading)) catch e {
     match e {
       NoTimeToSwap(stuck) => fail stuck
       else => panic("the planner proposed something that the machine refuses")

@@ -100,7 +100,7 @@ test "repeats give the plan that listing them would, unless that one outlasts th
     if repeating == once { return }
 
     // Worn cutters may be used or not, and the way that has to spread swaps may be the better one.
-    expect stock.without_worn_cutters(file.shop()) is not none and spreads_swaps(repeating)
+    expect stock.starting_stocks(file.shop()).size > 1 and spreads_swaps(repeating)
     expect audit(file, repeating) <= audit(file, once)
   } else {
     expect spreads_swaps(printed_plan(file, 0))

@@ -6,6 +6,7 @@ import ./loading { Loading }
 import ./minutes { Minutes }
 import ./ring { Contents, Cutter, Ring }
 import ./shop { Shop }
+import ./stock { Stock }
 
 pub data ShopFile is Json {
   ring: RingFile,
@@ -82,7 +83,7 @@ pub fn whole(minutes: Int) -> Minutes { Minutes.units(1000 * minutes) }
 
 // The swaps and cuts for the jobs as they're listed.
 pub fn loaded(shop: Shop) -> Loading {
-  loading.load(shop, shop.ring.capacity(), shop.listed_order())
+  loading.load(Stock(shop), shop.ring.capacity(), shop.listed_order())
 }
 
 // Tries so many times to put a random cutter, from `first_id` on, in a random pocket.

@@ -41,22 +41,8 @@ pub fn footprint(shop: Shop, job: Job) -> Footprint {
   Footprint { wide, narrow }
 }
 
-// The shop with no life left on the cutters of each tool whose duplicates, which it needs anyway,
-// could do all its work. It's none if that changes nothing.
-pub fn without_worn_cutters(shop: Shop) -> Shop? {
-  stock = Stock(shop)
-  var life = copy shop.life
-  for tool, ids in stock.usable {
-    duplicates = stock.shortfall(tool)
-    if duplicates == 0 or shop.tools[tool].life * duplicates < stock.demand[tool] { continue }
-    for id in ids { life[id] = 0 }
-  }
-
-  if life == shop.life { none } else { Shop { ..shop, life } }
-}
-
 pub type Stock {
-  shop: read Shop,
+  pub readonly shop: read Shop,
   pub readonly inventory: Inventory,
   life: List<Minutes>,  // What each cutter has left.
   is_loaded: List<Bool>,
@@ -64,12 +50,17 @@ pub type Stock {
   demand: List<Minutes>,     // Each tool's minutes in the jobs that haven't run yet.
 }
 
-pub fn Stock.new(shop: Shop) -> Stock {
+pub fn Stock.new(shop: Shop) -> Stock { Stock.of(shop, Inventory(shop)) }
+
+// The stock at minute 0. Any duplicates in the inventory are on the shelf.
+pub fn Stock.of(shop: Shop, inventory: Inventory) -> Stock {
+  from shop
+
   var stock = Stock {
     shop,
-    inventory: Inventory(shop),
-    life: shop.life,
-    is_loaded: List.filled(shop.cutters.size, false),
+    inventory,
+    life: inventory.life,
+    is_loaded: List.filled(inventory.cutters.size, false),
     usable: List.filled(shop.tools.size, []),
     demand: shop.demand(),
   }
@@ -78,9 +69,35 @@ pub fn Stock.new(shop: Shop) -> Stock {
     if content is some(id) { stock.is_loaded[id] = true }
   }
 
-  for id, cutter in shop.cutters { stock.usable[cutter.tool].push(id) }
+  for id, cutter in inventory.cutters { stock.usable[cutter.tool].push(id) }
   for tool in 0..shop.tools.size { stock.tidy(tool) }
   stock
+}
+
+// The stocks that a loading may start from. The first is the shop's own. A worn cutter's last
+// minutes can cost a swap or a night, so if any can be written off, a second stock does that.
+pub fn starting_stocks(shop: Shop) -> List<Stock> {
+  claim result.size > 0 and identical(result[0], Stock(shop))
+  claim if Stock(shop).without_worn_cutters() is some(inventory) {
+    result.size == 2 and identical(result[1], Stock.of(shop, inventory))
+  }
+
+  own = Stock(shop)
+  inventory = own.without_worn_cutters() else return [own]
+  [own, Stock.of(shop, inventory)]
+}
+
+// Writes off the cutters of each tool whose duplicates, which it needs anyway, could do all its
+// work. It's none if that changes nothing.
+fn Stock.without_worn_cutters(self) -> Inventory? {
+  var inventory = copy @inventory
+  for tool, ids in @usable {
+    duplicates = @shortfall(tool)
+    if duplicates == 0 or @shop.tools[tool].life * duplicates < @demand[tool] { continue }
+    for id in ids { inventory.write_off(id) }
+  }
+
+  if inventory.life == @inventory.life { none } else { inventory }
 }
 
 fn Stock.tidy(edit self, tool: Size) {
@@ -88,7 +105,7 @@ fn Stock.tidy(edit self, tool: Size) {
   @usable[tool].sort_by(id => -@life[id].units)
 }
 
-pub fn Stock.add_duplicate(edit self, tool: Size) -> Size {
+fn Stock.add_duplicate(edit self, tool: Size) -> Size {
   id = @inventory.add_duplicate(@shop, tool)
   @life.push(@inventory.life[id])
   @is_loaded.push(false)

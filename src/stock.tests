@@ -50,8 +50,12 @@ test "the most worn cutter is used up first" {
   expect not stock.is_useful(0)
 }
 
+fn starting_lives(shop: Shop) -> List<List<Minutes>> {
+  starting_stocks(shop).map(stock => stock.life)
+}
+
 test "worn cutters are only written off if the duplicates needed anyway last to the very end" {
   cutters = `{"remaining": 8, "pocket": 1}, {"remaining": 7}`
-  expect without_worn_cutters(drill_shop(4, cutters, [each(16, 30, 46, 60)]))?.life == [0, 0]
-  expect without_worn_cutters(drill_shop(4, cutters, [each(15, 31, 45, 61)])) is none
+  expect starting_lives(drill_shop(4, cutters, [each(16, 30, 46, 60)])) == [[8, 7], [0, 0]]
+  expect starting_lives(drill_shop(4, cutters, [each(15, 31, 45, 61)])) == [[8, 7]]
 }

@@ -13,8 +13,7 @@ import ./stock { Stock }
 pub fn fill(shop: Shop, loading: Loading) -> Loading? {
   var waiting = try arrivals(shop, loading)
   var pockets = try pockets_for(shop, loading.inventory, waiting)
-  var stock = Stock(shop), steps = List<Step>()
-  for cutter in loading.inventory.duplicates() { _ = stock.add_duplicate(cutter.tool) }
+  var stock = Stock.of(shop, loading.inventory), steps = List<Step>()
   for step in loading.steps {
     job = shop.jobs[step.job]
     var swaps = List<Swap>()
