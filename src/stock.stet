@@ -48,6 +48,10 @@ pub type Stock {
   is_loaded: List<Bool>,
   usable: List<List<Size>>,  // Each tool's cutters that have life left, freshest first.
   demand: List<Minutes>,     // Each tool's minutes in the jobs that haven't run yet.
+
+  // For each tool, the life left on all its cutters, and on those in the ring.
+  total_life: List<Minutes>,
+  loaded_life: List<Minutes>,
 }
 
 pub fn Stock.new(shop: Shop) -> Stock { Stock.of(shop, Inventory(shop)) }
@@ -63,14 +67,20 @@ pub fn Stock.of(shop: Shop, inventory: Inventory) -> Stock {
     is_loaded: List.filled(inventory.cutters.size, false),
     usable: List.filled(shop.tools.size, []),
     demand: shop.demand(),
+    total_life: List.filled(shop.tools.size, 0),
+    loaded_life: List.filled(shop.tools.size, 0),
   }
 
   for content in shop.contents {
-    if content is some(id) { stock.is_loaded[id] = true }
+    if content is some(id) { stock.set_loaded(id, true) }
   }
 
-  for id, cutter in inventory.cutters { stock.usable[cutter.tool].push(id) }
-  for tool in 0..shop.tools.size { stock.tidy(tool) }
+  for id, cutter in inventory.cutters {
+    stock.total_life[cutter.tool] += inventory.life[id]
+    if inventory.life[id] > 0 { stock.usable[cutter.tool].push(id) }
+  }
+
+  for edit ids in stock.usable { ids.sort_by(id => -inventory.life[id].units) }
   stock
 }
 
@@ -100,35 +110,31 @@ fn Stock.without_worn_cutters(self) -> Inventory? {
   if inventory.life == @inventory.life { none } else { inventory }
 }
 
-fn Stock.tidy(edit self, tool: Size) {
-  @usable[tool].retain(id => @life[id] > 0)
-  @usable[tool].sort_by(id => -@life[id].units)
-}
-
 fn Stock.add_duplicate(edit self, tool: Size) -> Size {
   id = @inventory.add_duplicate(@shop, tool)
   @life.push(@inventory.life[id])
   @is_loaded.push(false)
-  @usable[tool].push(id)
-  @tidy(tool)
+  @usable[tool].insert(@usable[tool].partition_point(other => @life[other] >= @life[id]), id)
+  @total_life[tool] += @life[id]
   id
 }
 
-fn Stock.total_life(self, ids: [Size]) -> Minutes { ids.sum(id => @life[id]) }
-
-pub fn Stock.loaded_life(self, tool: Size) -> Minutes {
-  @usable[tool].sum(id => if @is_loaded[id] { @life[id] } else { 0 })
+fn Stock.set_loaded(edit self, id: Size, is_loaded: Bool) {
+  if @is_loaded[id] == is_loaded { return }
+  @is_loaded[id] = is_loaded
+  @loaded_life[@inventory.tool(id)] += if is_loaded { @life[id] } else { -@life[id] }
 }
+
+// Whether the tool's cutters in the ring have the life for this.
+pub fn Stock.meets(self, need: Need) -> Bool { @loaded_life[need.tool] >= need.minutes }
 
 // Whether the job could start with the ring as it is.
-pub fn Stock.is_loaded_for(self, job: Job) -> Bool {
-  job.needs.all(need => @loaded_life(need.tool) >= need.minutes)
-}
+pub fn Stock.is_loaded_for(self, job: Job) -> Bool { job.needs.all(need => @meets(need)) }
 
 // Whether the job could still start if this cutter, which is in the ring, weren't.
 pub fn Stock.can_do_without(self, job: Job, id: Size) -> Bool {
   tool = @inventory.tool(id)
-  job.needs.all(need => need.tool != tool or @loaded_life(tool) - @life[id] >= need.minutes)
+  job.needs.all(need => need.tool != tool or @loaded_life[tool] - @life[id] >= need.minutes)
 }
 
 // How many of these cutters it takes, from the first on, to cut for so long.
@@ -144,7 +150,7 @@ fn Stock.count_for(self, ids: [Size], minutes: Minutes) -> Int? {
 
 // How many more duplicates the tool takes to last through all the jobs.
 fn Stock.shortfall(self, tool: Size) -> Int {
-  lacking = @demand[tool] - @total_life(@usable[tool])
+  lacking = @demand[tool] - @total_life[tool]
   if lacking > 0 { lacking.units.ceil_div(@shop.tools[tool].life.units) } else { 0 }
 }
 
@@ -203,17 +209,14 @@ pub fn Stock.choose(edit self, job: Job, capacity: Capacity) -> List<Size> {
 // enough of them fit beside the job's others.
 fn Stock.choose_for(edit self, need: Need, others: Footprint, capacity: Capacity) -> List<Size> {
   loop {
-    var chosen = @usable[need.tool].filter(id => @is_loaded[id])
-
-    // The freshest may manage without the rest, whose pockets are then up for use.
-    if @count_for(chosen, need.minutes) is some(count)
-        and others.plus(@shop.tools[need.tool], count).fits(capacity) {
-      chosen.truncate(count)
-      return chosen
+    if @meets(need) {
+      // The freshest may manage without the rest, whose pockets are then up for use.
+      var chosen = @usable[need.tool].filter(id => @is_loaded[id])
+      chosen.truncate(@count_for(chosen, need.minutes) else panic("they meet the need"))
+      if others.plus(@shop.tools[need.tool], chosen.size).fits(capacity) { return chosen }
     }
 
-    freshest = @next_from_shelf(need.tool)
-    @is_loaded[freshest] = true
+    @set_loaded(@next_from_shelf(need.tool), true)
   }
 }
 
@@ -229,11 +232,11 @@ fn Stock.next_from_shelf(edit self, tool: Size) -> Size {
 pub fn Stock.note_swaps(edit self, swaps: [Swap]) {
   // A cutter that moves is both taken out and put in.
   for swap in swaps {
-    if swap.take_out is some(id) { @is_loaded[id] = false }
+    if swap.take_out is some(id) { @set_loaded(id, false) }
   }
 
   for swap in swaps {
-    if swap.put_in is some(id) { @is_loaded[id] = true }
+    if swap.put_in is some(id) { @set_loaded(id, true) }
   }
 }
 
@@ -252,19 +255,37 @@ pub fn Stock.is_useful(self, id: Size) -> Bool {
 // Runs the job. The most worn cutter of each tool cuts first, so that its pocket comes free.
 pub fn Stock.cut(edit self, job: Job) -> List<Cut> {
   var cuts = List<Cut>()
+  cuts.reserve(job.needs.size)
   for need in job.needs {
     var left = need.minutes
-    for id in reverse @usable[need.tool] {
-      if left == 0 or not @is_loaded[id] { continue }
+    for at in reverse 0..@usable[need.tool].size {
+      id = @usable[need.tool][at]
+      if not @is_loaded[id] { continue }
       minutes = min(left, @life[id])
       cuts.push(Cut { cutter: id, minutes })
-      @life[id] -= minutes
+      @wear(need.tool, at, minutes)
       left -= minutes
+      if left == 0 { break }
     }
 
     @demand[need.tool] -= need.minutes
-    @tidy(need.tool)
   }
 
   cuts
+}
+
+// Takes life from the loaded cutter at this position in `usable`, and moves it back to keep the
+// order. Sorting them all again would be slow, since worn duplicates pile up on the shelf.
+fn Stock.wear(edit self, tool: Size, at: Size, minutes: Minutes) {
+  edit usable = @usable[tool]
+  id = usable[at]
+  @life[id] -= minutes
+  @total_life[tool] -= minutes
+  @loaded_life[tool] -= minutes
+  if @life[id] == 0 {
+    _ = usable.remove(at)
+  } else if usable.get(at + 1) is some(next) and @life[next] > @life[id] {
+    _ = usable.remove(at)
+    usable.insert(usable.partition_point(other => @life[other] > @life[id]), id)
+  }
 }

@@ -18,7 +18,7 @@ pub fn fill(shop: Shop, loading: Loading) -> Loading? {
     job = shop.jobs[step.job]
     var swaps = List<Swap>()
     for need in job.needs {
-      while stock.loaded_life(need.tool) < need.minutes {
+      while not stock.meets(need) {
         at = waiting.find_where(id => loading.inventory.tool(id) == need.tool)
           else panic("the arrivals last through all the jobs")
         swap = Swap { pocket: pockets.remove(at), take_out: none, put_in: waiting.remove(at) }
