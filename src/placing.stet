@@ -44,15 +44,6 @@ pub fn place(
 
 fn Layout.has(self, id: Size) -> Bool { @pockets.any(pocket => pocket.cutter == id) }
 
-fn Layout.pockets_where(self, matches: fn(Pocket) -> Bool) -> List<Size> {
-  var found = List<Size>()
-  for at, pocket in @pockets {
-    if matches(pocket) { found.push(at) }
-  }
-
-  found
-}
-
 fn Layout.put(edit self, at: Size, id: Size, is_wide: Bool) {
   if is_wide {
     for covered in @ring.covered_from(at) { @pockets[covered] = emptied }
@@ -82,7 +73,11 @@ fn Layout.cheapest_for_narrow(self) -> Size {
 }
 
 fn Layout.place_wide(edit self, wide: [Size], narrow_count: Size) {
-  current = @pockets_where(pocket => pocket.is_wide and pocket.is_wanted)
+  var current = List<Size>()
+  for at, pocket in @pockets {
+    if pocket.is_wide and pocket.is_wanted { current.push(at) }
+  }
+
   if current.size == wide.size and @room_beside(current) >= narrow_count { return }
 
   seats = @choose_seats(wide.size, narrow_count)
@@ -104,7 +99,13 @@ fn Layout.room_beside(self, seats: [Size]) -> Size {
 
 // Whether a wide cutter could go somewhere without displacing any other.
 fn Layout.has_open_seat(self) -> Bool {
-  @ring.clear_of(@pockets_where(pocket => pocket.cutter is not none)).has(true)
+  for seat, in_service in @ring.in_service {
+    if in_service and @ring.covered_from(seat).all(at => @pockets[at].cutter is none) {
+      return true
+    }
+  }
+
+  false
 }
 
 // Charges more and more for each blocked pocket, until the narrow cutters fit. The last charge

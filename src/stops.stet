@@ -113,8 +113,9 @@ fn Scheduler.offer_spreading(edit self, now: Progress) -> Bool {
   true
 }
 
-// Offers each of these stops that the operator will ever have time for.
-fn Scheduler.offer_stops(edit self, now: Progress, choices: [Choice]) {
+// Offers each of these stops that the operator will ever have time for. In a large ring this loop
+// is most of the search's time, which is why it and `offer` are inlined.
+inline fn Scheduler.offer_stops(edit self, now: Progress, choices: [Choice]) {
   longest = choices.last() else return
   var chances = Chances(@shop.operator, now.timing.finish, longest), leg = @timeline.leg(now.from)
   for choice in choices {
@@ -144,7 +145,7 @@ fn Chances.new(operator: Operator, now: Minutes, longest: Choice) -> Chances {
 }
 
 fn Chances.first_for(edit self, choice: Choice) -> Minutes? {
-  if choice == @longest { return @longest_start }
+  if choice.end == @longest.end { return @longest_start }
   if @start != @longest_start {
     @start = try @operator.next_chance(@start, choice.length)
     @searches += 1
@@ -183,7 +184,7 @@ fn Progress.running(self, job: Job, minutes: Minutes) -> Progress {
 }
 
 // Keeps this way to get through so many steps, unless a known one does at least as well.
-fn Scheduler.offer(edit self, step_count: Size, take progress: Progress) {
+inline fn Scheduler.offer(edit self, step_count: Size, take progress: Progress) {
   // Forgetting a stretch that has to end here lets more ways cover each other.
   if @steps.get(step_count) is not some(next) or not next.swaps.is_empty() { progress.stretch = 0 }
 

@@ -114,6 +114,7 @@ pub fn Leg.last_stretch(self) -> Minutes { @stretch_until(@end) }
 
 // A stretch whose wait has gone is now part of the first, so it does no harm to still count it.
 pub fn Leg.longest_stretch(self) -> Minutes {
-  first = @elapsed[@waits.first()?.at else @end] - @elapsed[@from]
+  first_wait = @waits.first() else return @last_stretch()
+  first = @elapsed[first_wait.at] - @elapsed[@from]
   max(max(first, @longest_between_waits), @last_stretch())
 }
