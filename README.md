@@ -1,38 +1,98 @@
 # magazine
 
-Orders a milling machine's jobs and assigns cutters to the pockets of its ring, so that the operator
-has few swaps to make. It allows for wide cutters and wear, adds duplicates, and gathers the swaps
-into stops that fall while the operator is there. It plans around earlier operations, late material
+A milling machine holds its cutters in a ring of pockets, and the operator has to swap in any that the
+next job lacks. `magazine` is a command that plans those swaps. You give it the ring, the tools and
+the jobs. It puts the jobs in an order that needs few swaps, and prints what to change in each pocket,
+and when. It allows for wide cutters, wear, the operator's absences, earlier operations, late material
 and due times.
 
-    stet release -o out/magazine                     # builds it
-    out/magazine examples/pump-parts.json            # or give the JSON on standard input
-    out/magazine examples/pump-parts.json --tries 0  # keeps the jobs in the starting order
+Read the [four warnings](#four-warnings) before you use a plan on a real machine.
 
-The plan begins like this, and goes on with every stop and job:
+## Making a plan
 
-    8 jobs, 13 swaps in 3 stops, finished at minute 798.5
-    Order: housing, flange, cover, bracket, impeller, diffuser, coupling, hub
-    Duplicates to prepare: face-80 #2, rough-16 #3, ball-6 #2
-    Longest unattended stretch: 487 min, minute 311.5 to 798.5 (impeller, diffuser, coupling, hub)
+You describe the shop in a JSON file. This one is examples/three-jobs.json. Its ring has five pockets,
+one of which holds a worn drill, and the operator takes a break an hour after the start. All times and
+lives are in minutes.
 
-    At each stop, take out all the cutters listed before you put any in.
+```json
+{
+  "ring": {"pockets": 5},
+  "swap_minutes": 2,
+  "operator_away": [{"from": 60, "to": 90, "every": "day"}],
+  "tools": [
+    {"name": "face", "wide": true, "life": 180},
+    {"name": "drill", "life": 40, "cutters": [{"remaining": 25, "pocket": 1}]},
+    {"name": "tap", "life": 45},
+    {"name": "ream", "life": 90}
+  ],
+  "jobs": [
+    {"name": "cover", "minutes": {"face": 18, "drill": 10.5}},
+    {"name": "hub", "minutes": {"drill": 35, "tap": 8, "ream": 6}},
+    {"name": "flange", "minutes": {"face": 30, "drill": 12}}
+  ]
+}
+```
 
-    Stop 1, minute 0 to 10: 5 swaps
-      Pocket  Take out           Put in
-           1  face-80 #1 (wide)  drill-8.5 #1
-           2  -                  tap-M10 #1
-           6  -                  rough-16 #3
-           8  -                  face-80 #2 (wide)
-          10  -                  bore-62 #1 (wide)
+From the project's folder, build the command and run it on that file. It can also read standard input.
 
-    Job housing, minute 10 to 140
-      Pocket  Cutter        Cuts  Life left
-           8  face-80 #2      25        155
+```sh
+stet release -o out/magazine
+out/magazine examples/three-jobs.json
+```
 
-A *swap* is one pocket being filled, emptied or exchanged. Each tool's cutters are numbered as you
-list them, and then come its duplicates. **The control has to use the cutters that each job lists.**
-If it picks among a tool's cutters by itself, a later job may run out of life.
+It prints this plan.
+
+```text
+3 jobs, 4 swaps in 2 stops, finished at minute 145
+Order: cover, flange, hub
+Duplicates to prepare: drill #2
+Longest unattended stretch: 70.5 min, minute 2 to 72.5 (cover, flange)
+
+At each stop, take out all the cutters listed before you put any in.
+
+Stop 1, minute 0 to 2: 1 swap
+  Pocket  Take out  Put in
+       3  -         face #1 (wide)
+
+Job cover, minute 2 to 30.5
+  Pocket  Cutter    Cuts  Life left
+       3  face #1     18        162
+       1  drill #1  10.5       14.5
+
+Job flange, minute 30.5 to 72.5
+  Pocket  Cutter    Cuts  Life left
+       3  face #1     30        132
+       1  drill #1    12        2.5
+
+Wait for the operator, minute 72.5 to 90
+
+Stop 2, minute 90 to 96: 3 swaps
+  Pocket  Take out        Put in
+       2  -               ream #1
+       3  face #1 (wide)  tap #1
+       5  -               drill #2
+
+Job hub, minute 96 to 145
+  Pocket  Cutter    Cuts  Life left
+       1  drill #1   2.5          0
+       5  drill #2  32.5        7.5
+       3  tap #1       8         37
+       2  ream #1      6         84
+```
+
+Here the two jobs that need the face mill run together. The drill wears out during the last job, so
+the plan asks for a *duplicate*, which is a new cutter of the same tool. Each tool's cutters are
+numbered as you list them, and then come its duplicates.
+
+A *swap* is one pocket being filled, emptied or exchanged, and a *stop* is one visit by the operator
+to make some swaps. An *unattended stretch* is a run of jobs with no stop or wait between them.
+
+There is a larger shop to try in examples/pump-parts.json.
+
+## Four warnings
+
+**The control has to use the cutters that each job lists.** If it picks among a tool's cutters by
+itself, a later job may run out of life.
 
 **Two wide cutters may share the one empty pocket between them.** On a machine where they'd touch,
 these plans are unsafe.
@@ -40,48 +100,12 @@ these plans are unsafe.
 **Unless an absence repeats, the operator counts as present after the last one.** A plan that runs on
 past it gets no warning, so give nights, breaks and weekends an `every`, as in the working week below.
 
-If the starting ring has room for all the cutters that the plan puts in, none is taken out or moved.
-Without wide tools, the summary is the same whichever pockets the cutters start in.
-
-Where the duplicates that a tool needs anyway have the life for all its work, its worn cutters go
-unused if that gives a better plan. With several such tools it's all of them or none. So the plan
-ranks no lower than its order would with 0 left on all those cutters, though using just some might be
-better. A worn cutter is still used if the tool's work would take one more duplicate's life without it.
-
-If the next job isn't ready, the machine waits and then starts it by itself, which ends an unattended
-stretch. If any job has a due time, the summary gains a line that names the late ones, or says `none`.
-
-    Late: cover by 3 min, hub by 12.5 min
-
-    Wait for material, minute 52 to 100
-
-The fewest minutes late, summed over all jobs, ranks first, and then the fewest swaps. The search
-begins from the *starting order*, which takes, again and again, the first listed job whose `after`
-jobs have all been taken. It takes a few seconds, and the same input always gives the same plan. For
-about eight jobs or fewer it tries every order that `after` allows, and `--tries N` sets how many it
-may try. It finds good plans, but not always the fewest minutes late or swaps that are possible. With
-due times, it can take minutes if one stop could load for many hundreds of jobs that each lack a tool
-and all run during one absence.
-
-It exits with 1 if a job can't fit in the ring, 2 for bad input or options, and 3 if output was lost.
-Absences that leave no time for a swap that's needed are bad input. It then says "found no plan",
-since there might be one that it didn't try.
-If its reader closes the pipe, it ends quietly with 141.
+**A long stop may wait for a far-off gap.** A job's swaps are spread over several stops only where no
+gap will ever hold them all. If Friday is the one day with no lunch break, a long stop waits from
+Monday until Friday. If you list a year of breaks one by one, a stop that fits between none of them
+waits until they run out, with no warning. Give those breaks an `every` instead.
 
 ## The input
-
-```json
-{
-  "ring": {"pockets": 12, "out_of_service": [7]},
-  "swap_minutes": 2,
-  "operator_away": [{"from": 480, "to": 1440}],
-  "tools": [
-    {"name": "face-80", "wide": true, "life": 180, "cutters": [{"remaining": 70, "pocket": 1}]},
-    {"name": "drill-5", "life": 60}
-  ],
-  "jobs": [{"name": "cover", "minutes": {"face-80": 18, "drill-5": 10.5}}]
-}
-```
 
 | Field | Meaning | If it's left out |
 |-|-|-|
@@ -114,18 +138,57 @@ shift ends at 16:00, weekends are free, and the third Monday is a holiday.
 
 No stop can then take over 240 minutes, and a job whose swaps take longer gets several stops in a row.
 
-**A long stop may wait for a far-off gap.** A job's swaps are spread only where no gap will ever hold
-them. If you list a year of breaks one by one, a stop that fits between none of them waits until they
-run out, with no warning. Give them an `every` instead.
+If the next job isn't `ready`, the machine waits and then starts it by itself, which ends an unattended
+stretch. The plan then has a line such as `Wait for material, minute 52 to 100`.
 
-## How sure it is
+If any job has a `due` time, the summary gains a line that names the late jobs, such as
+`Late: cover by 3 min, hub by 12.5 min`, or says `Late: none`.
 
-**Checked on every run.** The planner only proposes. Its swaps and cuts are carried out on a model of
+## How the plan is chosen
+
+The plan with the fewest minutes late, summed over all jobs, ranks first, and then the one with the
+fewest swaps. The search begins from the *starting order*, which takes, again and again, the first
+listed job whose `after` jobs have all been taken. For about eight jobs or fewer, it tries every order
+that `after` allows. It takes a few seconds, and the same input always gives the same plan.
+
+The option `--tries N` sets how many other orders it may try, so `--tries 0` keeps the starting order.
+
+Where the duplicates that a tool needs anyway have the life for all its work, its worn cutters may go
+unused. With several such tools it's all of them or none, though using just some might be better.
+NOTES.md has the full rules for that, and for ties, stops and pockets.
+
+The search has these limits:
+- It finds good plans, but not always the fewest minutes late or swaps that are possible.
+- A large batch with tight ready and due times can be very late when it needn't be. Shops of 200 jobs
+  that had a plan with nothing late have come out tens of thousands of minutes late in all.
+- With due times, it can take minutes if one stop could load for many hundreds of jobs that each lack
+  a tool and all run during one absence.
+
+## Exit codes
+
+| Code | Meaning |
+|-|-|
+| 0 | The plan was printed. |
+| 1 | A job can't fit in the ring, so there is no plan. |
+| 2 | The input or the options are bad. |
+| 3 | Some output was lost. |
+| 141 | The reader closed the pipe, and the command ended quietly. |
+
+Absences that leave no time for a swap that's needed count as bad input. The message then says "found
+no plan", since there might be one that the search didn't try.
+
+## What is proved, and what is only tested
+
+### Checked on every run
+
+The planner only proposes. Its swaps and cuts are carried out on a model of
 the machine (src/machine.stet). If the model refuses one, or if a job is missing, repeated or ahead
 of one of its `after` jobs, the command panics and prints no plan.
 
-**Proved,** of every plan that gets past that check, and so of every plan that's handed over for
-printing (src/rules.stet):
+### Proved of every plan
+
+These rules hold for every plan that gets past that check, and so for every plan that's handed over
+for printing (src/rules.stet).
 - Each job runs once, and cutters in the ring do exactly its minutes for each tool.
 - No job starts before it's ready, or before all its `after` jobs have ended.
 - Whenever a job runs, no cutter is beside a wide one, even across the join, or in two pockets, or in
@@ -142,41 +205,59 @@ printing (src/rules.stet):
   each with its exact minutes.
 - No stretch is longer than the one that's picked as the longest, which is the first of any that tie.
 
-**Proved,** of the planner, whenever it doesn't panic:
+### Proved of the planner
+
+These rules hold whenever the planner doesn't panic.
 - The jobs that it refuses are exactly those whose cutters, even new, are more than the ring's
   capacity. Working out that capacity is only tested, against every layout of up to 8 pockets.
 - It refuses the absences only if, from some minute on, they leave no time for a single swap. It isn't
   proved that a swap is still needed by then, and a shop that's refused might have a plan.
 - If it finds a plan for the starting order, it chooses an order that's no worse: one with fewer
   minutes late, or with as many and no more swaps.
-- The chosen order is also no worse than the order by due time, unless `--tries 0` is given.
+- The chosen order is also no worse than the order by due time, unless `--tries 0` is given. That's
+  the starting order, had the jobs been listed by `due`.
 - Of an order's two plans, which use worn cutters or leave them unused, it takes one that ranks no
   lower than the other. Working out which cutters may go unused is only tested.
 
 The last three go by the planner's own figures for a plan. It's only tested that it works out the two
 orders correctly, and that the printed plan is the chosen one and matches those figures.
 
-**Only tested:**
-- Reading the input, adding up the summary's totals, and printing. The proofs start from the shop as
-  it was read, and end before the text. The tests follow the printed plans of random shops line by
-  line, as an operator would, with whole minutes and with thousandths.
-- That the planner's proposal passes the check, so that the command doesn't panic.
-- That the ring is safe partway through a stop.
-- That a job's swaps are spread over several stops only if no gap that's still to come would hold
-  them. An order whose plan spreads none gets the same plan from listing each repeat of an absence.
-- That no cutter is taken out or moved if the starting ring has room for all that go in.
-- That without wide tools, the starting pockets don't change the summary.
-- When a duplicate may be added, that each one is used, and which of a tool's cutters cuts first.
-- That each cutter that's put in is needed, and, without wide cutters, that those with no work left
-  are taken out first, as is the longer idle of two that the same job needs next.
-- How plans are ranked, and that for a small batch no other order ranks higher.
-- That without wide cutters or wear, the swaps are the fewest possible for the chosen order.
-- That when one wide cutter comes in, no other pocket would be better in one way and as good in the
-  others: fewer swaps, fewer soon-needed cutters lost, or more room left. It displaces no cutter if
-  some pocket would spare them all.
-- That no other choice of stops has fewer minutes late, or as many and an earlier finish, if each
-  job's swaps stay together and in their turn, and no worn cutter is passed over by staying in the
-  ring. For a small batch, none that ties on both has fewer stops, or as many and a longer stretch.
-  This compares stops for the same swaps. Other pockets might give a better plan.
-- That the search takes a few seconds for shops of many shapes (slow/search_time.py, run by hand),
-  and that five years of listed breaks take little longer than a week of them.
+### Only tested
+
+The proofs start from the shop as it was read, and end before the text. So reading the input, adding
+up the summary's totals and printing are only tested. The tests follow the printed plans of random
+shops line by line, as an operator would, with whole minutes and with thousandths.
+
+These rules are also tested, and not proved.
+- The planner's proposal passes the check, so the command doesn't panic.
+- The ring is safe partway through a stop.
+- A job's swaps are spread over several stops only if no gap that's still to come would hold them. An
+  order whose plan spreads none gets the same plan from listing each repeat of an absence.
+- No cutter is taken out or moved if the starting ring has room for all that go in.
+- Without wide tools, the summary is the same whichever pockets the cutters start in.
+- Each duplicate is used. Duplicates are added, and a tool's cutters take turns, as NOTES.md says.
+- Each cutter that's put in is needed. Without wide cutters, those with no work left are taken out
+  first, as is the longer idle of two that the same job needs next.
+- Plans are ranked as described above and in NOTES.md, and for a small batch no other order ranks
+  higher.
+- Without wide cutters or wear, the swaps are the fewest possible for the chosen order.
+- When one wide cutter comes in, no other pocket would be better in one way and as good in the others:
+  fewer swaps, fewer soon-needed cutters lost, or more room left. It displaces no cutter if some
+  pocket would let them all stay.
+- No other choice of stops has fewer minutes late, or as many and an earlier finish, if each job's
+  swaps stay together and in their turn, and no worn cutter is passed over by staying in the ring. For
+  a small batch, none that ties on both has fewer stops, or as many and a longer stretch. This
+  compares stops for the same swaps. Other pockets might give a better plan.
+- The search takes a few seconds for shops of many shapes, and five years of listed breaks take little
+  longer than a week of them.
+
+### Running the checks
+
+The first two commands run the proofs and the tests. The last one times the search on many shops,
+which takes some minutes.
+
+```sh
+stet prove --thorough
+stet test --thorough --scripts
+stet build && PROGRAM=tmp/main slow/search_time.py
+```

@@ -51,7 +51,7 @@ fn Floor.tool(self, cutter: Str) -> read ToolFile {
 // Among its tool's cutters, from 0.
 fn position(cutter: Str) -> Int { number(cutter.cut('#').1 else panic("no number")) - 1 }
 
-// What plans are ranked by, in the order that NOTES.md gives. Lower is better.
+// What plans are ranked by, as README.md and NOTES.md give it. Lower is better.
 pub data Rank {
   late: Minutes,
   swaps: Int,

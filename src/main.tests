@@ -81,9 +81,19 @@ test "a reader that goes away ends the tool with 141" with scenarios {
   })
 }
 
+const readme: [u8] = embed "../README.md"
+const three_jobs: [u8] = embed "../examples/three-jobs.json"
+
+test "the README shows its example's whole file, and the whole plan that's printed" with scenarios {
+  with_command(() => {
+    expect readme.contains(concat(["```json\n", three_jobs, "```"]))
+    expect readme.contains("```text\n{run_command("", input: three_jobs).stdout}```")
+  })
+}
+
 const pump_parts: [u8] = embed "../examples/pump-parts.json"
 
-test "the README's example" with scenarios {
+test "the default search orders the pump parts" with scenarios {
   set_time_limit(120s)
   with_command(() => {
     expect run_command("", input: pump_parts).stdout.lines()[..3] == [
