@@ -235,6 +235,7 @@ These rules are also tested, and not proved.
   order whose plan spreads none gets the same plan from listing each repeat of an absence.
 - No cutter is taken out or moved if the starting ring has room for all that go in.
 - Without wide tools, the summary is the same whichever pockets the cutters start in.
+- A plan ranks no lower than its order would with 0 left on all the cutters that may go unused.
 - Each duplicate is used. Duplicates are added, and a tool's cutters take turns, as NOTES.md says.
 - Each cutter that's put in is needed. Without wide cutters, those with no work left are taken out
   first, as is the longer idle of two that the same job needs next.

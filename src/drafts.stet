@@ -59,6 +59,8 @@ pub type Drafter {
 
 // Each job's footprint has to fit in the ring.
 pub fn Drafter.new(shop: Shop, capacity: Capacity) -> Drafter {
+  claim identical(result.shop, shop) and identical(result.stocks, starting_stocks(shop))
+
   Drafter { shop, capacity, stocks: starting_stocks(shop) }
 }
 
@@ -67,6 +69,9 @@ pub fn Drafter.load(self, order: [Size], stock: Size) -> Loading {
 }
 
 pub fn Drafter.draft(self, order: [Size], stock: Size) -> Draft {
+  claim identical(result.loading, loading.load(@stocks[stock], @capacity, order))
+  claim identical(result.schedule, stops.schedule(@shop, result.loading))
+
   Draft(@shop, @load(order, stock))
 }
 
@@ -79,6 +84,11 @@ pub fn Drafter.best_draft(self, order: [Size]) -> Draft {
 
   var best = @draft(order, 0)
   for stock in 1..@stocks.size {
+    // Stating this saves the prover a long search.
+    invariant every tried in 0..stock {
+      best.score() <= @draft(order, tried).score() and best.cost() <= @draft(order, tried).cost()
+    }
+
     other = @draft(order, stock)
     if other.score() < best.score() { best = other }
   }
