@@ -84,6 +84,7 @@ pub fn next_gap(repeats: [Repeat], now: Minutes, length: Minutes) -> Minutes? {
 
   // What's in the way at one moment is in the way a week later, so one week settles it for good.
   while start - now < Period.week.minutes {
+    // No gap has been passed over.
     invariant start >= now and are_in_the_way(repeats, now, start, length)
     invariant start == now or not repeats.is_empty()
     decreases now.units + Period.week.minutes.units - start.units
@@ -91,6 +92,8 @@ pub fn next_gap(repeats: [Repeat], now: Minutes, length: Minutes) -> Minutes? {
     tried = start
     for at, repeat in repeats {
       invariant start >= tried and are_in_the_way(repeats, now, start, length)
+
+      // A pass that doesn't move the start has found a gap.
       invariant if start == tried { misses_all(repeats[..at], start, length) } else { at > 0 }
 
       if repeat.blocks_until(start, length) is some(back) { start = back }
