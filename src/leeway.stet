@@ -16,6 +16,7 @@ pub type PossibleStops {
 
 pub fn PossibleStops.new(shop: Shop, loading: Loading) -> PossibleStops {
   var upcoming = List<Size>()
+  upcoming.reserve(loading.steps.size)
   for at, step in reverse loading.steps {
     if not step.swaps.is_empty() { upcoming.push(at) }
   }

@@ -209,7 +209,7 @@ inline fn Scheduler.offer(edit self, step_count: Size, take progress: Progress) 
 }
 
 fn thin_out(edit ways: List<Progress>, clear_from: Minutes) {
-  ways.sort_by(known => known.timing.rank())
+  ways.sort_with((a, b) => a.timing.rank() < b.timing.rank())
   for at in reverse most_ways..ways.size {
     // A way that's more late than another is also sooner, so it may yet make up for those minutes.
     timing = ways[at].timing
